@@ -1,0 +1,45 @@
+// The lines that the server sends. Each is one JSON object.
+import json
+import ./schema { Field, Kind, Shape }
+
+fn begin(id: Str, kind: Str) -> json.Writer { json.object().put("id", id).put("type", kind) }
+
+fn end(take reply: json.Writer) -> Text { reply.finish() + "\n" }
+
+// The last line of a connection that the server closes.
+pub fn goodbye(code: Str) -> Text { end(json.object().put("type", "goodbye").put("code", code)) }
+
+data FieldSummary is json.Json {
+  type: Text,
+  arguments: List<Text>,
+  optional: Bool,
+  source: Text,
+  quick: Bool,
+}
+
+fn summary(field: Field) -> FieldSummary {
+  (type_name, arguments): (Text, List<Text>) = match field.shape {
+    :text => ("Text", [])
+    :number => ("Int", [])
+    :one(kind) => (kind.title, [])
+    :by_id(kind) => (kind.title, ["id"])
+    :many(kind) => ("[{kind.title}]", ["first", "skip"])
+  }
+
+  FieldSummary {
+    type: type_name,
+    arguments,
+    optional: field.is_optional,
+    source: field.source.name,
+    quick: field.source.is_quick,
+  }
+}
+
+pub fn schema(id: Str) -> Text {
+  var types = Map<Text, Map<Text, FieldSummary>>()
+  for field in Field.all {
+    types.get_or_insert(field.owner.title, Map()).put(field.label, summary(field))
+  }
+
+  end(begin(id, "schema").put("types", types))
+}
