@@ -1,0 +1,137 @@
+// Reads a selection, such as `{ product(id: "tent") { name variants(first: 3) { stock } } }`, and
+// checks it against the schema.
+import json
+import scan { Scanner }
+import ./schema { Field, Kind }
+
+pub const max_nesting = 12
+pub const max_page_size = 100
+const default_page_size = 10
+const max_name_size = 32
+
+pub type PageSize = Int where 1 <= it <= max_page_size
+
+pub data Selection {
+  key: Text,  // the field's name in the answer, which is its alias if it has one
+  field: Field,
+  id: Text? = none,
+  first: PageSize = default_page_size,
+  skip: Size = 0,
+  children: List<Selection> = [],
+}
+
+const name_letters = ascii_set_where(c => c is 'a'..='z' | 'A'..='Z' | '0'..='9' | '_')
+const number_letters = ascii_set("-0123456789")
+
+// Returns the selections on the store, or fails with the query's first mistake.
+pub fn parse(text: Str) -> List<Selection> fails scan.ParseError {
+  var input = scan.new(text)
+  selections = parse_block(edit input, :store, 1)
+  input.expect_end()
+  selections
+}
+
+fn parse_block(edit input: Scanner, owner: Kind, depth: Int) -> List<Selection> {
+  if depth > max_nesting {
+    fail input.error("a query may nest at most {max_nesting} levels")
+  }
+
+  input.expect_token("\{")
+  var selections = List<Selection>()
+  loop {
+    start = next_token(edit input)
+    selection = parse_selection(edit input, owner, depth)
+    if selections.any(earlier => earlier.key == selection.key) {
+      fail input.error_at(start, "{selection.key} is selected twice, so give one an alias")
+    }
+
+    selections.push(selection)
+    _ = input.eat_token(",")
+    if input.eat_token("}") { return selections }
+  }
+}
+
+fn parse_selection(edit input: Scanner, owner: Kind, depth: Int) -> Selection {
+  start = next_token(edit input)
+  key = parse_name(edit input, "a field")
+  label = if input.eat_token(":") { parse_name(edit input, "a field") } else { copy key }
+  field = Field.all.first_where(each => each.owner == owner and each.label == label)
+    else fail input.error_at(start, "{owner.title} has no field {label}")
+
+  var selection = Selection { key, field }
+  if input.eat_token("(") { parse_arguments(edit input, edit selection) }
+  if field.shape is :by_id(_) and selection.id is none {
+    fail input.error_at(start, "{label} needs an id")
+  }
+
+  has_block = input.skip_to_token() is some('{')
+  if field.shape.kind() is some(kind) {
+    if not has_block {
+      fail input.error_at(start, "{label} needs a selection of its fields")
+    }
+
+    selection.children = parse_block(edit input, kind, depth + 1)
+  } else if has_block {
+    fail input.error_at(start, "{label} has no fields to select")
+  }
+
+  selection
+}
+
+fn parse_arguments(edit input: Scanner, edit selection: Selection) {
+  var seen = List<Text>()
+  loop {
+    start = next_token(edit input)
+    name = parse_name(edit input, "an argument")
+    if seen.has(name) { fail input.error_at(start, "{name} is given twice") }
+    input.expect_token(":")
+    match (selection.field.shape, name[..]) {
+      (:by_id(_), "id") => selection.id =
+        parse_text(edit input) else fail input.error_at(start, "id must be a text in quotes")
+      (:many(_), "first") => selection.first = PageSize.of(parse_int(edit input, name))
+        else fail input.error_at(start, "first must be from 1 to {max_page_size}")
+      (:many(_), "skip") => selection.skip = Size.of(parse_int(edit input, name))
+        else fail input.error_at(start, "skip must be from 0 to 2^56")
+      else => fail input.error_at(start, "{selection.field.label} has no argument {name}")
+    }
+
+    seen.push(name)
+    _ = input.eat_token(",")
+    if input.eat_token(")") { return }
+  }
+}
+
+// Skips any spaces, and returns the offset of what follows them.
+fn next_token(edit input: Scanner) -> Size {
+  _ = input.skip_to_token()
+  input.offset()
+}
+
+fn parse_name(edit input: Scanner, expected: Str) -> Text {
+  start = next_token(edit input)
+  name = input.eat_word(name_letters)
+  if name.is_empty() { fail input.error("expected {expected}") }
+  if name.size > max_name_size {
+    fail input.error_at(start, "a name may have at most {max_name_size} letters")
+  }
+
+  name
+}
+
+fn parse_int(edit input: Scanner, argument: Str) -> Int {
+  start = next_token(edit input)
+  input.eat_word(number_letters).to_int()
+    else fail input.error_at(start, "{argument} must be a whole number")
+}
+
+// Reads a string as JSON writes it.
+fn parse_text(edit input: Scanner) -> Text? {
+  start = next_token(edit input)
+  if not input.eat("\"") { return none }
+  while not input.eat("\"") {
+    _ = input.eat("\\")
+    _ = try input.next()
+  }
+
+  json.unquote(input.text_since(start))
+}

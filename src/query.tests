@@ -1,0 +1,47 @@
+fn mistake(text: Str) -> Text {
+  _ = parse(text) catch e { return "{e.column}: {e.message}" }
+  "none"
+}
+
+test "a selection has an alias, arguments and children" {
+  text = `{ it: product(id: "a\"\u00e9") { name, variants(skip: 2, first: 3) { stock } } }`
+  stock = Selection { key: "stock", field: :variant_stock }
+  children: List<Selection> = [
+    Selection { key: "name", field: :product_name },
+    Selection { key: "variants", field: :product_variants, first: 3, skip: 2, children: [stock] },
+  ]
+
+  expect parse(text) == [Selection { key: "it", field: :store_product, id: "a\"é", children }]
+}
+
+test mistake {
+  `{products{id other: id}}`               => "none"
+  `{ }`                                    => "3: expected a field"
+  `{ products { id }`                      => "18: expected a field"
+  `{ name }`                               => "3: Store has no field name"
+  `{ products { stock } }`                 => "14: Product has no field stock"
+  `{ products }`                           => "3: products needs a selection of its fields"
+  `{ products { id { id } } }`             => "14: id has no fields to select"
+  `{ products { id id } }`                 => "17: id is selected twice, so give one an alias"
+  `{ products { id id: name } }`           => "17: id is selected twice, so give one an alias"
+  `{ product { id } }`                     => "3: product needs an id"
+  `{ product(id: 7) { id } }`              => "11: id must be a text in quotes"
+  `{ product(id: "a\") { id } }`           => "11: id must be a text in quotes"
+  `{ product(first: 1) { id } }`           => "11: product has no argument first"
+  `{ products(first: "1") { id } }`        => "19: first must be a whole number"
+  `{ products(first: 0) { id } }`          => "12: first must be from 1 to 100"
+  `{ products(first: 101) { id } }`        => "12: first must be from 1 to 100"
+  `{ products(skip: -1) { id } }`          => "12: skip must be from 0 to 2^56"
+  `{ products(first: 1 first: 2) { id } }` => "21: first is given twice"
+  `{ a23456789012345678901234567890123: products { id } }` => "3: a name may have at most 32 letters"
+}
+
+test "nothing may follow a query" {
+  expect parse(`{ products { id } } x`) fails scan.ParseError { column: 21, .. }
+}
+
+test "a query may nest 12 levels and no more" {
+  nested = `{ products ` + `{ accessories `.repeat(10)
+  expect mistake(nested + `{ id` + "}".repeat(12)) == "none"
+  expect mistake(nested + `{ accessories { id` + "}".repeat(13)).ends_with("at most 12 levels")
+}
