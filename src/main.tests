@@ -22,6 +22,17 @@ test "the schema gives each field's type and source" with scenarios {
   })
 }
 
+test "a client can ask what a query costs, and carry on after a mistake" with scenarios {
+  with_server(() => {
+    expect send("a", `cost 1 { products { weight } }`)
+      == `{"id":"1","type":"error","code":"bad_query","message":"Product has no field weight",`
+        + `"column":14}`
+        + "\n"
+    expect send("a", `cost 2 { products { name } }`)
+      == `{"id":"2","type":"cost","cost":22,"limit":10000}` + "\n"
+  })
+}
+
 test "a line that isn't a request closes the connection" with scenarios {
   with_server(() => {
     reply = write_bytes("a", "eat pears\nschema s\n", 1s)

@@ -26,21 +26,22 @@ const number_letters = ascii_set("-0123456789")
 // Returns the selections on the store, or fails with the query's first mistake.
 pub fn parse(text: Str) -> List<Selection> fails scan.ParseError {
   var input = scan.new(text)
-  selections = parse_block(edit input, :store, 1)
+  selections = parse_block(edit input, :store) catch TooDeep(_) {
+    fail input.error("a query may nest at most {max_nesting} levels")
+  }
+
   input.expect_end()
   selections
 }
 
-fn parse_block(edit input: Scanner, owner: Kind, depth: Int) -> List<Selection> {
-  if depth > max_nesting {
-    fail input.error("a query may nest at most {max_nesting} levels")
-  }
+fn parse_block(edit input: Scanner, owner: Kind) -> List<Selection> {
+  max_depth max_nesting
 
   input.expect_token("\{")
   var selections = List<Selection>()
   loop {
     start = next_token(edit input)
-    selection = parse_selection(edit input, owner, depth)
+    selection = parse_selection(edit input, owner)
     if selections.any(earlier => earlier.key == selection.key) {
       fail input.error_at(start, "{selection.key} is selected twice, so give one an alias")
     }
@@ -51,7 +52,7 @@ fn parse_block(edit input: Scanner, owner: Kind, depth: Int) -> List<Selection> 
   }
 }
 
-fn parse_selection(edit input: Scanner, owner: Kind, depth: Int) -> Selection {
+fn parse_selection(edit input: Scanner, owner: Kind) -> Selection {
   start = next_token(edit input)
   key = parse_name(edit input, "a field")
   label = if input.eat_token(":") { parse_name(edit input, "a field") } else { copy key }
@@ -70,7 +71,7 @@ fn parse_selection(edit input: Scanner, owner: Kind, depth: Int) -> Selection {
       fail input.error_at(start, "{label} needs a selection of its fields")
     }
 
-    selection.children = parse_block(edit input, kind, depth + 1)
+    selection.children = parse_block(edit input, kind)
   } else if has_block {
     fail input.error_at(start, "{label} has no fields to select")
   }

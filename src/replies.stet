@@ -1,5 +1,6 @@
 // The lines that the server sends. Each is one JSON object.
 import json
+import scan
 import ./schema { Field, Kind, Shape }
 
 fn begin(id: Str, kind: Str) -> json.Writer { json.object().put("id", id).put("type", kind) }
@@ -8,6 +9,18 @@ fn end(take reply: json.Writer) -> Text { reply.finish() + "\n" }
 
 // The last line of a connection that the server closes.
 pub fn goodbye(code: Str) -> Text { end(json.object().put("type", "goodbye").put("code", code)) }
+
+pub fn bad_query(id: Str, mistake: scan.ParseError) -> Text {
+  reply = begin(id, "error").put("code", "bad_query")
+  end(reply.put("message", mistake.message).put("column", mistake.column))
+}
+
+// std writes an i128 in quotes, and a cost should be a number however large it is.
+fn with_cost(take reply: json.Writer, cost: i128, limit: Int) -> Text {
+  end(reply.raw("cost", "{cost}").put("limit", limit))
+}
+
+pub fn cost(id: Str, cost: i128, limit: Int) -> Text { with_cost(begin(id, "cost"), cost, limit) }
 
 data FieldSummary is json.Json {
   type: Text,

@@ -1,23 +1,33 @@
 // Handles one connection: it reads each request, and sends the replies.
 import net
 import server/listener
+import ./cost { Limit }
+import ./query
 import ./replies
-import ./request { max_line_size }
+import ./request { Request, max_line_size }
 
 pub const options: listener.Options = listener.Options {
   shutdown_timeout: 4s,
   files_per_connection: 0,
 }
 
-pub fn handle_connection(edit connection: listener.Connection) {
+pub fn handle_connection(edit connection: listener.Connection, limit: Limit) {
   loop {
     connection.mark_idle()  // A shutdown doesn't wait for a connection that is between requests.
     line = connection.read_line(max_line_size)
 
     // A bad line closes the connection, since the client may be speaking some other protocol.
     asked = request.parse(line) else return connection.send(replies.goodbye("bad_request"))
-    match asked.command {
-      :schema => connection.send(replies.schema(asked.id))
+    connection.send(reply_to(asked, limit))
+  }
+}
+
+fn reply_to(asked: Request, limit: Limit) -> Text {
+  match asked.command {
+    :schema => replies.schema(asked.id)
+    :cost => {
+      selections = query.parse(asked.query) catch e { return replies.bad_query(asked.id, e) }
+      replies.cost(asked.id, cost.estimate(selections), limit)
     }
   }
 }

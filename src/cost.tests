@@ -1,0 +1,14 @@
+fn cost_of(text: Str) -> i128 { estimate(query.parse(text)) }
+
+test cost_of {
+  `{ product(id: "a") { name } }`                                 => 3
+  `{ product(id: "a") { name category { id name } } }`            => 6
+  `{ products { name } }`                                         => 22
+  `{ products(first: 2, skip: 50) { variants(first: 3) { sku stock } } }` => 24
+  `{ a: products(first: 1) { id } b: products(first: 1) { id } }` => 7
+}
+
+test "the cost of the deepest query doesn't overflow" {
+  text = `{ products(first: 100) ` + `{ accessories(first: 100) `.repeat(10) + `{ id`
+  expect "{cost_of(text + "}".repeat(12))}" == "20202020202020202020202"
+}

@@ -1,0 +1,34 @@
+// What the server asks the sources, and what they answer.
+import ./schema { Field, Kind, Source }
+
+// The store is the only object of its kind, so it needs no id.
+pub const store_id = ""
+
+// A request for all that one source has about one object.
+pub data Lookup { source: Source, kind: Kind, id: Text }
+
+pub type Datum = text(Text) | number(Int) | link(Text) | links(List<Text>)
+
+// A field that isn't in the record is null.
+pub type Record = Map<Field, Datum>
+
+pub type Outcome = found(Frozen<Record>) | missing | failed
+
+// The lookups that go to one source in one call.
+pub data Batch { source: Source, lookups: List<Lookup> }
+
+pub port Sources {
+  // Returns an outcome for each lookup, in order.
+  fetch(batch: Batch) within 5s -> answered(List<Outcome>) | down
+}
+
+// Returns an outcome for each lookup. If the source doesn't answer the call, they have all failed.
+pub fn fetch(batch: Batch) -> List<Outcome> {
+  claim result.size == batch.lookups.size
+
+  match Sources.fetch(batch) {
+    :answered(outcomes) if outcomes.size == batch.lookups.size => outcomes
+    :answered(_) | :down | :timed_out | :canceled | :malformed | :cut_short(_) =>
+      List.filled(batch.lookups.size, Outcome.failed)
+  }
+}
