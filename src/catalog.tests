@@ -1,4 +1,4 @@
-const sample: [u8] = embed "../sample/catalog.json"
+import ./helpers { sample }
 
 // Returns what's wrong with the sample after one edit.
 fn problem_after(before: Str, after: Str) -> Text {

@@ -1,12 +1,10 @@
-import json
 import sim
-
-const sample: [u8] = embed "../sample/catalog.json"
+import ./helpers { sample_catalog }
 
 // Asks the inventory about three variants, and returns each one's outcome and the time it took.
 fn ask_inventory(behavior: Behavior) -> (List<Text>, Duration) {
   sim.set_max_delay(0ms)
-  var contents = json.decode<Catalog>(sample)
+  var contents = sample_catalog()
   contents.sources["inventory"] = behavior
   wanted =
     ["tent-2", "tent-3", "tent-9"].map(id => Lookup { source: :inventory, kind: :variant, id })

@@ -1,0 +1,104 @@
+// Works out as much of an answer as the lookups so far allow, and which lookups come next.
+import ./lookups { Datum, Lookup, Outcome }
+import ./query { Selection }
+import ./value { Value }
+
+pub type Known = Map<Lookup, Outcome>
+
+// Returns the selected fields of an object, and adds the lookups that they lack to `wanted`. The
+// object is pending until all its quick fields are known, and fails if a required one does.
+pub fn resolve_object(
+  selections: [Selection],
+  id: Str,
+  known: Known,
+  edit wanted: List<Lookup>,
+) -> Value {
+  start = wanted.size
+  var members = List<Value>(), obstacle: Value? = none
+  for selection in selections {
+    member = resolve_field(selection, id, known, edit wanted)
+    if obstacle is none and holds_back(selection, member) { obstacle = member }
+    members.push(member)
+  }
+
+  // Nobody will see the other fields of an object that has failed.
+  if obstacle is some(:failed(_)) { wanted.truncate(start) }
+  obstacle else :group(:object, members)
+}
+
+// Whether a field's value keeps its object from being shown.
+fn holds_back(selection: Selection, member: Value) -> Bool {
+  match member {
+    :pending => selection.field.source.is_quick
+    :failed(_) => not selection.field.is_optional
+    :null | :text(_) | :number(_) | :group(_, _) => false
+  }
+}
+
+fn resolve_field(
+  selection: Selection,
+  owner_id: Str,
+  known: Known,
+  edit wanted: List<Lookup>,
+) -> Value {
+  lookup = lookup_for(selection, owner_id)
+  outcome = known.get(lookup) else {
+    wanted.push(lookup)
+    return :pending
+  }
+
+  match read_field(selection, outcome) {
+    :leaf(value) => value
+    :one(id) => resolve_object(selection.children, id, known, edit wanted)
+    :many(ids) => resolve_list(selection.children, ids, known, edit wanted)
+  }
+}
+
+// A list is pending while any item is. An item that fails stays in its place.
+fn resolve_list(
+  selections: [Selection],
+  ids: [Text],
+  known: Known,
+  edit wanted: List<Lookup>,
+) -> Value {
+  var items = List<Value>()
+  for id in ids {
+    items.push(resolve_object(selections, id, known, edit wanted))
+  }
+
+  if items.any(item => item is :pending) { :pending } else { :group(:list, items) }
+}
+
+// A field with an `id` looks up the object that it names, and any other field looks up its owner.
+fn lookup_for(selection: Selection, owner_id: Str) -> Lookup {
+  field = selection.field
+  if field.shape is :by_id(kind) and selection.id is some(id) {
+    return Lookup { source: field.source, kind, id }
+  }
+
+  Lookup { source: field.source, kind: field.owner, id: owner_id }
+}
+
+// What one lookup says about a field: its whole value, or the ids of the objects in it.
+type Reading = leaf(Value) | one(Text) | many(List<Text>)
+
+fn read_field(selection: Selection, outcome: Outcome) -> Reading {
+  field = selection.field
+  absent = if field.is_optional { Value.null } else { Value.failed(field.source) }
+  record = match outcome {
+    :found(found) => found
+    :missing => return :leaf(absent)
+    :failed => return :leaf(:failed(field.source))
+  }
+
+  if field.shape is :by_id(_) and selection.id is some(id) { return :one(id) }
+  datum = record.value.get(field) else return :leaf(absent)
+  match datum {
+    :text(text) if field.shape is :text => :leaf(:text(text))
+    :number(number) if field.shape is :number => :leaf(:number(number))
+    :link(id) if field.shape is :one(_) => :one(id)
+    :links(ids) if field.shape is :many(_) =>
+      :many(copy ids[min(selection.skip, ids.size)..].first_items(selection.first))
+    else => :leaf(:failed(field.source))  // The source's answer has the wrong type.
+  }
+}

@@ -1,0 +1,65 @@
+import ./helpers { json_of, sample_catalog }
+import ./schema { Source }
+import ./simulated { SimulatedSources }
+
+// Resolves a query with all that the given sources know, and returns it with what it still lacks.
+fn resolve_with(text: Str, sources: [Source]) -> (Text, List<Text>) {
+  selections = query.parse(text)
+  shop = SimulatedSources(sample_catalog())
+  var known = Known()
+  loop {
+    var wanted = List<Lookup>()
+    answer = resolve_object(selections, lookups.store_id, known, edit wanted)
+    ready = wanted.filter(lookup => sources.has(lookup.source))
+    if ready.is_empty() {
+      return (json_of(answer, selections), wanted.map(each => "{each.source.name} {each.id}"))
+    }
+
+    for lookup in ready { known[lookup] = shop.outcome(lookup) }
+  }
+}
+
+fn answer(text: Str) -> Text { resolve_with(text, Source.all).0 }
+
+test "an answer follows links, aliases and pages" {
+  expect answer(`{ product(id: "tent") { title: name category { id } accessories { name } } }`)
+    == `{"product":{"title":"Ridge tent","category":{"id":"shelter"},`
+      + `"accessories":[{"name":"Alloy pegs"},{"name":"Ground tarp"}]}}`
+  expect answer(`{ category(id: "shelter") { products(skip: 1, first: 1) { id } } }`)
+    == `{"category":{"products":[{"id":"pegs"}]}}`
+  expect answer(`{ categories(skip: 9) { id } }`) == `{"categories":[]}`
+}
+
+test "an unknown id and a field with no value are null" {
+  expect answer(`{ a: product(id: "shelter") { id } b: product(id: "pegs") { stars } }`)
+    == `{"a":null,"b":{"stars":null}}`
+}
+
+test "a failed optional field leaves its neighbors alone" {
+  expect answer(`{ product(id: "tent") { variants { sku stock } } }`)
+    == `{"product":{"variants":[{"sku":"tent-2","stock":14},`
+      + `{"sku":"tent-3","stock":{"$error":"inventory"}}]}}`
+  expect answer(`{ product(id: "stove") { variants(skip: 1) { sale_cents stock } } }`)
+    == `{"product":{"variants":[{"sale_cents":{"$error":"pricing"},"stock":6}]}}`
+}
+
+test "a failed required field spoils its object, whose other fields are no longer wanted" {
+  text = `{ product(id: "stove") { variants { stock price_cents } } }`
+  (shown, wanted) = resolve_with(text, [:catalog, :pricing])
+  expect shown
+    == `{"product":{"variants":[{"stock":{"$pending":true},"price_cents":4500},`
+      + `{"$error":"pricing"}]}}`
+  expect wanted == ["inventory stove-s"]
+}
+
+test "nothing is shown until every quick field is known" {
+  (shown, wanted) = resolve_with(`{ product(id: "pegs") { variants { price_cents } } }`, [:catalog])
+  expect shown == `{"$pending":true}`
+  expect wanted == ["pricing pegs-8"]
+}
+
+test "a source's answer of the wrong type is a failure" {
+  record = Map.of_pairs([(schema.Field.variant_stock, Datum.text("many"))])
+  stock = Selection { key: "stock", field: :variant_stock }
+  expect read_field(stock, :found(Frozen.of(record))) == :leaf(:failed(:inventory))
+}

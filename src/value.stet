@@ -1,0 +1,49 @@
+// An answer, or as much of one as is known so far.
+import json
+import ./query { Selection }
+import ./schema { Source }
+
+pub type Layout = object | list
+
+pub type Value =
+  | pending
+  | failed(Source)
+  | null
+  | text(Text)
+  | number(Int)
+  | group(Layout, List<Value>)  // An object has a value for each of its selections, in order.
+
+// Writes a value as JSON. `selections` gives the keys of the object, or of each one in the list.
+pub fn Value.write(self, selections: [Selection], edit out: json.Encoder) {
+  match self {
+    :pending => {
+      out.open_object()
+      out.add_name("$pending")
+      out.add_bool(true)
+      out.close_object()
+    }
+    :failed(source) => {
+      out.open_object()
+      out.add_name("$error")
+      out.add_text(source.name)
+      out.close_object()
+    }
+    :null => out.add_null()
+    :text(text) => out.add_text(text)
+    :number(number) => out.add_int(number)
+    :group(:list, items) => {
+      out.open_list()
+      for item in items { item.write(selections, edit out) }
+      out.close_list()
+    }
+    :group(:object, members) => {
+      out.open_object()
+      for at, member in members {
+        out.add_name(selections[at].key)
+        member.write(selections[at].children, edit out)
+      }
+
+      out.close_object()
+    }
+  }
+}
