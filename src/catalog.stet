@@ -50,6 +50,10 @@ pub type Records = Map<Lookup, Record>
 
 pub data Inconsistent { message: Text }
 
+pub Inconsistent is Shown {
+  fn text(self) -> Text { @message }
+}
+
 // Returns the records of all the sources. Fails if an id is repeated or refers to nothing.
 pub fn Catalog.records(self) -> Records fails Inconsistent {
   var records = Records()

@@ -2,9 +2,12 @@
 // race can be repeated.
 import json
 import server/scenarios { checkpoint, send_sigterm, write_bytes }
+import ./helpers { sample }
+
+const arguments: [Str] = ["--listen", "127.0.0.1:8090", "--catalog", "catalog.json"]
 
 fn with_server(scenario: fn()) {
-  scenarios.run(main, settings: ["--listen", "127.0.0.1:8090"], scenario)
+  scenarios.run(main, settings: arguments, files: [("catalog.json", sample)], scenario)
 }
 
 // Sends a line on the named connection, and returns what arrives before the next pause.
@@ -30,6 +33,39 @@ test "a client can ask what a query costs, and carry on after a mistake" with sc
         + "\n"
     expect send("a", `cost 2 { products { name } }`)
       == `{"id":"2","type":"cost","cost":22,"limit":10000}` + "\n"
+  })
+}
+
+test "waiting gives the whole answer, and looks each object up once" with scenarios {
+  with_server(() => {
+    text = `{ products(first: 3) { accessories { variants { stock } } } }`
+    expect send("a", "wait 1 {text}").lines() == [
+      `{"id":"1","type":"data","data":{"products":[`
+        + `{"accessories":[{"variants":[{"stock":240}]},{"variants":[{"stock":0}]}]},`
+        + `{"accessories":[]},{"accessories":[{"variants":[{"stock":240}]}]}]}}`,
+      `{"id":"1","type":"done","batches":{"catalog":[1,2],"recommendations":[3],"inventory":[2]}}`,
+    ]
+  })
+}
+
+test "a query may cost the limit, and no more" with scenarios {
+  with_server(() => {
+    large = `products(first: 97) { variants(first: 50) { sku } id }`  // with the root, 9,993
+    expect send("a", "wait 1 \{ {large} categories(first: 2) \{ id name } }").contains("done")
+    expect send(
+      "a",
+      "wait 2 \{ {large} categories(first: 1) \{ id name a: id b: id c: id d: id } }",
+    ) == `{"id":"2","type":"error","code":"too_costly","cost":10001,"limit":10000}` + "\n"
+  })
+}
+
+test "the server won't start on a catalog that contradicts itself" with scenarios {
+  broken = sample.replace(`["pegs"]`, `["rope"]`)
+  scenarios.run(main, autostart: false, files: [("catalog.json", broken)], () => {
+    since = checkpoint()
+    scenarios.start(arguments.map(word => copy word))
+    expect since.exit_codes() == [2]
+    expect since.was_logged("there's no product rope")
   })
 }
 

@@ -1,7 +1,9 @@
 // The lines that the server sends. Each is one JSON object.
 import json
 import scan
-import ./schema { Field, Kind, Shape }
+import ./query { Selection }
+import ./schema { Field }
+import ./value { Value }
 
 fn begin(id: Str, kind: Str) -> json.Writer { json.object().put("id", id).put("type", kind) }
 
@@ -21,6 +23,19 @@ fn with_cost(take reply: json.Writer, cost: i128, limit: Int) -> Text {
 }
 
 pub fn cost(id: Str, cost: i128, limit: Int) -> Text { with_cost(begin(id, "cost"), cost, limit) }
+
+pub fn too_costly(id: Str, cost: i128, limit: Int) -> Text {
+  with_cost(begin(id, "error").put("code", "too_costly"), cost, limit)
+}
+
+pub fn data(id: Str, answer: Value, selections: [Selection]) -> Text {
+  end(begin(id, "data").raw("data", answer.json(selections)))
+}
+
+// `batches` has the number of lookups in each call to each source.
+pub fn done(id: Str, batches: Map<Text, List<Int>>) -> Text {
+  end(begin(id, "done").put("batches", batches))
+}
 
 data FieldSummary is json.Json {
   type: Text,

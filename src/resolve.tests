@@ -1,4 +1,4 @@
-import ./helpers { json_of, sample_catalog }
+import ./helpers { sample_catalog }
 import ./schema { Source }
 import ./simulated { SimulatedSources }
 
@@ -12,7 +12,7 @@ fn resolve_with(text: Str, sources: [Source]) -> (Text, List<Text>) {
     answer = resolve_object(selections, lookups.store_id, known, edit wanted)
     ready = wanted.filter(lookup => sources.has(lookup.source))
     if ready.is_empty() {
-      return (json_of(answer, selections), wanted.map(each => "{each.source.name} {each.id}"))
+      return (answer.json(selections), wanted.map(each => "{each.source.name} {each.id}"))
     }
 
     for lookup in ready { known[lookup] = shop.outcome(lookup) }

@@ -1,10 +1,10 @@
 // Handles one connection: it reads each request, and sends the replies.
 import net
 import server/listener
+import ./answering
 import ./cost { Limit }
-import ./query
 import ./replies
-import ./request { Request, max_line_size }
+import ./request { max_line_size }
 
 pub const options: listener.Options = listener.Options {
   shutdown_timeout: 4s,
@@ -18,17 +18,7 @@ pub fn handle_connection(edit connection: listener.Connection, limit: Limit) {
 
     // A bad line closes the connection, since the client may be speaking some other protocol.
     asked = request.parse(line) else return connection.send(replies.goodbye("bad_request"))
-    connection.send(reply_to(asked, limit))
-  }
-}
-
-fn reply_to(asked: Request, limit: Limit) -> Text {
-  match asked.command {
-    :schema => replies.schema(asked.id)
-    :cost => {
-      selections = query.parse(asked.query) catch e { return replies.bad_query(asked.id, e) }
-      replies.cost(asked.id, cost.estimate(selections), limit)
-    }
+    answering.answer(asked, limit, reply => connection.send(reply))
   }
 }
 

@@ -13,8 +13,14 @@ pub type Value =
   | number(Int)
   | group(Layout, List<Value>)  // An object has a value for each of its selections, in order.
 
-// Writes a value as JSON. `selections` gives the keys of the object, or of each one in the list.
-pub fn Value.write(self, selections: [Selection], edit out: json.Encoder) {
+// `selections` gives the keys of the object, or of each one in the list.
+pub fn Value.json(self, selections: [Selection]) -> Text {
+  var out = json.Encoder.new()
+  @write(selections, edit out)
+  out.finish()
+}
+
+fn Value.write(self, selections: [Selection], edit out: json.Encoder) {
   match self {
     :pending => {
       out.open_object()

@@ -1,0 +1,78 @@
+// Carries out one request.
+import queue
+import tasks
+import ./batching
+import ./cost { Limit }
+import ./lookups { Batch, Lookup, Outcome }
+import ./progress { Progress }
+import ./query { Selection }
+import ./replies
+import ./request { Request }
+import ./schema { Source }
+
+// Passes the request's replies to `send`, in order.
+pub fn answer<E>(asked: Request, limit: Limit, send: fn(Text) fails E) {
+  if asked.command is :schema { return send(replies.schema(asked.id)) }
+  selections = query.parse(asked.query) catch e { return send(replies.bad_query(asked.id, e)) }
+  estimate = cost.estimate(selections)
+  if asked.command is :cost { return send(replies.cost(asked.id, estimate, limit)) }
+  if estimate > limit { return send(replies.too_costly(asked.id, estimate, limit)) }
+  run_query(asked, selections, send)
+}
+
+data Fetched { source: Source, outcomes: List<(Lookup, Outcome)> }
+
+// This task keeps the query's state, and others make its calls, so that the sources overlap. The
+// queues have room for a call to every source, which is the most that a query has at a time.
+fn run_query<E>(asked: Request, selections: [Selection], send: fn(Text) fails E) {
+  room = Source.all.size
+  queue.Queue<Batch>.new(room).with_handle(batches => {
+    queue.Queue<Fetched>.new(room).with_handle(
+      results => tasks.cancel_when(
+        () => drive(
+          asked,
+          selections,
+          batch => queue.put(batches, batch),
+          () => queue.pop(results),
+          send,
+        ),
+        () => tasks.each_index(room, _ => {
+          while queue.pop(batches) is :ok(batch) and queue.put(results, fetch(batch)) {}
+        }),
+      )
+    )
+  })
+}
+
+fn fetch(batch: Batch) -> Fetched {
+  outcomes = lookups.fetch(batch)
+  Fetched {
+    source: batch.source,
+    outcomes: List.filled_by(outcomes.size, at => (batch.lookups[at], outcomes[at])),
+  }
+}
+
+// If it's canceled, because the connection has ended, it returns without sending `done`.
+fn drive<E>(
+  asked: Request,
+  selections: [Selection],
+  start_call: fn(Batch) -> Bool,
+  next_result: fn() -> tasks.Next<Fetched>,
+  send: fn(Text) fails E,
+) {
+  var progress = Progress(selections), busy = Set<Source>(), sizes = Map<Text, List<Int>>()
+  while not progress.is_done() {
+    for batch in batching.next_batches(progress.wanted, busy) {
+      if not start_call(batch) { return }
+      busy.add(batch.source)
+      sizes.get_or_insert(batch.source.name, []).push(batch.lookups.size)
+    }
+
+    :ok(fetched) = next_result() else return
+    busy.swap_remove(fetched.source)
+    progress.learn(fetched.outcomes)
+  }
+
+  send(replies.data(asked.id, progress.answer, selections))
+  send(replies.done(asked.id, sizes))
+}
