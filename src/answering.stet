@@ -70,9 +70,12 @@ fn drive<E>(
 
     :ok(fetched) = next_result() else return
     busy.swap_remove(fetched.source)
-    progress.learn(fetched.outcomes)
+    patches = progress.learn(fetched.outcomes)
+    if asked.command is :query and not patches.is_empty() {
+      send(replies.patches(asked.id, patches, progress.answer, selections))
+    }
   }
 
-  send(replies.data(asked.id, progress.answer, selections))
+  if asked.command is :wait { send(replies.data(asked.id, progress.answer, selections)) }
   send(replies.done(asked.id, sizes))
 }

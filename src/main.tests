@@ -1,7 +1,7 @@
 // These tests run the real main on a simulated network and clock, so a wait takes no time and a
 // race can be repeated.
 import json
-import server/scenarios { checkpoint, send_sigterm, write_bytes }
+import server/scenarios { checkpoint, send_sigterm, write_bytes, write_bytes_until }
 import ./helpers { sample }
 
 const arguments: [Str] = ["--listen", "127.0.0.1:8090", "--catalog", "catalog.json"]
@@ -10,9 +10,26 @@ fn with_server(scenario: fn()) {
   scenarios.run(main, settings: arguments, files: [("catalog.json", sample)], scenario)
 }
 
-// Sends a line on the named connection, and returns what arrives before the next pause.
-fn send(connection: Str, line: Str) -> Text {
-  write_bytes(connection, "{line}\n", 1s).bytes().utf8_lossy()
+// A scene reads in steps of 100 ms, so a test of timing needs sources that are further apart.
+fn with_slow_server(scenario: fn()) {
+  var contents = helpers.sample_catalog()
+  for (source, delay_ms) in [("recommendations", 1000), ("inventory", 1000), ("reviews", 3000)] {
+    contents.sources[source] = catalog.Behavior { delay_ms }
+  }
+
+  scenarios.run(
+    main,
+    settings: arguments,
+    files: [("catalog.json", json.encode(contents).bytes)],
+    scenario,
+  )
+}
+
+// Sends a line on the named connection, and returns what arrives within a second.
+fn send(connection: Str, line: Str) -> Text { exchange(connection, "{line}\n", 1s) }
+
+fn exchange(connection: Str, text: Str, time: Duration) -> Text {
+  write_bytes_until(connection, text, time, _ => false).bytes().utf8_lossy()
 }
 
 test "the schema gives each field's type and source" with scenarios {
@@ -44,6 +61,28 @@ test "waiting gives the whole answer, and looks each object up once" with scenar
         + `{"accessories":[{"variants":[{"stock":240}]},{"variants":[{"stock":0}]}]},`
         + `{"accessories":[]},{"accessories":[{"variants":[{"stock":240}]}]}]}}`,
       `{"id":"1","type":"done","batches":{"catalog":[1,2],"recommendations":[3],"inventory":[2]}}`,
+    ]
+  })
+}
+
+test "the quick fields come first, and each slow one comes when its source answers" with scenarios {
+  with_slow_server(() => {
+    text = `{ product(id: "tarp") { name stars accessories { name variants { stock } } } }`
+    expect exchange("a", "query 1 {text}\n", 300ms).lines() == [
+      `{"id":"1","type":"data","data":{"product":{"name":"Ground tarp",`
+        + `"stars":{"$pending":true},"accessories":{"$pending":true}}}}`,
+    ]
+    expect exchange("a", "", 1s).lines() == [
+      `{"id":"1","type":"patch","path":["product","accessories"],`
+        + `"data":[{"name":"Alloy pegs","variants":[{"stock":{"$pending":true}}]}]}`,
+    ]
+    expect exchange("a", "", 1s).lines() == [
+      `{"id":"1","type":"patch","path":["product","accessories",0,"variants",0,"stock"],"data":240}`,
+    ]
+    expect exchange("a", "", 1s).lines() == [
+      `{"id":"1","type":"patch","path":["product","stars"],"data":4}`,
+      `{"id":"1","type":"done","batches":`
+        + `{"catalog":[1,1],"recommendations":[1],"reviews":[1],"inventory":[1]}}`,
     ]
   })
 }

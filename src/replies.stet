@@ -1,6 +1,7 @@
 // The lines that the server sends. Each is one JSON object.
 import json
 import scan
+import ./patch { Patch }
 import ./query { Selection }
 import ./schema { Field }
 import ./value { Value }
@@ -30,6 +31,21 @@ pub fn too_costly(id: Str, cost: i128, limit: Int) -> Text {
 
 pub fn data(id: Str, answer: Value, selections: [Selection]) -> Text {
   end(begin(id, "data").raw("data", answer.json(selections)))
+}
+
+// Returns a line for each patch. `answer` is the answer once they have been applied.
+pub fn patches(id: Str, patches: [Patch], answer: Value, selections: [Selection]) -> Text {
+  var lines = ""
+  for patch in patches {
+    if patch.path.is_empty() {
+      lines.add(data(id, patch.value, selections))
+    } else {
+      (path, value) = patch.json(answer, selections)
+      lines.add(end(begin(id, "patch").raw("path", path).raw("data", value)))
+    }
+  }
+
+  lines
 }
 
 // `batches` has the number of lookups in each call to each source.
