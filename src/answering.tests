@@ -1,0 +1,62 @@
+import json
+import random
+import ./helpers { sample_catalog }
+import ./lookups { Sources }
+import ./model
+import ./request { Command }
+import ./simulated { SimulatedSources }
+
+fn replies_to(command: Command, text: Str, limit: Limit = 100_000) -> Text {
+  var lines = ""
+  answer(Request { command, id: "q", query: text }, limit, line => lines.add(line))
+  lines
+}
+
+test "patches and waiting both give the model's answer, within the estimate" (seed: u64) {
+  var rng = random.new(seed)
+  shop = model.any_catalog(edit rng)
+  with Sources = SimulatedSources(shop) {
+    for _ in 0..5 {
+      picks = model.any_picks(edit rng, "store", 5)
+      text = model.query_text(picks)
+      expected = model.answer(shop, "store", "", picks)
+      expect model.assemble(replies_to(:query, text).lines()).json() == expected.json()
+
+      waited = replies_to(:wait, text)
+      expect waited.lines().size == 2
+      expect model.assemble(waited.lines()).json() == expected.json()
+      expect model.value_count(expected) <= json.parse(replies_to(:cost, text)).at("cost").int()
+    }
+  }
+}
+
+const everything =
+  `{ products { name stars variants { price_cents stock product { review_count } } `
+    + `accessories { stars variants { stock } accessories { variants { stock sale_cents } } } } }`
+
+test "nothing is looked up twice, and the first reply comes before any slow call"
+    with Sources = SimulatedSources(sample_catalog()) {
+  var calls_before_reply: Int? = none
+  answer(Request { command: :query, id: "q", query: everything }, 100_000, _ => {
+    if calls_before_reply is none { calls_before_reply = Sources.fetch.calls.size }
+  })
+
+  batches = Sources.fetch.calls.map(call => call.args.batch)
+  all = batches.flat_map(batch => batch.lookups)
+  expect Set.of(all).size == all.size
+  expect batches.map(batch => batch.source)[..4] == [:catalog, :catalog, :catalog, :pricing]
+  expect batches.size == 7 and calls_before_reply == 4
+}
+
+test "a query that's refused makes no lookups" with Sources = SimulatedSources(sample_catalog()) {
+  expect replies_to(each(Command.query, :wait), `{ products { name } }`, 21).contains("too_costly")
+  expect replies_to(:query, `{ products { name weight } }`).contains("bad_query")
+  expect replies_to(:cost, `{ products { name } }`).contains(`"cost":22`)
+  expect Sources.fetch never called
+}
+
+test "the patches fit together and end, whichever calls are lost or late"
+    with Sources = SimulatedSources(sample_catalog()) {
+  lines = simulate(() => replies_to(:query, everything))
+  expect model.assemble(lines.lines()).get("products") is not none
+}

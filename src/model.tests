@@ -1,0 +1,255 @@
+// A slow, plain account of what a query's answer is, and of what a client does with its replies. It
+// reads the catalog file's own records, and shares no code with the server.
+import json { Tree }
+import random { Rng }
+import ./catalog { Behavior, Catalog, Category, Product, Variant }
+
+pub data Pick { key: Text, label: Text, id: Text, first: Int, skip: Int, inner: List<Pick> }
+
+fn labels_of(kind: Str) -> List<Text> {
+  words = match kind {
+    "store" => "product products category categories"
+    "category" => "id name products"
+    "product" => "id name description category variants accessories stars review_count"
+    else => "sku name product price_cents sale_cents stock"
+  }
+
+  words.words().map(word => copy word)
+}
+
+table kind_in(label: Str) -> Str {
+  "product" or "products" or "accessories" => "product"
+  "category" or "categories"               => "category"
+  "variants"                               => "variant"
+  else                                     => ""
+}
+
+fn is_list(label: Str) -> Bool {
+  label is "products" | "accessories" | "categories" | "variants"
+}
+
+fn any_id(edit rng: Rng) -> Text { "{rng.below(5)}" }  // The kinds share ids, and "4" is no one's.
+
+pub fn any_picks(edit rng: Rng, kind: Str, levels: Int) -> List<Pick> {
+  labels = labels_of(kind).filter(label => levels > 1 or kind_in(label) == "")
+  var picks = List<Pick>()
+  for at in 0..=rng.below(3) {
+    label = labels[rng.below(labels.size)]
+    inner = if kind_in(label) == "" { [] } else { any_picks(edit rng, kind_in(label), levels - 1) }
+    id = if kind == "store" and not is_list(label) { any_id(edit rng) } else { "" }
+    picks.push(Pick {
+      key: "k{at}",
+      label,
+      id,
+      first: 1 + rng.below(3),
+      skip: rng.below(4) / 3,
+      inner,
+    })
+  }
+
+  picks
+}
+
+pub fn query_text(picks: [Pick]) -> Text {
+  var text = "\{ "
+  for pick in picks {
+    text.add("{pick.key}: {pick.label}")
+    if pick.id != "" { text.add("(id: \"{pick.id}\")") }
+    if is_list(pick.label) { text.add("(first: {pick.first}, skip: {pick.skip})") }
+    text.add(if pick.inner.is_empty() { " " } else { query_text(pick.inner) })
+  }
+
+  text + "} "
+}
+
+fn maybe(edit rng: Rng) -> Int? {
+  if rng.below(4) == 0 { none } else { 1 + rng.below(5) }
+}
+
+// Four products, whose sources have random delays and failures.
+pub fn any_catalog(edit rng: Rng) -> Catalog {
+  var shop = Catalog {
+    categories: List.filled_by(2, n => Category { id: "{n}", name: "c{n}" }),
+    products: [],
+  }
+
+  for n in 0..4 {
+    var product = Product {
+      id: "{n}",
+      name: "p{n}",
+      category: "{rng.below(2)}",
+      stars: maybe(edit rng),
+    }
+
+    product.review_count = n
+    product.description = maybe(edit rng).map(word => "\"d{word}\"\n")
+    for _ in 0..rng.below(4) { product.accessories.push("{rng.below(4)}") }
+    for v in 0..rng.below(4) {
+      (sale_cents, stock) = (maybe(edit rng), maybe(edit rng))
+      product.variants.push(Variant {
+        sku: "{v * 4 + n}",
+        name: "v{v}",
+        price_cents: v,
+        sale_cents,
+        stock,
+      })
+    }
+
+    shop.products.push(product)
+  }
+
+  for source in "catalog pricing recommendations inventory reviews".words() {
+    failing = Set.of(List.filled_by(rng.below(3), _ => "{rng.below(9)}"))
+    shop.sources[source] = Behavior {
+      delay_ms: rng.below(200),
+      is_down: rng.below(20) == 0,
+      failing,
+    }
+  }
+
+  shop
+}
+
+fn error_of(source: Str) -> Tree { json.from_members([("$error", json.from_text(source))]) }
+
+// Returns the answer for one object, as if every source replied at once.
+pub fn answer(shop: Catalog, kind: Str, id: Str, picks: [Pick]) -> Tree {
+  var members = List<(Str, Tree)>()
+  for pick in picks {
+    is_optional = kind == "store"
+      or pick.label is "description" | "accessories" | "stars" | "review_count" | "sale_cents"
+        | "stock"
+    member = field_of(shop, kind, if pick.id == "" { id } else { pick.id }, pick)
+    if member.get("$error") is not none and not is_optional { return member }
+    members.push((pick.key, member))
+  }
+
+  json.from_members(members)
+}
+
+table source_of(label: Str) -> Str {
+  "price_cents" or "sale_cents" => "pricing"
+  "accessories"                 => "recommendations"
+  "stock"                       => "inventory"
+  "stars" or "review_count"     => "reviews"
+  else                          => "catalog"
+}
+
+fn field_of(shop: Catalog, kind: Str, id: Str, pick: Pick) -> Tree {
+  source = source_of(pick.label)
+  if shop.sources[source].is_down or shop.sources[source].failing.has(id) {
+    return error_of(source)
+  }
+
+  stored = stored_value(shop, kind, id, pick.label)
+  if pick.inner.is_empty() or stored is :null { return stored }
+  follow = link_answers(shop, pick, if stored is :list(links) { links } else { [stored] })
+  if not is_list(pick.label) { return follow[0] }
+  :list(copy follow[min(pick.skip, follow.size)..min(pick.skip + pick.first, follow.size)])
+}
+
+fn link_answers(shop: Catalog, pick: Pick, links: [Tree]) -> List<Tree> {
+  links.map(
+    link => answer(shop, kind_in(pick.label), link.as_text() else panic("an id"), pick.inner)
+  )
+}
+
+fn tree_of<T: json.Json>(value: T) -> Tree { json.parse(json.encode(value)).tree() }
+
+// Returns a field as the catalog file has it, with ids in place of objects.
+fn stored_value(shop: Catalog, kind: Str, id: Str, label: Str) -> Tree {
+  if kind == "store" {
+    ids = if kind_in(label) == "product" {
+      shop.products.map(each => each.id)
+    } else {
+      shop.categories.map(each => each.id)
+    }
+
+    return if is_list(label) { tree_of(ids) } else if ids.has(id) { :text(id) } else { :null }
+  }
+
+  for category in shop.categories {
+    if kind != "category" or category.id != id { continue }
+    return match label {
+      "id" => :text(id)
+      "name" => :text(category.name)
+      else => tree_of(shop.products.filter(each => each.category == id).map(each => each.id))
+    }
+  }
+
+  for product in shop.products {
+    if kind == "product" and product.id == id { return product_value(product, label) }
+    for variant in product.variants {
+      if kind == "variant" and variant.sku == id { return variant_value(product, variant, label) }
+    }
+  }
+
+  panic("every link leads to an object")
+}
+
+fn product_value(product: Product, label: Str) -> Tree {
+  match label {
+    "id" => :text(product.id)
+    "name" => :text(product.name)
+    "description" => tree_of(product.description)
+    "category" => :text(product.category)
+    "variants" => tree_of(product.variants.map(variant => variant.sku))
+    "accessories" => tree_of(product.accessories)
+    "stars" => tree_of(product.stars)
+    else => tree_of(product.review_count)
+  }
+}
+
+fn variant_value(product: Product, variant: Variant, label: Str) -> Tree {
+  match label {
+    "sku" => :text(variant.sku)
+    "name" => :text(variant.name)
+    "product" => :text(product.id)
+    "price_cents" => tree_of(variant.price_cents)
+    "sale_cents" => tree_of(variant.sale_cents)
+    else => tree_of(variant.stock)
+  }
+}
+
+fn fill(edit place: Tree, path: [Tree], value: Tree) {
+  [step, ..] = path else {
+    expect place.json() == `{"$pending":true}`
+    place = value
+    return
+  }
+
+  if edit place is :list(items) {
+    return fill(edit items[step.as_int() else panic("not an index")], path[1..], value)
+  }
+
+  key = step.as_text() else panic("not a key")
+  expect place.edit_at([key], member => {
+    fill(edit member, path[1..], value)
+    true
+  }) == true
+}
+
+// Returns what a client builds from one query's replies. Each patch has to land on a pending field
+// that the client already has, and nothing may be pending at `done`.
+pub fn assemble(lines: [Str]) -> Tree {
+  replies = lines.map(line => json.parse(line).tree())
+  expect replies[0].at("type").text() == "data"
+  expect replies[replies.size - 1].at("type").text() == "done"
+
+  var page = replies[0].at("data").tree()
+  for patch in replies[1..replies.size - 1] {
+    fill(edit page, patch.list_at("path") else panic("not a patch"), patch.at("data").tree())
+  }
+
+  expect not page.json().contains("$pending")
+  page
+}
+
+pub fn value_count(tree: Tree) -> Int {
+  match tree {
+    :list(items) => 1 + items.sum(item => value_count(item))
+    :object(fields) if tree.get("$error") is none =>
+      1 + fields.values.sum(each => value_count(each))
+    else => 1
+  }
+}
