@@ -1,8 +1,10 @@
 // These tests run the real main on a simulated network and clock, so a wait takes no time and a
 // race can be repeated.
 import json
+import tasks
 import server/scenarios { checkpoint, send_sigterm, write_bytes, write_bytes_until }
 import ./helpers { sample }
+import ./model
 
 const arguments: [Str] = ["--listen", "127.0.0.1:8090", "--catalog", "catalog.json"]
 
@@ -31,6 +33,17 @@ fn send(connection: Str, line: Str) -> Text { exchange(connection, "{line}\n", 1
 fn exchange(connection: Str, text: Str, time: Duration) -> Text {
   write_bytes_until(connection, text, time, _ => false).bytes().utf8_lossy()
 }
+
+// Returns the id and the type of each reply, as in "1 data".
+fn outline(replies: Str) -> List<Text> {
+  replies.lines().map(line => {
+    reply = json.parse(line)
+    "{reply.at("id").opt_text() else "-"} {reply.at("type").text()}"
+  })
+}
+
+const quick_query = `{ product(id: "tent") { name } }`
+const slow_query = `{ product(id: "tent") { name stars } }`
 
 test "the schema gives each field's type and source" with scenarios {
   with_server(() => {
@@ -124,5 +137,68 @@ test "a shutdown doesn't wait for an idle client" with scenarios {
     send_sigterm()
     expect since.exit_codes() == [0]
     expect checkpoint().at - since.at < 1000
+  })
+}
+
+test "a slow query doesn't hold up the next one on its connection" with scenarios {
+  with_slow_server(() => {
+    expect outline(send("a", "query slow {slow_query}")) == ["slow data"]
+    expect outline(send("a", "query quick {quick_query}")) == ["quick data", "quick done"]
+    expect outline(exchange("a", "", 2s)) == ["slow patch", "slow done"]
+  })
+}
+
+test "requests with the same id take turns" with scenarios {
+  with_slow_server(() => {
+    replies = exchange("a", "query 1 {slow_query}\ncost 1 {quick_query}\n", 4s)
+    expect outline(replies) == ["1 data", "1 patch", "1 done", "1 cost"]
+  })
+}
+
+test "a connection runs eight requests at a time, and the rest wait" with scenarios {
+  with_slow_server(() => {
+    requests = List.filled_by(10, n => "query {n} {slow_query}\n").join("")
+    expect outline(exchange("a", requests, 1s)).sorted() == List.filled_by(8, n => "{n} data")
+    rest = outline(exchange("a", "", 6s))
+    expect rest.count(reply => reply.ends_with("done")) == 10
+  })
+}
+
+test "running queries finish before a bad line closes the connection" with scenarios {
+  with_slow_server(() => {
+    bad_line = each("eat pears", "x".repeat(20_000))
+    replies = exchange("a", "query 1 {slow_query}\n{bad_line}\n", 4s)
+    expect outline(replies) == ["1 data", "1 patch", "1 done", "- goodbye"]
+  })
+}
+
+test "a shutdown lets a running query finish" with scenarios {
+  with_slow_server(() => {
+    expect outline(send("a", "query 1 {slow_query}")) == ["1 data"]
+    since = checkpoint()
+    send_sigterm()
+    expect outline(exchange("a", "", 4s)) == ["1 patch", "1 done", "- goodbye"]
+    expect since.exit_codes() == [0]
+  })
+}
+
+// With `only: []` there are no faults, and just the order of the server's tasks changes.
+test "clients with several queries at once each get their own answers" with scenarios {
+  with_server(() => {
+    products = ["tent", "pegs", "tarp"]
+    requests = products.map(id => {
+      "query {id} \{ product(id: \"{id}\") \{ id stars accessories \{ variants \{ stock } } } }\n"
+    })
+
+    expected =
+      requests.map(line => model.assemble(exchange("a", line.replace("query", "wait"), 1s).lines()))
+    replies =
+      simulate(only: [], () => tasks.map_index(3, n => exchange("c{n}", requests.join(""), 5s)))
+    for lines in replies {
+      for at, id in products {
+        own = lines.lines().filter(line => line.starts_with("\{\"id\":\"{id}\""))
+        expect model.assemble(own) == expected[at]
+      }
+    }
   })
 }

@@ -13,6 +13,8 @@ fn end(take reply: json.Writer) -> Text { reply.finish() + "\n" }
 // The last line of a connection that the server closes.
 pub fn goodbye(code: Str) -> Text { end(json.object().put("type", "goodbye").put("code", code)) }
 
+pub fn error(id: Str, code: Str) -> Text { end(begin(id, "error").put("code", code)) }
+
 pub fn bad_query(id: Str, mistake: scan.ParseError) -> Text {
   reply = begin(id, "error").put("code", "bad_query")
   end(reply.put("message", mistake.message).put("column", mistake.column))

@@ -1,29 +1,93 @@
-// Handles one connection: it reads each request, and sends the replies.
+// Handles one connection. Its requests run side by side, so a slow query doesn't hold up the next.
 import net
-import server/listener
+import queue
+import tasks
+import server/listener { Connection, EndReason }
 import ./answering
 import ./cost { Limit }
+import ./outbox { Outbox }
 import ./replies
-import ./request { max_line_size }
+import ./request { Request, max_line_size }
 
 pub const options: listener.Options = listener.Options {
-  shutdown_timeout: 4s,
+  shutdown_timeout: 10s,
   files_per_connection: 0,
 }
 
-pub fn handle_connection(edit connection: listener.Connection, limit: Limit) {
-  loop {
-    connection.mark_idle()  // A shutdown doesn't wait for a connection that is between requests.
-    line = connection.read_line(max_line_size)
-
-    // A bad line closes the connection, since the client may be speaking some other protocol.
-    asked = request.parse(line) else return connection.send(replies.goodbye("bad_request"))
-    answering.answer(asked, limit, reply => connection.send(reply))
+pub fn handle_connection(edit connection: Connection, limit: Limit) {
+  with Outbox = outbox.new() {
+    queue.Queue<Request>.new(1).feed_workers(
+      max_tasks: tasks.unlimited,  // The outbox counts them.
+      start => read_requests(edit connection, start),
+      asked => serve(asked, limit),
+    ) catch queue.Unfinished(_) {
+      fail EndReason.aborted
+    }
   }
 }
 
+fn read_requests(edit connection: Connection, start: fn(take Request) -> Bool) {
+  loop {
+    line = next_line(edit connection) catch reason {
+      // A client that has stopped sending may still be reading.
+      if reason is not :aborted { finish_requests(edit connection) }
+      fail reason
+    }
+
+    // A bad line closes the connection, since the client may be speaking some other protocol.
+    asked = request.parse(line) else {
+      finish_requests(edit connection)
+      return connection.send(replies.goodbye("bad_request"))
+    }
+
+    relay_until(edit connection, () => Outbox.can_begin(asked.id))
+    Outbox.begin(asked.id)
+    if not start(asked) { fail EndReason.aborted }
+  }
+}
+
+// Sends replies as they come, until the client's next line has arrived.
+fn next_line(edit connection: Connection) -> List<u8> {
+  loop {
+    send_news(edit connection)
+
+    // A shutdown doesn't wait for a connection that's marked as idle.
+    if Outbox.is_idle() or listener.is_draining() { finish_requests(edit connection) }
+    line = connection.read_line_or(max_line_size, Outbox.changed(), () => Outbox.has_news())
+    return line else continue
+  }
+}
+
+fn finish_requests(edit connection: Connection) {
+  relay_until(edit connection, () => Outbox.is_idle())
+  connection.mark_idle()
+}
+
+// Sends replies as they come, and reads nothing, until the condition holds.
+fn relay_until(edit connection: Connection, condition: fn() -> Bool) {
+  while not condition() {
+    connection.flush()
+    _ = connection.wait_for(Outbox.changed(), forever, () => Outbox.has_news())
+    send_news(edit connection)
+  }
+}
+
+fn send_news(edit connection: Connection) {
+  text = Outbox.take_text()
+  if not text.is_empty() { connection.send(text) }
+}
+
+// If a request panics or runs out of memory, its client is told, and the others carry on.
+fn serve(asked: Request, limit: Limit) {
+  tasks.isolated(() => answering.answer(asked, limit, lines => outbox.post(lines))) catch _ {
+    outbox.post(replies.error(asked.id, "internal"))
+  }
+
+  Outbox.end(asked.id)
+}
+
 // The listener calls this whenever a connection ends, unless handle_connection returned normally.
-pub fn send_goodbye(socket: net.Conn, reason: listener.EndReason) {
+pub fn send_goodbye(socket: net.Conn, reason: EndReason) {
   code = match reason {
     :full => "full"
     :idle => "idle"
