@@ -9,10 +9,12 @@ import ./query { Selection }
 import ./replies
 import ./request { Request }
 import ./schema { Source }
+import ./stats { Stats }
 
 // Passes the request's replies to `send`, in order.
 pub fn answer<E>(asked: Request, limit: Limit, send: fn(Text) fails E) {
   if asked.command is :schema { return send(replies.schema(asked.id)) }
+  if asked.command is :stats { return send(replies.stats(asked.id, Stats.totals())) }
   selections = query.parse(asked.query) catch e { return send(replies.bad_query(asked.id, e)) }
   estimate = cost.estimate(selections)
   if asked.command is :cost { return send(replies.cost(asked.id, estimate, limit)) }

@@ -1,5 +1,6 @@
 // What the server asks the sources, and what they answer.
 import ./schema { Field, Kind, Source }
+import ./stats { Stats }
 
 // The store is the only object of its kind, so it needs no id.
 pub const store_id = ""
@@ -26,6 +27,7 @@ pub port Sources {
 pub fn fetch(batch: Batch) -> List<Outcome> {
   claim result.size == batch.lookups.size
 
+  Stats.count_call(batch.source, batch.lookups.size)
   match Sources.fetch(batch) {
     :answered(outcomes) if outcomes.size == batch.lookups.size => outcomes
     :answered(_) | :down | :timed_out | :canceled | :malformed | :cut_short(_) =>

@@ -5,6 +5,7 @@ import tasks
 import server/scenarios { checkpoint, send_sigterm, write_bytes, write_bytes_until }
 import ./helpers { sample }
 import ./model
+import ./stats
 
 const arguments: [Str] = ["--listen", "127.0.0.1:8090", "--catalog", "catalog.json"]
 
@@ -200,5 +201,39 @@ test "clients with several queries at once each get their own answers" with scen
         expect model.assemble(own) == expected[at]
       }
     }
+  })
+}
+
+// Returns the calls and lookups so far, as in "catalog 1/3", for each source that has had any.
+fn source_totals() -> List<Text> {
+  sources = json.parse(send("stats", "stats s")).at("sources").decode<Map<Text, stats.Totals>>()
+  sources.filter_map((name, totals) => {
+    if totals.calls > 0 { "{name} {totals.calls}/{totals.lookups}" } else { none }
+  })
+}
+
+test "the sources' totals cover all clients, and a refused query adds nothing" with scenarios {
+  with_server(() => {
+    too_costly = `{ products(first: 100) { variants(first: 100) { stock } } }`
+    expect outline(send("a", "query 1 {too_costly}")) == ["1 error"]
+    expect source_totals() == []
+
+    simulate(only: [], () => tasks.each_index(3, n => {
+      _ = exchange("c{n}", "query 1 \{ products \{ stars } }\n", 5s)
+    }))
+
+    expect source_totals() == ["catalog 3/3", "reviews 3/12"]
+  })
+}
+
+test "a query stops making lookups once its client is gone" with scenarios {
+  with_slow_server(() => {
+    text = `{ product(id: "tent") { accessories { accessories { variants { stock } } } } }`
+    expect outline(exchange("a", "query 1 {text}\n", 100ms)) == ["1 data"]
+    scenarios.close("a")
+    scenarios.wait(10s)
+
+    // A close looks like a half-close until a write fails, which here is the second patch's.
+    expect source_totals() == ["catalog 2/2", "recommendations 2/3"]
   })
 }

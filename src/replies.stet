@@ -4,6 +4,7 @@ import scan
 import ./patch { Patch }
 import ./query { Selection }
 import ./schema { Field }
+import ./stats { Totals }
 import ./value { Value }
 
 fn begin(id: Str, kind: Str) -> json.Writer { json.object().put("id", id).put("type", kind) }
@@ -53,6 +54,10 @@ pub fn patches(id: Str, patches: [Patch], answer: Value, selections: [Selection]
 // `batches` has the number of lookups in each call to each source.
 pub fn done(id: Str, batches: Map<Text, List<Int>>) -> Text {
   end(begin(id, "done").put("batches", batches))
+}
+
+pub fn stats(id: Str, sources: Map<Text, Totals>) -> Text {
+  end(begin(id, "stats").put("sources", sources))
 }
 
 data FieldSummary is json.Json {

@@ -7,6 +7,7 @@ const max_id_size = 64
 
 pub table Command | takes_query: Bool {
   schema          | false
+  stats           | false
   cost            | true
   query           | true
   wait            | true
