@@ -3,20 +3,32 @@ import json { Json }
 import ./lookups { Datum, Lookup, Record, store_id }
 import ./schema { Field, Kind, Source }
 
-// With the cost limit, this bounds the bytes in an answer.
-pub const max_text_size = 1000
+// A text may have this many bytes for each unit of its field's weight, so the cost limit bounds the
+// bytes in an answer too.
+const bytes_per_weight = 200
 
-type Words = Text where it.size <= max_text_size, "must be at most 1000 bytes"
-type Id = Text where 1 <= it.size <= 100, "must be 1 to 100 bytes"
+// JSON takes six bytes for most control characters, and at most doubles any other text.
+fn fits(text: Str, weight: u8) -> Bool {
+  text.size <= Int(weight) * bytes_per_weight
+    and text.bytes.all(byte => byte >= ' ' or byte is '\n' | '\r' | '\t')
+}
+
+type Id = Text where fits(it, 1), "must be at most 200 bytes, with no control characters"
+type Name = Text where fits(it, 1), "must be at most 200 bytes, with no control characters"
+
+type Description = Text
+  where fits(it, schema.description_weight),
+    "must be at most 2000 bytes, with no control characters"
+
 type Count = Int where it >= 0
 type Stars = Int where 1 <= it <= 5
 type Milliseconds = Int where 0 <= it <= 3_600_000
 
-pub data Category { id: Id, name: Words }
+pub data Category { id: Id, name: Name }
 
 pub data Variant {
   sku: Id,
-  name: Words,
+  name: Name,
   price_cents: Count,
   sale_cents: Count? = none,
   stock: Count? = none,
@@ -24,8 +36,8 @@ pub data Variant {
 
 pub data Product {
   id: Id,
-  name: Words,
-  description: Words? = none,
+  name: Name,
+  description: Description? = none,
   category: Id,
   accessories: List<Id> = [],
   stars: Stars? = none,

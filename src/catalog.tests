@@ -27,3 +27,12 @@ test "each field is kept by its own source, and a required one is never missing"
     }
   }
 }
+
+test "a text has to fit its field's weight" {
+  expect problem_after("Ridge tent", "x".repeat(200)) == "none"
+  expect problem_after("Ridge tent", each("x".repeat(201), `\u0001`)) == "products[0].name"
+
+  description = "Boils a litre in four minutes."
+  expect problem_after(description, `x\n`.repeat(1000)) == "none"
+  expect problem_after(description, "x".repeat(2001)) == "products[3].description"
+}

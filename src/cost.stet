@@ -1,5 +1,5 @@
 // A query's cost is the most values that its answer could hold, whatever is in the catalog. Each
-// object, list, text, number and null is one value.
+// object, list, text, number and null is one value, and a long text counts as several.
 import ./query { Selection }
 
 pub type Limit = Int where 1 <= it <= 100_000
@@ -10,7 +10,11 @@ pub spec fn field_cost(selection: Selection) -> Int {
   claim result >= 1
 
   one = 1 + selection.children.sum(child => field_cost(child))
-  if selection.field.shape is :many(_) { 1 + selection.first * one } else { one }
+  match selection.field.shape {
+    :text | :number => selection.field.weight()
+    :one(_) | :by_id(_) => one
+    :many(_) => 1 + selection.first * one
+  }
 }
 
 pub spec fn object_cost(selections: [Selection]) -> Int {
@@ -24,7 +28,11 @@ pub fn estimate(selections: [Selection]) -> i128 {
   var total: i128 = 1
   for selection in selections {
     one = estimate(selection.children)
-    total += if selection.field.shape is :many(_) { 1 + one * selection.first } else { one }
+    total += match selection.field.shape {
+      :text | :number => selection.field.weight()
+      :one(_) | :by_id(_) => one
+      :many(_) => 1 + one * selection.first
+    }
   }
 
   total

@@ -14,7 +14,7 @@ import ./talk
 data Options is cli.Cli {
   listen: net.Address,                        // where clients connect
   catalog: cli.File,                          // the products, and how the sources behave, in JSON
-  max_cost: cost.Limit = cost.default_limit,  // the most values that one answer may hold
+  max_cost: cost.Limit = cost.default_limit,  // the most that one query may cost
 }
 
 // The exit code is 2 for a bad option or catalog, and 1 for any other failure.

@@ -52,7 +52,7 @@ test "the schema gives each field's type and source" with scenarios {
     expect reply.at("id").text() == "s"
     expect reply.at("types").at("Product").at("accessories").json()
       == `{"type":"[Product]","arguments":["first","skip"],"optional":true,`
-        + `"source":"recommendations","quick":false}`
+        + `"source":"recommendations","quick":false,"weight":1}`
   })
 }
 

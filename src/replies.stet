@@ -66,6 +66,7 @@ data FieldSummary is json.Json {
   optional: Bool,
   source: Text,
   quick: Bool,
+  weight: Int,
 }
 
 fn summary(field: Field) -> FieldSummary {
@@ -83,6 +84,7 @@ fn summary(field: Field) -> FieldSummary {
     optional: field.is_optional,
     source: field.source.name,
     quick: field.source.is_quick,
+    weight: field.weight(),
   }
 }
 

@@ -51,6 +51,13 @@ pub table Field       | owner: Kind | label: Str     | shape: Shape      | sourc
 // A slow field arrives after its object was sent, when it's too late for a failure to spoil that.
 claim every field: Field { field.source.is_quick or field.is_optional }
 
+pub const description_weight = 10
+
+// What one value of this field adds to a query's cost.
+pub fn Field.weight(self) -> Int {
+  if self is :product_description { description_weight } else { 1 }
+}
+
 // The type of the objects in such a field, or none if it holds a plain value.
 pub fn Shape.kind(self) -> Kind? {
   match self {
