@@ -1,6 +1,7 @@
 // Carries out one request.
 import queue
 import tasks
+import server/slots
 import ./batching
 import ./cost { Limit }
 import ./lookups { Batch, Lookup, Outcome }
@@ -11,6 +12,10 @@ import ./request { Request }
 import ./schema { Source }
 import ./stats { Stats }
 
+// The total cost of the queries that may run at once, which bounds their memory. One address gets
+// only half, since a client that doesn't read its replies keeps its queries running.
+const max_running_cost = 500_000
+
 // Passes the request's replies to `send`, in order.
 pub fn answer<E>(asked: Request, limit: Limit, send: fn(Text) fails E) {
   if asked.command is :schema { return send(replies.schema(asked.id)) }
@@ -19,7 +24,16 @@ pub fn answer<E>(asked: Request, limit: Limit, send: fn(Text) fails E) {
   estimate = cost.estimate(selections)
   if asked.command is :cost { return send(replies.cost(asked.id, estimate, limit)) }
   if estimate > limit { return send(replies.too_costly(asked.id, estimate, limit)) }
-  run_query(asked, selections, send)
+
+  ran = slots.run_when_free_by_size(
+    "queries",
+    Size(estimate),
+    max_running_cost,
+    5s,
+    max_per_tenant: max_running_cost / 2,
+    () => run_query(asked, selections, send),
+  )
+  if ran is none { send(replies.error(asked.id, "busy")) }
 }
 
 data Fetched { source: Source, outcomes: List<(Lookup, Outcome)> }

@@ -237,3 +237,17 @@ test "a query stops making lookups once its client is gone" with scenarios {
     expect source_totals() == ["catalog 2/2", "recommendations 2/3"]
   })
 }
+
+test "large queries wait for room, and are refused after five seconds" with scenarios {
+  with_slow_server(() => {
+    large = `{ products(first: 97) { variants(first: 50) { sku } stars } }`  // 25 fit at a time.
+    requests = List.filled_by(8, n => "query {n} {large}\n").join("")
+    replies = tasks
+      .map_index(7, n => exchange("c{n}", requests, 8s))
+      .join("")
+      .lines()
+      .map(line => copy line)
+    expect replies.count(line => line.contains(`"type":"done"`)) == 50
+    expect replies.count(line => line.contains(`"code":"busy"`)) == 6
+  })
+}

@@ -12,6 +12,8 @@ import ./request { Request, max_line_size }
 pub const options: listener.Options = listener.Options {
   shutdown_timeout: 10s,
   files_per_connection: 0,
+  // Running queries have a budget of their own, in answering.stet.
+  memory_per_connection: 512 << 10,
 }
 
 pub fn handle_connection(edit connection: Connection, limit: Limit) {
