@@ -1,14 +1,85 @@
-// Tries the built server, for what a simulation can't show: real sockets, speed and memory.
+// Tries the built server, for what a simulation can't show: real sockets, and the largest sizes.
 import exec
 import io
+import json
 import net
 import settings
+import tasks
 import unix
 
-const sample: [u8] = embed "../sample/catalog.json"
+// 2,000 products. The first 100 have full pages of variants, and the longest descriptions.
+fn large_catalog() -> Text {
+  products = List.filled_by(2000, n => {
+    variants = List.filled_by(if n < 100 { 100 } else { 1 }, v => {
+      json.object()
+        .put("sku", "s{n}-{v}")
+        .put("name", "v")
+        .put("price_cents", 1)
+        .put("stock", v)
+        .finish()
+    })
+
+    json.object()
+      .put("id", "p{n}")
+      .put("name", "Product {n}")
+      .put("description", "\"".repeat(if n < 100 { 2000 } else { 1 }))
+      .put("category", "all")
+      .put("accessories", ["p{(n + 1) % 2000}"])
+      .raw_list("variants", variants)
+      .finish()
+  })
+
+  json.object()
+    .raw("categories", `[{"id":"all","name":"All"}]`)
+    .raw_list("products", products)
+    .finish()
+}
+
+// Sends the requests and closes the sending side, as `nc -N` does. Returns all the replies.
+fn ask(port: net.Port, requests: Str) -> Text {
+  client = net.connect("127.0.0.1", port)
+  client.add(requests.bytes)
+  Net.shutdown(client)
+  var replies = List<u8>()
+  while client.next() is some(bytes) { replies.extend(bytes) }
+  replies.utf8_lossy()
+}
+
+fn check_largest_queries(port: net.Port) {
+  replies = ask(port, `query 1 { products(first: 99) { variants(first: 49) { stock } } }` + "\n")
+  if replies.count(`"type":"patch"`) != 99 * 49 { panic("wrong number of patches") }
+  if not replies.contains(`{"catalog":[1,99],"inventory":[4851]}`) { panic("wrong batches") }
+
+  descriptions = List.filled_by(10, n => "d{n}: description").join(" ")
+  longest = ask(port, "wait 1 \{ products(first: 98) \{ {descriptions} } }\n")
+  if longest.count(`\"`) != 98 * 10 * 2000 { panic("wrong descriptions") }
+  if not ask(port, "wait 1 \{ products(first: 99) \{ {descriptions} } }\n").contains("too_costly") {
+    panic("a query over the limit ran")
+  }
+
+  nested = `query 1 { product(id: "p0") ` + `{ accessories(first: 1) `.repeat(10) + `{ id`
+  if not ask(port, nested + "}".repeat(12) + "\n").contains(`"data":[{"id":"p10"}]`) {
+    panic("the deepest query didn't reach its end")
+  }
+
+  aliases = List.filled_by(1700, n => "a{n}:id").join("  ")  // nearly the longest line
+  if ask(port, "query 1 \{ product(id: \"p7\") \{ {aliases} } }\n").count(`"p7"`) != 1700 {
+    panic("wrong aliases")
+  }
+}
+
+fn check_many_clients(port: net.Port) {
+  tasks.each_index(100, client => {
+    request = "\{ product(id: \"p{client}\") \{ name variants \{ stock } } }"
+    replies = ask(port, List.filled_by(20, n => "query {n} {request}\n").join(""))
+    if replies.count("\"Product {client}\"") != 20 or replies.count(`"type":"patch"`) != 200 {
+      panic("a client got the wrong replies")
+    }
+  })
+}
 
 fn main() {
-  io.save("catalog.json", sample)
+  io.save("catalog.json", large_catalog())
   program = Env.get("PROGRAM") else panic("PROGRAM isn't set")
   port = settings.port("PORT") else panic("PORT isn't set")
   command = exec.any_program(program, ["--listen", "127.0.0.1:{port}", "--catalog", "catalog.json"])
@@ -16,9 +87,8 @@ fn main() {
     else panic("the server didn't start")
   if Exec.stream(server, :output)?.next() is none { panic("the server didn't start") }
 
-  client = net.connect("127.0.0.1", port)
-  client.add("schema s\n".bytes)
-  if not (client.next() else []).starts_with(`{"id":"s","type":"schema"`) { panic("no schema") }
+  check_largest_queries(port)
+  check_many_clients(port)
 
   // On Windows, :term is a kill.
   stopped = exec.stop(server, :term, 10s)
