@@ -13,6 +13,18 @@ pub type Value =
   | number(Int)
   | group(Layout, List<Value>)  // An object has a value for each of its selections, in order.
 
+// Whether `after` is `before` with some of its pending places filled in, and no other change.
+pub spec fn grows_into(before: Value, after: Value) -> Bool {
+  match before {
+    :pending => true
+    :group(layout, earlier) => after is :group(new_layout, later)
+      and layout == new_layout
+      and earlier.size == later.size
+      and every at in 0..earlier.size { grows_into(earlier[at], later[at]) }
+    else => before == after
+  }
+}
+
 // `selections` gives the keys of the object, or of each one in the list.
 pub fn Value.json(self, selections: [Selection]) -> Text {
   var out = json.Encoder.new()
