@@ -52,6 +52,17 @@ pub fn between(before: Value, after: Value) -> List<Patch> {
   patches
 }
 
+pub proof fn applies_in_turn(answer: Value, first: [Patch], second: [Patch]) {
+  claim if applied(answer, first) is some(middle) {
+    applied(answer, first + second) == applied(middle, second)
+  }
+
+  if second.size > 0 {
+    applies_in_turn(answer, first, second[..second.size - 1])
+    prove (first + second)[..first.size + second.size - 1] == first + second[..second.size - 1]
+  }
+}
+
 // Patches to one part of a group apply to the group, once their paths begin with its position.
 proof fn applies_inside(before: Value, start: [Patch], all: [Patch], at: Int, inner: [Patch]) {
   require all.size == start.size + inner.size and all[..start.size] == start

@@ -1,18 +1,39 @@
 // One query on its way to an answer. Nothing here waits, so outcomes can come in any order.
 import ./lookups { Lookup, Outcome, store_id }
-import ./patch { Patch }
+import ./patch { Patch, applied }
 import ./query { Selection }
-import ./resolve { Known, resolve_object }
-import ./value { Value }
+import ./resolve { Known, agrees_with, object_value, resolve_object }
+import ./value { Value, is_whole }
 
 pub type Progress {
   pub readonly selections: List<Selection>,
   pub readonly known: Known,
   pub readonly answer: Value,
   pub readonly wanted: List<Lookup>,  // It has a lookup once for each field that needs it.
+  sent: ProofOnly<List<Patch>> = proof_only([]),  // all that `learn` has returned
+}
+  claim @answer == object_value(@selections, store_id, @known)
+  // A client that starts with nothing can apply every patch in turn, and then has this answer.
+  claim applied(:pending, @sent) == some(@answer)
+  claim if @wanted.is_empty() { is_whole(@answer) }
+
+// Two runs of a query may get their outcomes in different orders and batches. If the sources give
+// both the same outcomes, the patches of one add up to the answer of the other.
+pub proof fn patches_match_waiting(patched: Progress, waited: Progress, sources: Known) {
+  require patched.selections == waited.selections, patched.is_done(), waited.is_done()
+  require agrees_with(patched.known, sources), agrees_with(waited.known, sources)
+  claim applied(:pending, patched.sent) == some(waited.answer) and is_whole(waited.answer)
+
+  resolve.object_only_grows(patched.selections, store_id, patched.known, sources)
+  resolve.object_only_grows(waited.selections, store_id, waited.known, sources)
+  value.whole_is_final(patched.answer, object_value(patched.selections, store_id, sources))
+  value.whole_is_final(waited.answer, object_value(waited.selections, store_id, sources))
 }
 
 pub fn Progress.new(take selections: List<Selection>) -> Progress {
+  // The store's fields are quick, so there's nothing to show before the first lookup.
+  require selections.size > 0 and selections[0].field.owner is :store
+
   known = Known()
   var wanted = List<Lookup>()
   answer = resolve_object(selections, store_id, known, edit wanted)
@@ -25,13 +46,21 @@ pub fn Progress.is_done(self) -> Bool { @wanted.is_empty() }
 //
 // A lookup's first outcome stands, so an object looks the same wherever it is in the answer.
 pub fn Progress.learn(edit self, outcomes: [(Lookup, Outcome)]) -> List<Patch> {
+  claim @sent == old @sent + result
+  claim @selections == old @selections
+
   for (lookup, outcome) in outcomes {
+    invariant agrees_with(old @known, @known)
+
     if not @known.has(lookup) { @known[lookup] = outcome }
   }
 
   @wanted.clear()
   answer = resolve_object(@selections, store_id, @known, edit @wanted)
   patches = patch.between(@answer, answer)
+  proof resolve.object_only_grows(@selections, store_id, old @known, @known)
+  proof patch.applies_in_turn(:pending, @sent, patches)
   @answer = answer
+  @sent = proof_only(@sent + patches)
   patches
 }

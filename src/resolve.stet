@@ -1,9 +1,62 @@
 // Works out as much of an answer as the lookups so far allow, and which lookups come next.
+part proofs/resolve
+
 import ./lookups { Datum, Lookup, Outcome }
 import ./query { Selection }
-import ./value { Value }
+import ./value { Value, grows_into, is_whole }
 
 pub type Known = Map<Lookup, Outcome>
+
+// Whether `later` has all the lookups that `known` has, with the same outcomes.
+pub spec fn agrees_with(known: Known, later: Known) -> Bool {
+  every lookup: Lookup {
+    if known.get(lookup) is some(outcome) {
+      later.get(lookup) is some(same) and identical(outcome, same)
+    }
+  }
+}
+
+// The answer for one object, given these lookups. It's what resolve_object works out.
+pub spec fn object_value(selections: [Selection], id: Str, known: Known) -> Value {
+  require selections.size <= Size.max_items()
+
+  object_of(selections, selections.map(selection => field_value(selection, id, known)))
+}
+
+pub spec fn field_value(selection: Selection, owner_id: Str, known: Known) -> Value {
+  outcome = known.get(lookup_for(selection, owner_id)) else return :pending
+  match read_field(selection, outcome) {
+    :leaf(value) => value
+    :one(id) => object_value(selection.children, id, known)
+    :many(ids) => list_of(item_values(selection.children, ids, known))
+  }
+}
+
+pub spec fn item_values(selections: [Selection], ids: [Text], known: Known) -> [Value] {
+  require selections.size <= Size.max_items()
+  claim result.size == ids.size
+
+  last = ids.last() else return []
+  item_values(selections, ids[..ids.size - 1], known) + [object_value(selections, last, known)]
+}
+
+pub spec fn object_of(selections: [Selection], members: [Value]) -> Value {
+  require members.size == selections.size <= Size.max_items()
+
+  at = range_list(0, selections.size).find_where(at => is_obstacle(selections[at], members[at]))
+  if at is some(first) { members[first] } else { :group(:object, members) }
+}
+
+pub spec fn is_obstacle(selection: Selection, member: Value) -> Bool {
+  (member is :pending and selection.field.source.is_quick)
+    or (member is :failed(_) and not selection.field.is_optional)
+}
+
+pub spec fn list_of(items: [Value]) -> Value {
+  require items.size <= Size.max_items()
+
+  if any item in items { item is :pending } { :pending } else { :group(:list, items) }
+}
 
 // Returns the selected fields of an object, and adds the lookups that they lack to `wanted`. The
 // object is pending until all its quick fields are known, and fails if a required one does.
@@ -13,9 +66,26 @@ pub fn resolve_object(
   known: Known,
   edit wanted: List<Lookup>,
 ) -> Value {
+  claim result == object_value(selections, id, known)
+  claim wanted.size >= (old wanted).size
+  claim is_whole(result) or wanted.size > (old wanted).size
+
   start = wanted.size
   var members = List<Value>(), obstacle: Value? = none
-  for selection in selections {
+  for at, selection in selections {
+    invariant members == selections[..at].map(each => field_value(each, id, known))
+    invariant wanted.size >= start
+    invariant wanted.size > start or every member in members { is_whole(member) }
+    invariant if obstacle is some(value) {
+      any first in 0..at {
+        value == members[first]
+          and is_obstacle(selections[first], value)
+          and every n in 0..first { not is_obstacle(selections[n], members[n]) }
+      }
+    } else {
+      every n in 0..at { not is_obstacle(selections[n], members[n]) }
+    }
+
     member = resolve_field(selection, id, known, edit wanted)
     if obstacle is none and holds_back(selection, member) { obstacle = member }
     members.push(member)
@@ -41,6 +111,10 @@ fn resolve_field(
   known: Known,
   edit wanted: List<Lookup>,
 ) -> Value {
+  claim result == field_value(selection, owner_id, known)
+  claim wanted.size >= (old wanted).size
+  claim is_whole(result) or wanted.size > (old wanted).size
+
   lookup = lookup_for(selection, owner_id)
   outcome = known.get(lookup) else {
     wanted.push(lookup)
@@ -61,8 +135,16 @@ fn resolve_list(
   known: Known,
   edit wanted: List<Lookup>,
 ) -> Value {
+  claim result == list_of(item_values(selections, ids, known))
+  claim wanted.size >= (old wanted).size
+  claim is_whole(result) or wanted.size > (old wanted).size
+
   var items = List<Value>()
-  for id in ids {
+  for at, id in ids {
+    invariant items == item_values(selections, ids[..at], known)
+    invariant wanted.size >= (old wanted).size
+    invariant wanted.size > (old wanted).size or every item in items { is_whole(item) }
+
     items.push(resolve_object(selections, id, known, edit wanted))
   }
 

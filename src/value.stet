@@ -13,6 +13,14 @@ pub type Value =
   | number(Int)
   | group(Layout, List<Value>)  // An object has a value for each of its selections, in order.
 
+pub spec fn is_whole(value: Value) -> Bool {
+  match value {
+    :pending => false
+    :group(_, parts) => every part in parts { is_whole(part) }
+    else => true
+  }
+}
+
 // Whether `after` is `before` with some of its pending places filled in, and no other change.
 pub spec fn grows_into(before: Value, after: Value) -> Bool {
   match before {
@@ -22,6 +30,17 @@ pub spec fn grows_into(before: Value, after: Value) -> Bool {
       and earlier.size == later.size
       and every at in 0..earlier.size { grows_into(earlier[at], later[at]) }
     else => before == after
+  }
+}
+
+pub proof fn whole_is_final(before: Value, after: Value) {
+  require is_whole(before), grows_into(before, after)
+  claim before == after
+
+  if before is :group(_, earlier) and after is :group(_, later) {
+    prove every at in 0..earlier.size { earlier[at] == later[at] } by {
+      whole_is_final(earlier[at], later[at])
+    }
   }
 }
 
