@@ -18,6 +18,10 @@ const max_running_cost = 500_000
 
 // Passes the request's replies to `send`, in order.
 pub fn answer<E>(asked: Request, limit: Limit, send: fn(Text) fails E) {
+  // Lookups are only made for a query that fits the schema and the limit.
+  claim before run_query(_, admitted, _) { cost.object_cost(admitted) <= limit }
+  claim never uses lookups.Sources except [run_query, send]
+
   if asked.command is :schema { return send(replies.schema(asked.id)) }
   if asked.command is :stats { return send(replies.stats(asked.id, Stats.totals())) }
   selections = query.parse(asked.query) catch e { return send(replies.bad_query(asked.id, e)) }

@@ -4,11 +4,15 @@ import net
 import settings
 import tasks
 import server/listener
+import ./answering
 import ./catalog { Catalog }
 import ./cost
 import ./lookups { Sources }
 import ./simulated { SimulatedSources }
 import ./talk
+
+// Nothing reaches a source without passing the check of its cost.
+claim never uses Sources except [answering.answer]
 
 // Answers nested selections of a store's catalog, with quick fields first and slow ones as patches.
 data Options is cli.Cli {

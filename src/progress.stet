@@ -1,4 +1,5 @@
 // One query on its way to an answer. Nothing here waits, so outcomes can come in any order.
+import ./cost
 import ./lookups { Lookup, Outcome, store_id }
 import ./patch { Patch, applied }
 import ./query { Selection }
@@ -15,6 +16,7 @@ pub type Progress {
   claim @answer == object_value(@selections, store_id, @known)
   // A client that starts with nothing can apply every patch in turn, and then has this answer.
   claim applied(:pending, @sent) == some(@answer)
+  claim value.value_count(@answer) <= cost.object_cost(@selections)
   claim if @wanted.is_empty() { is_whole(@answer) }
 
 // Two runs of a query may get their outcomes in different orders and batches. If the sources give

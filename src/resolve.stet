@@ -1,9 +1,10 @@
 // Works out as much of an answer as the lookups so far allow, and which lookups come next.
 part proofs/resolve
 
+import ./cost { field_cost, object_cost }
 import ./lookups { Datum, Lookup, Outcome }
 import ./query { Selection }
-import ./value { Value, grows_into, is_whole }
+import ./value { Value, grows_into, is_whole, value_count }
 
 pub type Known = Map<Lookup, Outcome>
 
@@ -67,6 +68,7 @@ pub fn resolve_object(
   edit wanted: List<Lookup>,
 ) -> Value {
   claim result == object_value(selections, id, known)
+  claim value_count(result) <= object_cost(selections)
   claim wanted.size >= (old wanted).size
   claim is_whole(result) or wanted.size > (old wanted).size
 
@@ -74,6 +76,8 @@ pub fn resolve_object(
   var members = List<Value>(), obstacle: Value? = none
   for at, selection in selections {
     invariant members == selections[..at].map(each => field_value(each, id, known))
+    invariant members.sum(each => value_count(each))
+      <= selections[..at].sum(each => field_cost(each))
     invariant wanted.size >= start
     invariant wanted.size > start or every member in members { is_whole(member) }
     invariant if obstacle is some(value) {
@@ -112,6 +116,7 @@ fn resolve_field(
   edit wanted: List<Lookup>,
 ) -> Value {
   claim result == field_value(selection, owner_id, known)
+  claim value_count(result) <= field_cost(selection)
   claim wanted.size >= (old wanted).size
   claim is_whole(result) or wanted.size > (old wanted).size
 
@@ -136,12 +141,14 @@ fn resolve_list(
   edit wanted: List<Lookup>,
 ) -> Value {
   claim result == list_of(item_values(selections, ids, known))
+  claim value_count(result) <= 1 + ids.size * object_cost(selections)
   claim wanted.size >= (old wanted).size
   claim is_whole(result) or wanted.size > (old wanted).size
 
   var items = List<Value>()
   for at, id in ids {
     invariant items == item_values(selections, ids[..at], known)
+    invariant items.sum(each => value_count(each)) <= at * object_cost(selections)
     invariant wanted.size >= (old wanted).size
     invariant wanted.size > (old wanted).size or every item in items { is_whole(item) }
 

@@ -13,6 +13,12 @@ pub type Value =
   | number(Int)
   | group(Layout, List<Value>)  // An object has a value for each of its selections, in order.
 
+pub spec fn value_count(value: Value) -> Int {
+  claim result >= 1
+
+  if value is :group(_, parts) { 1 + parts.sum(part => value_count(part)) } else { 1 }
+}
+
 pub spec fn is_whole(value: Value) -> Bool {
   match value {
     :pending => false
