@@ -18,6 +18,8 @@ pub type Progress {
   claim applied(:pending, @sent) == some(@answer)
   claim value.value_count(@answer) <= cost.object_cost(@selections)
   claim if @wanted.is_empty() { is_whole(@answer) }
+  // The first reply is only ever held back by a quick lookup.
+  claim if @answer is :pending { resolve.has_quick(@wanted) }
 
 // Two runs of a query may get their outcomes in different orders and batches. If the sources give
 // both the same outcomes, the patches of one add up to the answer of the other.

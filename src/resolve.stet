@@ -59,6 +59,41 @@ pub spec fn list_of(items: [Value]) -> Value {
   if any item in items { item is :pending } { :pending } else { :group(:list, items) }
 }
 
+// Once its quick fields are in, an object is shown unless a required field has failed. Each field
+// then has its own value, whatever has become of the optional ones beside it.
+pub proof fn optional_failures_stay_in_place(selections: [Selection], id: Str, known: Known) {
+  require selections.size <= Size.max_items()
+  require every selection in selections {
+    match field_value(selection, id, known) {
+      :pending => not selection.field.source.is_quick
+      :failed(_) => selection.field.is_optional
+      else => true
+    }
+  }
+
+  claim object_value(selections, id, known) is :group(:object, members)
+    and members.size == selections.size
+    and every at in 0..members.size { members[at] == field_value(selections[at], id, known) }
+}
+
+// However the slow sources fail, at any depth, they never cost the client an object.
+pub proof fn slow_sources_spoil_no_object(selections: [Selection], id: Str, known: Known) {
+  require selections.size <= Size.max_items()
+  claim if object_value(selections, id, known) is :failed(source) { source.is_quick }
+
+  prove every selection in selections {
+    if not selection.field.is_optional and field_value(selection, id, known) is :failed(source) {
+      source.is_quick
+    }
+  } by {
+    required_fields_fail_quickly(selection, id, known)
+  }
+}
+
+pub spec fn has_quick(wanted: [Lookup]) -> Bool {
+  any lookup in wanted { lookup.source.is_quick }
+}
+
 // Returns the selected fields of an object, and adds the lookups that they lack to `wanted`. The
 // object is pending until all its quick fields are known, and fails if a required one does.
 pub fn resolve_object(
@@ -69,8 +104,9 @@ pub fn resolve_object(
 ) -> Value {
   claim result == object_value(selections, id, known)
   claim value_count(result) <= object_cost(selections)
-  claim wanted.size >= (old wanted).size
+  claim (old wanted).is_prefix_of(wanted)
   claim is_whole(result) or wanted.size > (old wanted).size
+  claim if result is :pending { has_quick(wanted) }
 
   start = wanted.size
   var members = List<Value>(), obstacle: Value? = none
@@ -78,8 +114,9 @@ pub fn resolve_object(
     invariant members == selections[..at].map(each => field_value(each, id, known))
     invariant members.sum(each => value_count(each))
       <= selections[..at].sum(each => field_cost(each))
-    invariant wanted.size >= start
+    invariant (old wanted).is_prefix_of(wanted)
     invariant wanted.size > start or every member in members { is_whole(member) }
+    invariant if obstacle is some(:pending) { has_quick(wanted) }
     invariant if obstacle is some(value) {
       any first in 0..at {
         value == members[first]
@@ -117,8 +154,9 @@ fn resolve_field(
 ) -> Value {
   claim result == field_value(selection, owner_id, known)
   claim value_count(result) <= field_cost(selection)
-  claim wanted.size >= (old wanted).size
+  claim (old wanted).is_prefix_of(wanted)
   claim is_whole(result) or wanted.size > (old wanted).size
+  claim if result is :pending and selection.field.source.is_quick { has_quick(wanted) }
 
   lookup = lookup_for(selection, owner_id)
   outcome = known.get(lookup) else {
@@ -142,14 +180,16 @@ fn resolve_list(
 ) -> Value {
   claim result == list_of(item_values(selections, ids, known))
   claim value_count(result) <= 1 + ids.size * object_cost(selections)
-  claim wanted.size >= (old wanted).size
+  claim (old wanted).is_prefix_of(wanted)
   claim is_whole(result) or wanted.size > (old wanted).size
+  claim if result is :pending { has_quick(wanted) }
 
   var items = List<Value>()
   for at, id in ids {
     invariant items == item_values(selections, ids[..at], known)
+    invariant has_quick(wanted) or every item in items { item is not :pending }
     invariant items.sum(each => value_count(each)) <= at * object_cost(selections)
-    invariant wanted.size >= (old wanted).size
+    invariant (old wanted).is_prefix_of(wanted)
     invariant wanted.size > (old wanted).size or every item in items { is_whole(item) }
 
     items.push(resolve_object(selections, id, known, edit wanted))

@@ -58,3 +58,15 @@ proof fn items_only_grow(selections: [Selection], ids: [Text], known: Known, lat
   items_only_grow(selections, ids[..ids.size - 1], known, later)
   object_only_grows(selections, last, known, later)
 }
+
+proof fn required_fields_fail_quickly(selection: Selection, owner_id: Str, known: Known) {
+  claim if not selection.field.is_optional
+      and field_value(selection, owner_id, known) is :failed(source) {
+    source.is_quick
+  }
+
+  outcome = known.get(lookup_for(selection, owner_id)) else return
+  if read_field(selection, outcome) is :one(id) {
+    slow_sources_spoil_no_object(selection.children, id, known)
+  }
+}
