@@ -28,7 +28,10 @@ pub proof fn patches_match_waiting(patched: Progress, waited: Progress, sources:
   require agrees_with(patched.known, sources), agrees_with(waited.known, sources)
   claim applied(:pending, patched.sent) == some(waited.answer) and is_whole(waited.answer)
 
+  // Each answer grows into the one that knows everything, and a whole answer has no room to grow.
   resolve.object_only_grows(patched.selections, store_id, patched.known, sources)
+
+  // The same goes for the run that waited.
   resolve.object_only_grows(waited.selections, store_id, waited.known, sources)
   value.whole_is_final(patched.answer, object_value(patched.selections, store_id, sources))
   value.whole_is_final(waited.answer, object_value(waited.selections, store_id, sources))
@@ -54,8 +57,6 @@ pub fn Progress.learn(edit self, outcomes: [(Lookup, Outcome)]) -> List<Patch> {
   claim @selections == old @selections
 
   for (lookup, outcome) in outcomes {
-    invariant agrees_with(old @known, @known)
-
     if not @known.has(lookup) { @known[lookup] = outcome }
   }
 

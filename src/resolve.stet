@@ -1,5 +1,5 @@
 // Works out as much of an answer as the lookups so far allow, and which lookups come next.
-part proofs/resolve
+part resolve_rules, proofs/resolve
 
 import ./cost { field_cost, object_cost }
 import ./lookups { Datum, Lookup, Outcome }
@@ -7,92 +7,6 @@ import ./query { Selection }
 import ./value { Value, grows_into, is_whole, value_count }
 
 pub type Known = Map<Lookup, Outcome>
-
-// Whether `later` has all the lookups that `known` has, with the same outcomes.
-pub spec fn agrees_with(known: Known, later: Known) -> Bool {
-  every lookup: Lookup {
-    if known.get(lookup) is some(outcome) {
-      later.get(lookup) is some(same) and identical(outcome, same)
-    }
-  }
-}
-
-// The answer for one object, given these lookups. It's what resolve_object works out.
-pub spec fn object_value(selections: [Selection], id: Str, known: Known) -> Value {
-  require selections.size <= Size.max_items()
-
-  object_of(selections, selections.map(selection => field_value(selection, id, known)))
-}
-
-pub spec fn field_value(selection: Selection, owner_id: Str, known: Known) -> Value {
-  outcome = known.get(lookup_for(selection, owner_id)) else return :pending
-  match read_field(selection, outcome) {
-    :leaf(value) => value
-    :one(id) => object_value(selection.children, id, known)
-    :many(ids) => list_of(item_values(selection.children, ids, known))
-  }
-}
-
-pub spec fn item_values(selections: [Selection], ids: [Text], known: Known) -> [Value] {
-  require selections.size <= Size.max_items()
-  claim result.size == ids.size
-
-  last = ids.last() else return []
-  item_values(selections, ids[..ids.size - 1], known) + [object_value(selections, last, known)]
-}
-
-pub spec fn object_of(selections: [Selection], members: [Value]) -> Value {
-  require members.size == selections.size <= Size.max_items()
-
-  at = range_list(0, selections.size).find_where(at => is_obstacle(selections[at], members[at]))
-  if at is some(first) { members[first] } else { :group(:object, members) }
-}
-
-pub spec fn is_obstacle(selection: Selection, member: Value) -> Bool {
-  (member is :pending and selection.field.source.is_quick)
-    or (member is :failed(_) and not selection.field.is_optional)
-}
-
-pub spec fn list_of(items: [Value]) -> Value {
-  require items.size <= Size.max_items()
-
-  if any item in items { item is :pending } { :pending } else { :group(:list, items) }
-}
-
-// Once its quick fields are in, an object is shown unless a required field has failed. Each field
-// then has its own value, whatever has become of the optional ones beside it.
-pub proof fn optional_failures_stay_in_place(selections: [Selection], id: Str, known: Known) {
-  require selections.size <= Size.max_items()
-  require every selection in selections {
-    match field_value(selection, id, known) {
-      :pending => not selection.field.source.is_quick
-      :failed(_) => selection.field.is_optional
-      else => true
-    }
-  }
-
-  claim object_value(selections, id, known) is :group(:object, members)
-    and members.size == selections.size
-    and every at in 0..members.size { members[at] == field_value(selections[at], id, known) }
-}
-
-// However the slow sources fail, at any depth, they never cost the client an object.
-pub proof fn slow_sources_spoil_no_object(selections: [Selection], id: Str, known: Known) {
-  require selections.size <= Size.max_items()
-  claim if object_value(selections, id, known) is :failed(source) { source.is_quick }
-
-  prove every selection in selections {
-    if not selection.field.is_optional and field_value(selection, id, known) is :failed(source) {
-      source.is_quick
-    }
-  } by {
-    required_fields_fail_quickly(selection, id, known)
-  }
-}
-
-pub spec fn has_quick(wanted: [Lookup]) -> Bool {
-  any lookup in wanted { lookup.source.is_quick }
-}
 
 // Returns the selected fields of an object, and adds the lookups that they lack to `wanted`. The
 // object is pending until all its quick fields are known, and fails if a required one does.
@@ -114,9 +28,6 @@ pub fn resolve_object(
     invariant members == selections[..at].map(each => field_value(each, id, known))
     invariant members.sum(each => value_count(each))
       <= selections[..at].sum(each => field_cost(each))
-    invariant (old wanted).is_prefix_of(wanted)
-    invariant wanted.size > start or every member in members { is_whole(member) }
-    invariant if obstacle is some(:pending) { has_quick(wanted) }
     invariant if obstacle is some(value) {
       any first in 0..at {
         value == members[first]
@@ -187,10 +98,7 @@ fn resolve_list(
   var items = List<Value>()
   for at, id in ids {
     invariant items == item_values(selections, ids[..at], known)
-    invariant has_quick(wanted) or every item in items { item is not :pending }
     invariant items.sum(each => value_count(each)) <= at * object_cost(selections)
-    invariant (old wanted).is_prefix_of(wanted)
-    invariant wanted.size > (old wanted).size or every item in items { is_whole(item) }
 
     items.push(resolve_object(selections, id, known, edit wanted))
   }

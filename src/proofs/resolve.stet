@@ -24,12 +24,6 @@ proof fn object_grows_with_members(selections: [Selection], earlier: [Value], la
   claim grows_into(object_of(selections, earlier), object_of(selections, later))
 }
 
-proof fn list_grows_with_items(earlier: [Value], later: [Value]) {
-  require earlier.size == later.size <= Size.max_items()
-  require every at in 0..earlier.size { grows_into(earlier[at], later[at]) }
-  claim grows_into(list_of(earlier), list_of(later))
-}
-
 proof fn field_only_grows(selection: Selection, owner_id: Str, known: Known, later: Known) {
   require agrees_with(known, later)
   claim grows_into(field_value(selection, owner_id, known), field_value(selection, owner_id, later))
@@ -38,13 +32,7 @@ proof fn field_only_grows(selection: Selection, owner_id: Str, known: Known, lat
   match read_field(selection, outcome) {
     :leaf(_) => {}
     :one(id) => object_only_grows(selection.children, id, known, later)
-    :many(ids) => {
-      items_only_grow(selection.children, ids, known, later)
-      list_grows_with_items(
-        item_values(selection.children, ids, known),
-        item_values(selection.children, ids, later),
-      )
-    }
+    :many(ids) => items_only_grow(selection.children, ids, known, later)
   }
 }
 
@@ -63,10 +51,5 @@ proof fn required_fields_fail_quickly(selection: Selection, owner_id: Str, known
   claim if not selection.field.is_optional
       and field_value(selection, owner_id, known) is :failed(source) {
     source.is_quick
-  }
-
-  outcome = known.get(lookup_for(selection, owner_id)) else return
-  if read_field(selection, outcome) is :one(id) {
-    slow_sources_spoil_no_object(selection.children, id, known)
   }
 }

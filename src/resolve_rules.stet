@@ -1,0 +1,88 @@
+// What an answer is, in terms that claims can use, and what a failure may spoil.
+part of resolve
+
+// Whether `later` has all the lookups that `known` has, with the same outcomes.
+pub spec fn agrees_with(known: Known, later: Known) -> Bool {
+  every lookup: Lookup {
+    if known.get(lookup) is some(outcome) {
+      later.get(lookup) is some(same) and identical(outcome, same)
+    }
+  }
+}
+
+// The answer for one object, given these lookups. It's what resolve_object works out.
+pub spec fn object_value(selections: [Selection], id: Str, known: Known) -> Value {
+  require selections.size <= Size.max_items()
+
+  object_of(selections, selections.map(selection => field_value(selection, id, known)))
+}
+
+pub spec fn field_value(selection: Selection, owner_id: Str, known: Known) -> Value {
+  outcome = known.get(lookup_for(selection, owner_id)) else return :pending
+  match read_field(selection, outcome) {
+    :leaf(value) => value
+    :one(id) => object_value(selection.children, id, known)
+    :many(ids) => list_of(item_values(selection.children, ids, known))
+  }
+}
+
+pub spec fn item_values(selections: [Selection], ids: [Text], known: Known) -> [Value] {
+  require selections.size <= Size.max_items()
+  claim result.size == ids.size
+
+  last = ids.last() else return []
+  item_values(selections, ids[..ids.size - 1], known) + [object_value(selections, last, known)]
+}
+
+pub spec fn object_of(selections: [Selection], members: [Value]) -> Value {
+  require members.size == selections.size <= Size.max_items()
+
+  at = range_list(0, selections.size).find_where(at => is_obstacle(selections[at], members[at]))
+  if at is some(first) { members[first] } else { :group(:object, members) }
+}
+
+pub spec fn is_obstacle(selection: Selection, member: Value) -> Bool {
+  (member is :pending and selection.field.source.is_quick)
+    or (member is :failed(_) and not selection.field.is_optional)
+}
+
+pub spec fn list_of(items: [Value]) -> Value {
+  require items.size <= Size.max_items()
+
+  if any item in items { item is :pending } { :pending } else { :group(:list, items) }
+}
+
+// Once its quick fields are in, an object is shown unless a required field has failed. Each field
+// then has its own value, whatever has become of the optional ones beside it.
+pub proof fn optional_failures_stay_in_place(selections: [Selection], id: Str, known: Known) {
+  require selections.size <= Size.max_items()
+  require every selection in selections {
+    match field_value(selection, id, known) {
+      :pending => not selection.field.source.is_quick
+      :failed(_) => selection.field.is_optional
+      else => true
+    }
+  }
+
+  claim object_value(selections, id, known) is :group(:object, members)
+    and members.size == selections.size
+    and every at in 0..members.size { members[at] == field_value(selections[at], id, known) }
+}
+
+// However the slow sources fail, at any depth, they never cost the client an object.
+pub proof fn slow_sources_spoil_no_object(selections: [Selection], id: Str, known: Known) {
+  require selections.size <= Size.max_items()
+  claim if object_value(selections, id, known) is :failed(source) { source.is_quick }
+
+  prove every selection in selections {
+    if not selection.field.is_optional and field_value(selection, id, known) is :failed(source) {
+      source.is_quick
+    }
+  } by {
+    required_fields_fail_quickly(selection, id, known)
+  }
+}
+
+pub spec fn has_quick(wanted: [Lookup]) -> Bool {
+  any lookup in wanted { lookup.source.is_quick }
+}
