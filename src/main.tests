@@ -251,3 +251,35 @@ test "large queries wait for room, and are refused after five seconds" with scen
     expect replies.count(line => line.contains(`"code":"busy"`)) == 6
   })
 }
+
+test "the operator can set the cost limit" with scenarios {
+  limited = arguments + ["--max-cost", "3"]
+  scenarios.run(main, settings: limited, files: [("catalog.json", sample)], () => {
+    expect outline(send("a", "query 1 {quick_query}")) == ["1 data", "1 done"]
+    expect send("a", "query 2 {slow_query}").contains(`"code":"too_costly","cost":4,"limit":3`)
+  })
+}
+
+test "a client that's slow to read loses nothing, and doesn't hold up another" with scenarios {
+  with_server(() => {
+    aliases = List.filled_by(900, n => "a{n}: description").join(" ")  // about 50 KB in reply
+    large = "\{ product(id: \"tent\") \{ stars {aliases} } }"
+    start = exchange("a", List.filled_by(4, n => "query {n} {large}\n").join(""), 0s)
+    scenarios.wait(20s)
+    expect outline(send("b", "query 1 {quick_query}")) == ["1 data", "1 done"]
+
+    replies = outline(start + exchange("a", "", 2s))
+    for n in 0..4 {
+      expect replies.filter(reply => reply.starts_with("{n}"))
+        == ["{n} data", "{n} patch", "{n} done"]
+    }
+  })
+}
+
+test "a silent client is told goodbye after a minute" with scenarios {
+  with_server(() => {
+    _ = send("a", "query 1 {slow_query}")
+    scenarios.wait(61s)
+    expect exchange("a", "", 1s) == `{"type":"goodbye","code":"idle"}` + "\n"
+  })
+}
