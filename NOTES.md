@@ -11,4 +11,17 @@
 3. A failed optional field spoils nothing around it.
 4. A query over the cost limit makes no lookups.
 5. No answer is larger than its estimate.
-6. My quick fields never wait for a slow source.
+6. Once my query has begun, its first reply never waits for a slow source.
+
+## Other rules
+- A source is quick or slow by the schema, whatever delay the catalog file gives it.
+- A call to a source fails after 5 s, and isn't tried again. A source's answer of the wrong type, or without a required field, is a failure too.
+- If several required fields of an object fail, the error names the source of the first one in the selection.
+- Within a query, each source is asked about an object only once, so its fields agree wherever it appears. Nothing is kept between queries.
+- A query has one call at a time to each source, and its slow calls wait until its quick lookups are done.
+- An unknown id gives `null`, and a `skip` past the end gives an empty list.
+- Two fields of one object can't have the same name in the answer, even if they're the same field.
+- A connection runs 8 requests at a time. A ninth, or one whose id is still in use, waits, and so do the lines after it.
+- Running queries may cost 500,000 in all, and 250,000 for one address. A query that finds no room within 5 s gets `busy`.
+- A connection is closed after a minute without input. Then, or after a bad line or a half-close, its running requests finish first. A shutdown gives them about 10 s.
+- The server exits with 2 if the catalog repeats an id, refers to something that isn't there, or has a control character other than a tab or a line break in a text.

@@ -1,3 +1,70 @@
 # Catalog Fields on Demand
 
-A catalog server that answers nested field selections over TCP. SPEC.md describes it.
+A catalog server for page builders. They send nested selections over one TCP connection. The server checks each against its schema, refuses it if it could grow too large, and groups its lookups into calls to simulated sources. The first reply has the quick fields, and patches fill in the slow ones.
+
+    stet build
+    tmp/main --listen 127.0.0.1:9000 --catalog sample/catalog.json
+
+Then send it this line, with `nc 127.0.0.1 9000` for instance:
+
+    query 1 { product(id: "tent") { name variants { sku stock } accessories { name } } }
+
+The replies come after about 5, 45 and 125 ms. The sample's inventory is set to fail for `tent-3`.
+
+    {"id":"1","type":"data","data":{"product":{"name":"Ridge tent","variants":[{"sku":"tent-2","stock":{"$pending":true}},{"sku":"tent-3","stock":{"$pending":true}}],"accessories":{"$pending":true}}}}
+    {"id":"1","type":"patch","path":["product","accessories"],"data":[{"name":"Alloy pegs"},{"name":"Ground tarp"}]}
+    {"id":"1","type":"patch","path":["product","variants",0,"stock"],"data":14}
+    {"id":"1","type":"patch","path":["product","variants",1,"stock"],"data":{"$error":"inventory"}}
+    {"id":"1","type":"done","batches":{"catalog":[1,2,2],"recommendations":[1],"inventory":[2]}}
+
+There's no sign-in or TLS, so anyone who can reach the port can read the catalog.
+
+## The protocol
+A request is one line of up to 16 KB, and each reply is one line of JSON. The client chooses the ID, from 1 to 64 letters, digits, `-`, `_` and `.`. Requests run side by side, so replies with different IDs may be interleaved.
+
+| Request | Replies |
+|-|-|
+| `query ID SELECTION` | `data`, any number of `patch`, and `done`, which has the size of each call to each source |
+| `wait ID SELECTION` | `data` with the whole answer, and `done` |
+| `cost ID SELECTION` | `cost`, with the estimate and the limit |
+| `schema ID` | `schema`, with each field's type, arguments, source and weight |
+| `stats ID` | `stats`, with each source's calls and lookups so far |
+
+To apply a patch, replace the `{"$pending":true}` at its `path` with its `data`, which may have pending fields of its own. A field that failed is `{"$error":SOURCE}`, and one that has no value is `null`. If a required field fails, the error takes the place of its object.
+
+A request can end with an `error` instead, whose `code` is `bad_query` (with a `message`, and a `column` in the selection), `too_costly`, `busy` or `internal`. Before the server closes a connection, it sends a `goodbye` whose `code` is `bad_request`, `line_too_long`, `idle`, `full` or `shutting_down`.
+
+## Selections
+A selection is a list of fields in braces, up to 12 levels deep, and begins at Store. `alias: field` gives a field another name, of up to 32 letters. A list takes `first` (1 to 100, and 10 by default) and `skip`, as in `products(first: 20, skip: 40) { name }`. Here `?` marks an optional field.
+
+| Source | Delay | Fields |
+|-|-|-|
+| catalog | quick, 2 ms | Store: `product(id)?` `products?` `category(id)?` `categories?`. Category: `id` `name` `products`. Product: `id` `name` `description?` `category` `variants`. Variant: `sku` `name` `product` |
+| pricing | quick, 5 ms | Variant: `price_cents` `sale_cents?` |
+| recommendations | slow, 40 ms | Product: `accessories?` |
+| inventory | slow, 120 ms | Variant: `stock?` |
+| reviews | slow, 300 ms | Product: `stars?` `review_count?` |
+
+A query's cost is the most values that its answer could hold, if every list were full. Each object, list, text and number counts as 1, and a description as 10. The limit is 10,000, and `--max-cost` sets it, up to 100,000.
+
+## The catalog file
+It's read once, at the start. sample/catalog.json shows its form. Ids and names may have 200 bytes, and descriptions 2,000. Under `sources`, each source may have `delay_ms`, `is_down`, and `failing`, a list of the ids and SKUs whose lookups fail.
+
+## What's proved
+These are about answers and patches as the server holds them, before they're written as JSON.
+- If the sources give the same outcomes, a finished query's patches add up to exactly the answer of one that waited, in whatever order and batches the outcomes arrive. Nothing in it is left pending.
+- Each patch lands on a pending place that the replies before it have delivered. So none precedes its parent, and none overwrites anything.
+- Once its quick fields are in, an object is shown unless a required field has failed, and each field keeps its own value when an optional one beside it fails. A slow source's failure never takes the place of a whole object that was found.
+- A query over the cost limit makes no lookups, and no other code reaches the sources.
+- No answer holds more values than its estimate.
+- While the first reply is held back, a lookup from a quick source is still wanted.
+
+## What's only tested
+- That the answers have the right contents. Random queries, catalogs, delays and failures are compared with a plain model.
+- Writing the JSON, sending every patch in order, and that each query gets to `done`, even if calls are lost.
+- Parsing and checking a query, and that one within the limit is accepted.
+- Batching: nothing is looked up twice in a query, and the first reply goes out before any slow call.
+- Many requests and clients at once, slow readers, disconnects and shutdown. test/run.stet runs the largest queries through the built server.
+
+## The code
+talk.stet and outbox.stet handle a connection, and answering.stet carries out a request. query.stet checks it against schema.stet, and cost.stet estimates it. progress.stet keeps a query's state, using resolve.stet for the answer so far and patch.stet for what's new in it. batching.stet chooses the next calls, which simulated.stet answers from catalog.stet.
