@@ -1,5 +1,6 @@
 import json
 import random
+import sim
 import ./helpers { sample_catalog }
 import ./lookups { Sources }
 import ./model
@@ -26,6 +27,52 @@ test "patches and waiting both give the model's answer, within the estimate" (se
       expect waited.lines().size == 2
       expect model.assemble(waited.lines()).json() == expected.json()
       expect model.value_count(expected) <= json.parse(replies_to(:cost, text)).at("cost").int()
+    }
+  }
+}
+
+test "the first reply has every quick field, and waits only for quick calls" (seed: u64) {
+  sim.set_max_delay(0ms)
+  var rng = random.new(seed)
+  shop = model.any_catalog(edit rng)
+  with Sources = SimulatedSources(shop) {
+    for _ in 0..5 {
+      picks = model.any_picks(edit rng, "store", 5)
+      asked = Request { command: :query, id: "q", query: model.query_text(picks) }
+      (start, earlier_calls) = (Clock.monotonic(), Sources.fetch.calls.size)
+      var first: (Text, Duration, Int)? = none
+      answer(asked, 100_000, lines => if first is none {
+        first = (copy lines, Clock.monotonic() - start, Sources.fetch.calls.size)
+      })
+
+      (line, time, calls) = first else panic("there was no reply")
+      expected = model.first_reply(model.answer(shop, "store", "", picks), picks)
+      expect line == `{"id":"q","type":"data","data":` + expected.json() + "}\n"
+
+      sources = Sources.fetch.calls[earlier_calls..calls].map(call => call.args.batch.source)
+      expect not sources.any(source => model.is_slow(source.name))
+      expect time.ms() <= sources.sum(source => shop.sources[source.name].delay_ms else 0)
+    }
+  }
+}
+
+test "no query looks anything up twice, and `done` lists the calls that it made" (seed: u64) {
+  var rng = random.new(seed)
+  with Sources = SimulatedSources(model.any_catalog(edit rng)) {
+    for command in [Command.query, :wait, :query, :wait] {
+      earlier_calls = Sources.fetch.calls.size
+      lines = replies_to(command, model.query_text(model.any_picks(edit rng, "store", 5))).lines()
+      batches = Sources.fetch.calls[earlier_calls..].map(call => call.args.batch)
+      all = batches.flat_map(batch => batch.lookups)
+      expect Set.of(all).size == all.size
+
+      var sizes = Map<Text, List<Int>>()
+      for batch in batches {
+        expect batch.lookups.size > 0 and batch.lookups.all(each => each.source == batch.source)
+        sizes.get_or_insert(batch.source.name, []).push(batch.lookups.size)
+      }
+
+      expect json.parse(lines[lines.size - 1]).at("batches").decode<Map<Text, List<Int>>>() == sizes
     }
   }
 }

@@ -38,7 +38,7 @@ pub fn any_picks(edit rng: Rng, kind: Str, levels: Int) -> List<Pick> {
     inner = if kind_in(label) == "" { [] } else { any_picks(edit rng, kind_in(label), levels - 1) }
     id = if kind == "store" and not is_list(label) { any_id(edit rng) } else { "" }
     picks.push(Pick {
-      key: "k{at}",
+      key: "{label}_{levels}{at}",  // It differs by level, so that a path's keys can't be mixed up.
       label,
       id,
       first: 1 + rng.below(3),
@@ -146,6 +146,27 @@ fn field_of(shop: Catalog, kind: Str, id: Str, pick: Pick) -> Tree {
   follow = link_answers(shop, pick, if stored is :list(links) { links } else { [stored] })
   if not is_list(pick.label) { return follow[0] }
   :list(copy follow[min(pick.skip, follow.size)..min(pick.skip + pick.first, follow.size)])
+}
+
+pub fn is_slow(source: Str) -> Bool { source is "recommendations" | "inventory" | "reviews" }
+
+// Returns what the first reply shows of a whole answer: every quick field, and no slow one.
+pub fn first_reply(whole: Tree, picks: [Pick]) -> Tree {
+  if whole is :list(items) { return :list(items.map(item => first_reply(item, picks))) }
+  if whole is not :object(_) or whole.get("$error") is not none { return whole }
+
+  var members = List<(Str, Tree)>()
+  for pick in picks {
+    member = if is_slow(source_of(pick.label)) {
+      json.from_members([("$pending", Tree.bool(true))])
+    } else {
+      first_reply(whole.at(pick.key).tree(), pick.inner)
+    }
+
+    members.push((pick.key, member))
+  }
+
+  json.from_members(members)
 }
 
 fn link_answers(shop: Catalog, pick: Pick, links: [Tree]) -> List<Tree> {
