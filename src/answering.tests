@@ -1,6 +1,7 @@
 import json
 import random
 import sim
+import ./catalog { Catalog }
 import ./helpers { sample_catalog }
 import ./lookups { Sources }
 import ./model
@@ -74,6 +75,26 @@ test "no query looks anything up twice, and `done` lists the calls that it made"
 
       expect json.parse(lines[lines.size - 1]).at("batches").decode<Map<Text, List<Int>>>() == sizes
     }
+  }
+}
+
+fn page_from(shop: Catalog, text: Str) -> json.Tree {
+  with Sources = SimulatedSources(shop) { model.assemble(replies_to(:query, text).lines()) }
+}
+
+test "a failed lookup changes only the optional fields that asked for it" (seed: u64) {
+  var rng = random.new(seed)
+  shop = model.any_catalog(edit rng)
+  picks = model.with_ids(model.any_picks(edit rng, "store", 5))
+
+  // Without `price_cents`, all that a query asks of these four sources is optional.
+  text = model.query_text(picks).replace(": price_cents", ": sale_cents")
+  healthy = page_from(shop, text)
+  for source in ["pricing", "recommendations", "inventory", "reviews"] {
+    id = "{rng.below(4)}"
+    var faulty = copy shop
+    faulty.sources[source].failing.add(id)
+    expect page_from(faulty, text).json() == model.with_errors(healthy, picks, source, id).json()
   }
 }
 

@@ -169,6 +169,37 @@ pub fn first_reply(whole: Tree, picks: [Pick]) -> Tree {
   json.from_members(members)
 }
 
+// Adds the key `who` to each object, so that an answer says which object is where.
+pub fn with_ids(picks: [Pick]) -> List<Pick> {
+  picks.map(pick => {
+    if pick.inner.is_empty() { return pick }
+    label = if pick.label == "variants" { "sku" } else { "id" }
+    who = Pick { key: "who", label, id: "", first: 1, skip: 0, inner: [] }
+    Pick { ..pick, inner: with_ids(pick.inner) + [who] }
+  })
+}
+
+// Returns an answer that has ids, with an error in each field that this source has for this id.
+pub fn with_errors(healthy: Tree, picks: [Pick], source: Str, id: Str) -> Tree {
+  if healthy is :list(items) {
+    return :list(items.map(item => with_errors(item, picks, source, id)))
+  }
+
+  if healthy is not :object(_) or healthy.get("$error") is not none { return healthy }
+  var members = List<(Str, Tree)>()
+  for pick in picks {
+    member = if source_of(pick.label) == source and healthy.at("who").as_text() == id {
+      error_of(source)
+    } else {
+      with_errors(healthy.at(pick.key).tree(), pick.inner, source, id)
+    }
+
+    members.push((pick.key, member))
+  }
+
+  json.from_members(members)
+}
+
 fn link_answers(shop: Catalog, pick: Pick, links: [Tree]) -> List<Tree> {
   links.map(
     link => answer(shop, kind_in(pick.label), link.as_text() else panic("an id"), pick.inner)

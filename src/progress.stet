@@ -28,13 +28,45 @@ pub proof fn patches_match_waiting(patched: Progress, waited: Progress, sources:
   require agrees_with(patched.known, sources), agrees_with(waited.known, sources)
   claim applied(:pending, patched.sent) == some(waited.answer) and is_whole(waited.answer)
 
-  // Each answer grows into the one that knows everything, and a whole answer has no room to grow.
-  resolve.object_only_grows(patched.selections, store_id, patched.known, sources)
+  finished_answer_is_final(patched, sources)
+  finished_answer_is_final(waited, sources)
+}
 
-  // The same goes for the run that waited.
-  resolve.object_only_grows(waited.selections, store_id, waited.known, sources)
-  value.whole_is_final(patched.answer, object_value(patched.selections, store_id, sources))
-  value.whole_is_final(waited.answer, object_value(waited.selections, store_id, sources))
+// Run a query twice, and have some lookups fail the second time. If only optional fields need them,
+// as is always so of a slow source, the two answers differ at just those fields.
+pub proof fn optional_failures_spoil_nothing(
+  first: Progress,
+  second: Progress,
+  lost: [Lookup],
+  healthy: Known,
+  faulty: Known,
+) {
+  require first.selections == second.selections, first.is_done(), second.is_done()
+  require agrees_with(first.known, healthy), agrees_with(second.known, faulty)
+  require resolve.loses_only(lost, healthy, faulty)
+  require not resolve.has_quick(lost)
+    or resolve.loses_only_optional(lost, first.selections, store_id, healthy)
+  claim is_whole(first.answer)
+  claim resolve.differs_only_where_lost(
+    first.answer, second.answer, lost, first.selections, store_id, healthy,
+  )
+
+  if not resolve.has_quick(lost) {
+    resolve.slow_losses_are_optional(lost, first.selections, store_id, healthy)
+  }
+
+  finished_answer_is_final(first, healthy)
+  finished_answer_is_final(second, faulty)
+  resolve.object_keeps_the_rest(lost, first.selections, store_id, healthy, faulty)
+}
+
+// An answer grows into the one that knows everything, and a whole answer has no room to grow.
+proof fn finished_answer_is_final(finished: Progress, sources: Known) {
+  require finished.is_done(), agrees_with(finished.known, sources)
+  claim finished.answer == object_value(finished.selections, store_id, sources)
+
+  resolve.object_only_grows(finished.selections, store_id, finished.known, sources)
+  value.whole_is_final(finished.answer, object_value(finished.selections, store_id, sources))
 }
 
 pub fn Progress.new(take selections: List<Selection>) -> Progress {

@@ -1,5 +1,5 @@
 // Works out as much of an answer as the lookups so far allow, and which lookups come next.
-part resolve_rules, proofs/resolve
+part resolve_rules, failure_rules, proofs/resolve, proofs/failures
 
 import ./cost { field_cost, object_cost }
 import ./lookups { Datum, Lookup, Outcome }
