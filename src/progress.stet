@@ -20,6 +20,9 @@ pub type Progress {
   claim if @wanted.is_empty() { is_whole(@answer) }
   // The first reply is only ever held back by a quick lookup.
   claim if @answer is :pending { resolve.has_quick(@wanted) }
+  // From then on, every quick field is filled in.
+  claim @answer is :pending or value.has_quick_fields(@answer, @selections)
+  claim resolve.knows_none(@known, @wanted)
 
 // Two runs of a query may get their outcomes in different orders and batches. If the sources give
 // both the same outcomes, the patches of one add up to the answer of the other.

@@ -4,7 +4,7 @@ part resolve_rules, failure_rules, proofs/resolve, proofs/failures
 import ./cost { field_cost, object_cost }
 import ./lookups { Datum, Lookup, Outcome }
 import ./query { Selection }
-import ./value { Value, grows_into, is_whole, value_count }
+import ./value { Value, grows_into, has_quick_fields, is_whole, value_count }
 
 pub type Known = Map<Lookup, Outcome>
 
@@ -20,7 +20,8 @@ pub fn resolve_object(
   claim value_count(result) <= object_cost(selections)
   claim (old wanted).is_prefix_of(wanted)
   claim is_whole(result) or wanted.size > (old wanted).size
-  claim if result is :pending { has_quick(wanted) }
+  claim if result is :pending { has_quick(wanted) } else { has_quick_fields(result, selections) }
+  claim if knows_none(known, old wanted) { knows_none(known, wanted) }
 
   start = wanted.size
   var members = List<Value>(), obstacle: Value? = none
@@ -68,6 +69,8 @@ fn resolve_field(
   claim (old wanted).is_prefix_of(wanted)
   claim is_whole(result) or wanted.size > (old wanted).size
   claim if result is :pending and selection.field.source.is_quick { has_quick(wanted) }
+  claim result is :pending or has_quick_fields(result, selection.children)
+  claim if knows_none(known, old wanted) { knows_none(known, wanted) }
 
   lookup = lookup_for(selection, owner_id)
   outcome = known.get(lookup) else {
@@ -93,7 +96,8 @@ fn resolve_list(
   claim value_count(result) <= 1 + ids.size * object_cost(selections)
   claim (old wanted).is_prefix_of(wanted)
   claim is_whole(result) or wanted.size > (old wanted).size
-  claim if result is :pending { has_quick(wanted) }
+  claim if result is :pending { has_quick(wanted) } else { has_quick_fields(result, selections) }
+  claim if knows_none(known, old wanted) { knows_none(known, wanted) }
 
   var items = List<Value>()
   for at, id in ids {

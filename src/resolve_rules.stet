@@ -86,3 +86,7 @@ pub proof fn slow_sources_spoil_no_object(selections: [Selection], id: Str, know
 pub spec fn has_quick(wanted: [Lookup]) -> Bool {
   any lookup in wanted { lookup.source.is_quick }
 }
+
+pub spec fn knows_none(known: Known, wanted: [Lookup]) -> Bool {
+  every lookup in wanted { not known.has(lookup) }
+}

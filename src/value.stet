@@ -27,6 +27,19 @@ pub spec fn is_whole(value: Value) -> Bool {
   }
 }
 
+// Whether each object in the value has all its selected fields, and only slow ones are pending.
+pub spec fn has_quick_fields(value: Value, selections: [Selection]) -> Bool {
+  match value {
+    :pending => false
+    :group(:list, items) => every item in items { has_quick_fields(item, selections) }
+    :group(:object, members) => members.size == selections.size and every at in 0..members.size {
+      (members[at] is :pending and not selections[at].field.source.is_quick)
+        or has_quick_fields(members[at], selections[at].children)
+    }
+    else => true
+  }
+}
+
 // Whether `after` is `before` with some of its pending places filled in, and no other change.
 pub spec fn grows_into(before: Value, after: Value) -> Bool {
   match before {
