@@ -2,10 +2,9 @@
 import queue
 import tasks
 import server/slots
-import ./batching
 import ./cost { Limit }
+import ./execution { Execution }
 import ./lookups { Batch, Lookup, Outcome }
-import ./progress { Progress }
 import ./query { Selection }
 import ./replies
 import ./request { Request }
@@ -40,7 +39,7 @@ pub fn answer<E>(asked: Request, limit: Limit, send: fn(Text) fails E) {
   if ran is none { send(replies.error(asked.id, "busy")) }
 }
 
-data Fetched { source: Source, outcomes: List<(Lookup, Outcome)> }
+data Fetched { source: Source, outcomes: List<Outcome> }
 
 // This task keeps the query's state, and others make its calls, so that the sources overlap. The
 // queues have room for a call to every source, which is the most that a query has at a time.
@@ -65,11 +64,7 @@ fn run_query<E>(asked: Request, selections: [Selection], send: fn(Text) fails E)
 }
 
 fn fetch(batch: Batch) -> Fetched {
-  outcomes = lookups.fetch(batch)
-  Fetched {
-    source: batch.source,
-    outcomes: List.filled_by(outcomes.size, at => (batch.lookups[at], outcomes[at])),
-  }
+  Fetched { source: batch.source, outcomes: lookups.fetch(batch) }
 }
 
 // If it's canceled, because the connection has ended, it returns without sending `done`.
@@ -80,22 +75,60 @@ fn drive<E>(
   next_result: fn() -> tasks.Next<Fetched>,
   send: fn(Text) fails E,
 ) {
-  var progress = Progress(selections), busy = Set<Source>(), sizes = Map<Text, List<Int>>()
-  while not progress.is_done() {
-    for batch in batching.next_batches(progress.wanted, busy) {
-      if not start_call(batch) { return }
-      busy.add(batch.source)
-      sizes.get_or_insert(batch.source.name, []).push(batch.lookups.size)
-    }
-
-    :ok(fetched) = next_result() else return
-    busy.swap_remove(fetched.source)
-    patches = progress.learn(fetched.outcomes)
-    if asked.command is :query and not patches.is_empty() {
-      send(replies.patches(asked.id, patches, progress.answer, selections))
+  // Nothing is looked up twice.
+  claim before start(batch, _) {
+    batch.is_sound() and every start(earlier, _) returned _ {
+      every lookup in earlier.lookups { not batch.lookups.has(lookup) }
     }
   }
 
-  if asked.command is :wait { send(replies.data(asked.id, progress.answer, selections)) }
-  send(replies.done(asked.id, sizes))
+  // The first reply goes out before any slow call starts.
+  claim before start(batch, _) {
+    if asked.command is :query and not batch.source.is_quick { deliver called }
+  }
+
+  // It only waits when it has started a call whose result it hasn't had.
+  claim before await_result(_) { await_result.calls.size < start.calls.size }
+
+  var execution = Execution(selections), sizes = Map<Text, List<Int>>()
+  while not execution.progress.is_done() {
+    invariant start.calls.size == await_result.calls.size + execution.calls.size
+    invariant asked.command is not :query or execution.progress.answer is :pending or deliver called
+    invariant every start(earlier, _) returned _ {
+      every lookup in earlier.lookups { execution.has_asked(lookup) }
+    }
+
+    spec previous = execution
+    batches = execution.start_calls()
+    for at, batch in batches {
+      invariant start.calls.size == await_result.calls.size + previous.calls.size + at
+      invariant every start(earlier, _) returned _ {
+        every lookup in earlier.lookups {
+          previous.has_asked(lookup) or any n in 0..at { batches[n].lookups.has(lookup) }
+        }
+      }
+
+      if not start(batch, start_call) { return }
+      sizes.get_or_insert(batch.source.name, []).push(batch.lookups.size)
+    }
+
+    :ok(fetched) = await_result(next_result) else return
+    patches = execution.finish_call(fetched.source, fetched.outcomes)
+    if asked.command is :query and not patches.is_empty() {
+      deliver(replies.patches(asked.id, patches, execution.progress.answer, selections), send)
+    }
+  }
+
+  if asked.command is :wait {
+    deliver(replies.data(asked.id, execution.progress.answer, selections), send)
+  }
+
+  deliver(replies.done(asked.id, sizes), send)
 }
+
+// A claim can't name a parameter's calls, so `drive` makes them all through these helpers.
+fn start(batch: Batch, start_call: fn(Batch) -> Bool) -> Bool { start_call(batch) }
+
+fn await_result(next_result: fn() -> tasks.Next<Fetched>) -> tasks.Next<Fetched> { next_result() }
+
+fn deliver<E>(lines: Text, send: fn(Text) fails E) { send(lines) }

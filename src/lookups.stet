@@ -18,6 +18,13 @@ pub type Outcome = found(Frozen<Record>) | missing | failed
 // The lookups that go to one source in one call.
 pub data Batch { source: Source, lookups: List<Lookup> }
 
+// Whether a batch has some lookups, each for its own source, and none twice.
+pub spec fn Batch.is_sound(self) -> Bool {
+  @lookups.size > 0
+    and @lookups.all_distinct(lookup => lookup)
+    and every lookup in @lookups { lookup.source == @source }
+}
+
 pub port Sources {
   // Returns an outcome for each lookup, in order.
   fetch(batch: Batch) within 5s -> answered(List<Outcome>) | down

@@ -87,12 +87,18 @@ pub fn Progress.is_done(self) -> Bool { @wanted.is_empty() }
 // Returns the patches that bring a client up to date with these outcomes.
 //
 // A lookup's first outcome stands, so an object looks the same wherever it is in the answer.
-pub fn Progress.learn(edit self, outcomes: [(Lookup, Outcome)]) -> List<Patch> {
+pub fn Progress.learn(edit self, lookups: [Lookup], outcomes: [Outcome]) -> List<Patch> {
+  require lookups.size == outcomes.size
   claim @sent == old @sent + result
   claim @selections == old @selections
+  claim applied(old @answer, result) == some(@answer)
+  claim agrees_with(old @known, @known)
+  claim every lookup: Lookup {
+    @known.has(lookup) == ((old @known).has(lookup) or lookups.has(lookup))
+  }
 
-  for (lookup, outcome) in outcomes {
-    if not @known.has(lookup) { @known[lookup] = outcome }
+  for at, lookup in lookups {
+    if not @known.has(lookup) { @known[lookup] = outcomes[at] }
   }
 
   @wanted.clear()
