@@ -90,6 +90,14 @@ fn drive<E>(
   // It only waits when it has started a call whose result it hasn't had.
   claim before await_result(_) { await_result.calls.size < start.calls.size }
 
+  // It waits only so many times, and then sends `done`, unless it's canceled.
+  claim before await_result(_) { await_result.calls.size < cost.object_cost(selections) }
+  claim if succeeds {
+    start returned false
+      or any await_result(_) returned next { next is not :ok(_) }
+      or any replies.done(_, _) returned line { last deliver(sent, _) returned _ and sent == line }
+  }
+
   var execution = Execution(selections), sizes = Map<Text, List<Int>>()
   while not execution.progress.is_done() {
     invariant start.calls.size == await_result.calls.size + execution.calls.size
@@ -97,6 +105,9 @@ fn drive<E>(
     invariant every start(earlier, _) returned _ {
       every lookup in earlier.lookups { execution.has_asked(lookup) }
     }
+
+    invariant await_result.calls.size <= execution.progress.known.size
+    invariant execution.progress.selections == selections
 
     spec previous = execution
     batches = execution.start_calls()
@@ -112,6 +123,7 @@ fn drive<E>(
       sizes.get_or_insert(batch.source.name, []).push(batch.lookups.size)
     }
 
+    proof execution.knows_less_than_its_cost()
     :ok(fetched) = await_result(next_result) else return
     patches = execution.finish_call(fetched.source, fetched.outcomes)
     if asked.command is :query and not patches.is_empty() {

@@ -1,10 +1,11 @@
 // A query's progress, along with its calls to the sources. Nothing here waits.
 import ./batching
-import ./lookups { Batch, Lookup, Outcome }
+import ./cost
+import ./lookups { Batch, Lookup, Outcome, store_id }
 import ./patch { Patch, applied }
 import ./progress { Progress }
 import ./query { Selection }
-import ./resolve
+import ./resolve { reached }
 import ./schema { Source }
 
 pub type Execution {
@@ -16,9 +17,28 @@ pub type Execution {
       and every lookup in lookups { lookup.source == source and not @progress.known.has(lookup) }
   }
 
+  claim every lookup: Lookup {
+    if @has_asked(lookup) {
+      reached(@progress.selections, store_id, @progress.known).has(lookup)
+    }
+  }
+
+pub proof fn Execution.knows_less_than_its_cost(self) {
+  claim @progress.known.size < cost.object_cost(@progress.selections)
+
+  progress = @progress
+  resolve.reaches_less_than_its_cost(progress.selections, store_id, progress.known)
+  pigeonhole(
+    progress.known.keys(),
+    lookup => lookup,
+    reached(progress.selections, store_id, progress.known),
+  )
+}
+
 pub fn Execution.new(take selections: List<Selection>) -> Execution {
   require selections.size > 0 and selections[0].field.owner is :store
   claim result.progress.answer is :pending and result.calls.is_empty()
+  claim result.progress.selections == selections
 
   Execution { progress: Progress(selections) }
 }
@@ -70,6 +90,7 @@ pub fn Execution.start_calls(edit self) -> List<Batch> {
 pub fn Execution.finish_call(edit self, source: Source, outcomes: [Outcome]) -> List<Patch> {
   require @calls.get(source) is some(call) and call.size == outcomes.size
   claim @calls.size == (old @calls).size - 1
+  claim @progress.known.size > old @progress.known.size
   claim @progress.selections == old @progress.selections
   claim applied(old @progress.answer, result) == some(@progress.answer)
   claim every lookup: Lookup {
@@ -77,5 +98,7 @@ pub fn Execution.finish_call(edit self, source: Source, outcomes: [Outcome]) -> 
   }
 
   lookups = @calls.swap_remove(source) else panic("the call is under way")
-  @progress.learn(lookups, outcomes)
+  patches = @progress.learn(lookups, outcomes)
+  proof resolve.stays_reached(@progress.selections, store_id, old @progress.known, @progress.known)
+  patches
 }

@@ -23,6 +23,7 @@ pub type Progress {
   // From then on, every quick field is filled in.
   claim @answer is :pending or value.has_quick_fields(@answer, @selections)
   claim resolve.knows_none(@known, @wanted)
+  claim every lookup in @wanted { resolve.reached(@selections, store_id, @known).has(lookup) }
 
 // Two runs of a query may get their outcomes in different orders and batches. If the sources give
 // both the same outcomes, the patches of one add up to the answer of the other.
@@ -93,6 +94,7 @@ pub fn Progress.learn(edit self, lookups: [Lookup], outcomes: [Outcome]) -> List
   claim @selections == old @selections
   claim applied(old @answer, result) == some(@answer)
   claim agrees_with(old @known, @known)
+  claim if lookups.size > 0 and not (old @known).has(lookups[0]) { @known.size > old @known.size }
   claim every lookup: Lookup {
     @known.has(lookup) == ((old @known).has(lookup) or lookups.has(lookup))
   }

@@ -1,5 +1,5 @@
 // Works out as much of an answer as the lookups so far allow, and which lookups come next.
-part resolve_rules, failure_rules, proofs/resolve, proofs/failures
+part resolve_rules, failure_rules, proofs/resolve, proofs/failures, proofs/ending
 
 import ./cost { field_cost, object_cost }
 import ./lookups { Datum, Lookup, Outcome }
@@ -22,11 +22,13 @@ pub fn resolve_object(
   claim is_whole(result) or wanted.size > (old wanted).size
   claim if result is :pending { has_quick(wanted) } else { has_quick_fields(result, selections) }
   claim if knows_none(known, old wanted) { knows_none(known, wanted) }
+  claim adds_only(wanted, old wanted, reached(selections, id, known))
 
   start = wanted.size
   var members = List<Value>(), obstacle: Value? = none
   for at, selection in selections {
     invariant members == selections[..at].map(each => field_value(each, id, known))
+    invariant adds_only(wanted, old wanted, reached(selections[..at], id, known))
     invariant members.sum(each => value_count(each))
       <= selections[..at].sum(each => field_cost(each))
     invariant if obstacle is some(value) {
@@ -71,6 +73,7 @@ fn resolve_field(
   claim if result is :pending and selection.field.source.is_quick { has_quick(wanted) }
   claim result is :pending or has_quick_fields(result, selection.children)
   claim if knows_none(known, old wanted) { knows_none(known, wanted) }
+  claim adds_only(wanted, old wanted, field_reached(selection, owner_id, known))
 
   lookup = lookup_for(selection, owner_id)
   outcome = known.get(lookup) else {
@@ -98,10 +101,12 @@ fn resolve_list(
   claim is_whole(result) or wanted.size > (old wanted).size
   claim if result is :pending { has_quick(wanted) } else { has_quick_fields(result, selections) }
   claim if knows_none(known, old wanted) { knows_none(known, wanted) }
+  claim adds_only(wanted, old wanted, items_reached(selections, ids, known))
 
   var items = List<Value>()
   for at, id in ids {
     invariant items == item_values(selections, ids[..at], known)
+    invariant adds_only(wanted, old wanted, items_reached(selections, ids[..at], known))
     invariant items.sum(each => value_count(each)) <= at * object_cost(selections)
 
     items.push(resolve_object(selections, id, known, edit wanted))
