@@ -20,11 +20,29 @@ pub data Selection {
   children: List<Selection> = [],
 }
 
+// Whether these are some of this type's fields, with a different key for each, and so on inward.
+pub spec fn fits_schema(selections: [Selection], owner: Kind) -> Bool {
+  selections.size > 0
+    and selections.all_distinct(selection => selection.key)
+    and every selection in selections { is_field_of(selection, owner) }
+}
+
+pub spec fn is_field_of(selection: Selection, owner: Kind) -> Bool {
+  selection.field.owner == owner
+    and (selection.field.shape is :by_id(_)) == (selection.id is not none)
+    and match selection.field.shape.kind() {
+      some(kind) => fits_schema(selection.children, kind)
+      none => selection.children.is_empty()
+    }
+}
+
 const name_letters = ascii_set_where(c => c is 'a'..='z' | 'A'..='Z' | '0'..='9' | '_')
 const number_letters = ascii_set("-0123456789")
 
 // Returns the selections on the store, or fails with the query's first mistake.
 pub fn parse(text: Str) -> List<Selection> fails scan.ParseError {
+  claim if succeeds { fits_schema(result, :store) }
+
   var input = scan.new(text)
   selections = parse_block(edit input, :store) catch TooDeep(_) {
     fail input.error("a query may nest at most {max_nesting} levels")
@@ -36,6 +54,7 @@ pub fn parse(text: Str) -> List<Selection> fails scan.ParseError {
 
 fn parse_block(edit input: Scanner, owner: Kind) -> List<Selection> {
   max_depth max_nesting
+  claim if succeeds { fits_schema(result, owner) }
 
   input.expect_token("\{")
   var selections = List<Selection>()
@@ -53,6 +72,8 @@ fn parse_block(edit input: Scanner, owner: Kind) -> List<Selection> {
 }
 
 fn parse_selection(edit input: Scanner, owner: Kind) -> Selection {
+  claim if succeeds { is_field_of(result, owner) }
+
   start = next_token(edit input)
   key = parse_name(edit input, "a field")
   label = if input.eat_token(":") { parse_name(edit input, "a field") } else { copy key }
