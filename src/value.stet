@@ -2,6 +2,7 @@
 import json
 import ./query { Selection }
 import ./schema { Source }
+import ./wire { shown, written }
 
 pub type Layout = object | list
 
@@ -65,12 +66,17 @@ pub proof fn whole_is_final(before: Value, after: Value) {
 
 // `selections` gives the keys of the object, or of each one in the list.
 pub fn Value.json(self, selections: [Selection]) -> Text {
+  claim result == written(shown(self, selections))
+
   var out = json.Encoder.new()
   @write(selections, edit out)
   out.finish()
 }
 
 fn Value.write(self, selections: [Selection], edit out: json.Encoder) {
+  claim out.text == (old out).text_with_comma_if_needed() + written(shown(self, selections))
+  claim out.comma_is_due
+
   match self {
     :pending => {
       out.open_object()
@@ -89,12 +95,27 @@ fn Value.write(self, selections: [Selection], edit out: json.Encoder) {
     :number(number) => out.add_int(number)
     :group(:list, items) => {
       out.open_list()
-      for item in items { item.write(selections, edit out) }
+      spec start = out.text
+      for at, item in items {
+        invariant out.text == start + wire.items_written(wire.items_shown(items[..at], selections))
+        invariant out.comma_is_due == (at > 0)
+
+        item.write(selections, edit out)
+      }
+
       out.close_list()
     }
     :group(:object, members) => {
       out.open_object()
+      spec start = out.text
       for at, member in members {
+        invariant out.text
+          == start + wire.members_written(
+            wire.keys_of(selections),
+            wire.members_shown(members[..at], selections),
+          )
+        invariant out.comma_is_due == (at > 0)
+
         out.add_name(selections[at].key)
         member.write(selections[at].children, edit out)
       }
