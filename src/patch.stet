@@ -4,6 +4,7 @@ part proofs/patch
 import json
 import ./query { Selection }
 import ./value { Value, grows_into }
+import ./wire
 
 // Each step of the path is a position in an object or a list. The first reply has an empty path.
 pub data Patch { path: List<Int>, value: Value }
@@ -54,16 +55,35 @@ pub fn between(before: Value, after: Value) -> List<Patch> {
   patches
 }
 
-// Returns the patch's path, by keys and indexes, and its value. `answer` is what it's a part of.
-pub fn Patch.json(self, answer: Value, selections: [Selection]) -> (Text, Text) {
-  var path = json.Encoder.new(), place: read Value = answer, fields = selections
-  path.open_list()
-  for at in @path {
+// Writes the patch's path, by keys and indexes, and returns the selections for its value. `answer`
+// is what it's a part of.
+pub fn Patch.write_path(
+  self,
+  answer: Value,
+  selections: [Selection],
+  edit out: json.Encoder,
+) -> [Selection] {
+  spec all_steps = wire.steps_to(@path, answer, selections)
+  claim out.text == (old out).text_with_comma_if_needed() + wire.written(:list(all_steps))
+  claim out.comma_is_due and all_steps.size == @path.size
+  claim result == wire.fields_at(@path, answer, selections)
+
+  var place: read Value = answer, fields = selections
+  out.open_list()
+  spec start = out.text
+  for done, at in @path {
+    invariant done <= all_steps.size
+      and all_steps[done..] == wire.steps_to(@path[done..], place, fields)
+    invariant wire.fields_at(@path[done..], place, fields)
+      == wire.fields_at(@path, answer, selections)
+    invariant out.text == start + wire.items_written(all_steps[..done])
+    invariant out.comma_is_due == (done > 0)
+
     :group(layout, parts) = place else panic("a patch's path leads through its answer")
     match layout {
-      :list => path.add_int(at)
+      :list => out.add_int(at)
       :object => {
-        path.add_text(fields[at].key)
+        out.add_text(fields[at].key)
         fields = fields[at].children
       }
     }
@@ -71,6 +91,6 @@ pub fn Patch.json(self, answer: Value, selections: [Selection]) -> (Text, Text) 
     place = parts[at]
   }
 
-  path.close_list()
-  (path.finish(), @value.json(fields))
+  out.close_list()
+  fields
 }

@@ -6,6 +6,7 @@ import ./query { Selection }
 import ./schema { Field }
 import ./stats { Totals }
 import ./value { Value }
+import ./wire { Reply }
 
 fn begin(id: Str, kind: Str) -> json.Writer { json.object().put("id", id).put("type", kind) }
 
@@ -32,20 +33,49 @@ pub fn too_costly(id: Str, cost: i128, limit: Int) -> Text {
   with_cost(begin(id, "error").put("code", "too_costly"), cost, limit)
 }
 
+// The lines that carry an answer are written by an Encoder, whose text a proof can follow.
+fn begin_answer(id: Str, kind: Str) -> json.Encoder {
+  var out = json.Encoder.new()
+  out.open_object()
+  out.add_name("id")
+  out.add_text(id)
+  out.add_name("type")
+  out.add_text(kind)
+  out
+}
+
+fn end_answer(take out: json.Encoder, value: Value, selections: [Selection]) -> Text {
+  out.add_name("data")
+  value.write(selections, edit out)
+  out.close_object()
+  out.finish() + "\n"
+}
+
 pub fn data(id: Str, answer: Value, selections: [Selection]) -> Text {
-  end(begin(id, "data").raw("data", answer.json(selections)))
+  claim result == wire.line(id, Reply { path: [], data: wire.shown(answer, selections) })
+
+  end_answer(begin_answer(id, "data"), answer, selections)
+}
+
+fn patch_line(id: Str, patch: Patch, answer: Value, selections: [Selection]) -> Text {
+  claim result == wire.line(id, wire.reply_for(patch, answer, selections))
+
+  if patch.path.is_empty() { return data(id, patch.value, selections) }
+  var out = begin_answer(id, "patch")
+  out.add_name("path")
+  fields = patch.write_path(answer, selections, edit out)
+  end_answer(out, patch.value, fields)
 }
 
 // Returns a line for each patch. `answer` is the answer once they have been applied.
 pub fn patches(id: Str, patches: [Patch], answer: Value, selections: [Selection]) -> Text {
+  claim result == wire.lines(id, wire.replies_for(patches, answer, selections))
+
   var lines = ""
-  for patch in patches {
-    if patch.path.is_empty() {
-      lines.add(data(id, patch.value, selections))
-    } else {
-      (path, value) = patch.json(answer, selections)
-      lines.add(end(begin(id, "patch").raw("path", path).raw("data", value)))
-    }
+  for at, patch in patches {
+    invariant lines == wire.lines(id, wire.replies_for(patches[..at], answer, selections))
+
+    lines.add(patch_line(id, patch, answer, selections))
   }
 
   lines

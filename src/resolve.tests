@@ -1,3 +1,4 @@
+import json
 import ./helpers { sample_catalog }
 import ./schema { Source }
 import ./simulated { SimulatedSources }
@@ -12,7 +13,9 @@ fn resolve_with(text: Str, sources: [Source]) -> (Text, List<Text>) {
     answer = resolve_object(selections, lookups.store_id, known, edit wanted)
     ready = wanted.filter(lookup => sources.has(lookup.source))
     if ready.is_empty() {
-      return (answer.json(selections), wanted.map(each => "{each.source.name} {each.id}"))
+      var out = json.Encoder.new()
+      answer.write(selections, edit out)
+      return (out.finish(), wanted.map(each => "{each.source.name} {each.id}"))
     }
 
     for lookup in ready { known[lookup] = shop.outcome(lookup) }

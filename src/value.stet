@@ -65,15 +65,7 @@ pub proof fn whole_is_final(before: Value, after: Value) {
 }
 
 // `selections` gives the keys of the object, or of each one in the list.
-pub fn Value.json(self, selections: [Selection]) -> Text {
-  claim result == written(shown(self, selections))
-
-  var out = json.Encoder.new()
-  @write(selections, edit out)
-  out.finish()
-}
-
-fn Value.write(self, selections: [Selection], edit out: json.Encoder) {
+pub fn Value.write(self, selections: [Selection], edit out: json.Encoder) {
   claim out.text == (old out).text_with_comma_if_needed() + written(shown(self, selections))
   claim out.comma_is_due
 

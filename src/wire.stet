@@ -1,7 +1,8 @@
 // What a client reads, in terms that claims can use. None of this is built into the server.
 import json
+import ./patch { Patch }
 import ./query { Selection }
-import ./value { Value }
+import ./value { Layout, Value }
 
 pub spec type Json =
   | null
@@ -75,4 +76,67 @@ pub spec fn keys_of(selections: [Selection]) -> [Text] {
 
 pub spec fn children_at(selections: [Selection], at: Int) -> [Selection] {
   if 0 <= at < selections.size { selections[at].children } else { [] }
+}
+
+// A `data` reply, whose path is empty, or a `patch`, whose path has keys and indexes.
+pub spec data Reply { path: List<Json>, data: Json }
+
+pub spec fn line(id: Str, reply: Reply) -> [u8] {
+  doc: Json = if reply.path.is_empty() {
+    :object(["id", "type", "data"], [:text(id), :text("data"), reply.data])
+  } else {
+    :object(
+      ["id", "type", "path", "data"],
+      [:text(id), :text("patch"), :list(reply.path), reply.data],
+    )
+  }
+
+  written(doc) + "\n"
+}
+
+pub spec fn lines(id: Str, replies: [Reply]) -> [u8] {
+  last = replies.last() else return []
+  lines(id, replies[..replies.size - 1]) + line(id, last)
+}
+
+// The reply for a patch. `answer` is what it's a part of.
+pub spec fn reply_for(patch: Patch, answer: Value, selections: [Selection]) -> Reply {
+  Reply {
+    path: steps_to(patch.path, answer, selections),
+    data: shown(patch.value, fields_at(patch.path, answer, selections)),
+  }
+}
+
+pub spec fn replies_for(patches: [Patch], answer: Value, selections: [Selection]) -> [Reply] {
+  claim result.size == patches.size
+
+  last = patches.last() else return []
+  replies_for(patches[..patches.size - 1], answer, selections)
+    + [reply_for(last, answer, selections)]
+}
+
+// A path of positions, as keys and indexes.
+pub spec fn steps_to(path: [Int], answer: Value, selections: [Selection]) -> [Json] {
+  at = path.first() else return []
+  :group(layout, parts) = answer else return []
+  part = parts.get(at) else return []
+  step: Json = if layout is :object and 0 <= at < selections.size {
+    :text(selections[at].key)
+  } else {
+    :number(at)
+  }
+
+  [step] + steps_to(path[1..], part, inner_fields(layout, selections, at))
+}
+
+// The selections for the objects at the end of a path.
+pub spec fn fields_at(path: [Int], answer: Value, selections: [Selection]) -> [Selection] {
+  at = path.first() else return selections
+  :group(layout, parts) = answer else return []
+  part = parts.get(at) else return []
+  fields_at(path[1..], part, inner_fields(layout, selections, at))
+}
+
+pub spec fn inner_fields(layout: Layout, selections: [Selection], at: Int) -> [Selection] {
+  if layout is :object { children_at(selections, at) } else { selections }
 }
