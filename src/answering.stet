@@ -3,8 +3,8 @@ import queue
 import tasks
 import server/slots
 import ./cost { Limit }
-import ./execution { Execution }
-import ./lookups { Batch, Lookup, Outcome }
+import ./driving { Fetched, drive }
+import ./lookups { Batch }
 import ./query { Selection }
 import ./replies
 import ./request { Request }
@@ -39,8 +39,6 @@ pub fn answer<E>(asked: Request, limit: Limit, send: fn(Text) fails E) {
   if ran is none { send(replies.error(asked.id, "busy")) }
 }
 
-data Fetched { source: Source, outcomes: List<Outcome> }
-
 // This task keeps the query's state, and others make its calls, so that the sources overlap. The
 // queues have room for a call to every source, which is the most that a query has at a time.
 fn run_query<E>(asked: Request, selections: [Selection], send: fn(Text) fails E) {
@@ -66,81 +64,3 @@ fn run_query<E>(asked: Request, selections: [Selection], send: fn(Text) fails E)
 fn fetch(batch: Batch) -> Fetched {
   Fetched { source: batch.source, outcomes: lookups.fetch(batch) }
 }
-
-// If it's canceled, because the connection has ended, it returns without sending `done`.
-fn drive<E>(
-  asked: Request,
-  selections: [Selection],
-  start_call: fn(Batch) -> Bool,
-  next_result: fn() -> tasks.Next<Fetched>,
-  send: fn(Text) fails E,
-) {
-  // Nothing is looked up twice.
-  claim before start(batch, _) {
-    batch.is_sound() and every start(earlier, _) returned _ {
-      every lookup in earlier.lookups { not batch.lookups.has(lookup) }
-    }
-  }
-
-  // The first reply goes out before any slow call starts.
-  claim before start(batch, _) {
-    if asked.command is :query and not batch.source.is_quick { deliver called }
-  }
-
-  // It only waits when it has started a call whose result it hasn't had.
-  claim before await_result(_) { await_result.calls.size < start.calls.size }
-
-  // It waits only so many times, and then sends `done`, unless it's canceled.
-  claim before await_result(_) { await_result.calls.size < cost.object_cost(selections) }
-  claim if succeeds {
-    start returned false
-      or any await_result(_) returned next { next is not :ok(_) }
-      or any replies.done(_, _) returned line { last deliver(sent, _) returned _ and sent == line }
-  }
-
-  var execution = Execution(selections), sizes = Map<Text, List<Int>>()
-  while not execution.progress.is_done() {
-    invariant start.calls.size == await_result.calls.size + execution.calls.size
-    invariant asked.command is not :query or execution.progress.answer is :pending or deliver called
-    invariant every start(earlier, _) returned _ {
-      every lookup in earlier.lookups { execution.has_asked(lookup) }
-    }
-
-    invariant await_result.calls.size <= execution.progress.known.size
-    invariant execution.progress.selections == selections
-
-    spec previous = execution
-    batches = execution.start_calls()
-    for at, batch in batches {
-      invariant start.calls.size == await_result.calls.size + previous.calls.size + at
-      invariant every start(earlier, _) returned _ {
-        every lookup in earlier.lookups {
-          previous.has_asked(lookup) or any n in 0..at { batches[n].lookups.has(lookup) }
-        }
-      }
-
-      if not start(batch, start_call) { return }
-      sizes.get_or_insert(batch.source.name, []).push(batch.lookups.size)
-    }
-
-    proof execution.knows_less_than_its_cost()
-    :ok(fetched) = await_result(next_result) else return
-    patches = execution.finish_call(fetched.source, fetched.outcomes)
-    if asked.command is :query and not patches.is_empty() {
-      deliver(replies.patches(asked.id, patches, execution.progress.answer, selections), send)
-    }
-  }
-
-  if asked.command is :wait {
-    deliver(replies.data(asked.id, execution.progress.answer, selections), send)
-  }
-
-  deliver(replies.done(asked.id, sizes), send)
-}
-
-// A claim can't name a parameter's calls, so `drive` makes them all through these helpers.
-fn start(batch: Batch, start_call: fn(Batch) -> Bool) -> Bool { start_call(batch) }
-
-fn await_result(next_result: fn() -> tasks.Next<Fetched>) -> tasks.Next<Fetched> { next_result() }
-
-fn deliver<E>(lines: Text, send: fn(Text) fails E) { send(lines) }
