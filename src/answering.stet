@@ -5,7 +5,7 @@ import server/slots
 import ./cost { Limit }
 import ./driving { Fetched, drive }
 import ./lookups { Batch }
-import ./query { Selection }
+import ./query { Query }
 import ./replies
 import ./request { Request }
 import ./schema { Source }
@@ -18,13 +18,13 @@ const max_running_cost = 500_000
 // Passes the request's replies to `send`, in order.
 pub fn answer<E>(asked: Request, limit: Limit, send: fn(Text) fails E) {
   // Lookups are only made for a query that fits the schema and the limit.
-  claim before run_query(_, admitted, _) { cost.object_cost(admitted) <= limit }
+  claim before run_query(_, admitted, _) { cost.object_cost(admitted.selections) <= limit }
   claim never uses lookups.Sources except [run_query, send]
 
   if asked.command is :schema { return send(replies.schema(asked.id)) }
   if asked.command is :stats { return send(replies.stats(asked.id, Stats.totals())) }
-  selections = query.parse(asked.query) catch e { return send(replies.bad_query(asked.id, e)) }
-  estimate = cost.estimate(selections)
+  parsed = query.parse(asked.query) catch e { return send(replies.bad_query(asked.id, e)) }
+  estimate = cost.estimate(parsed.selections)
   if asked.command is :cost { return send(replies.cost(asked.id, estimate, limit)) }
   if estimate > limit { return send(replies.too_costly(asked.id, estimate, limit)) }
 
@@ -34,21 +34,21 @@ pub fn answer<E>(asked: Request, limit: Limit, send: fn(Text) fails E) {
     max_running_cost,
     5s,
     max_per_tenant: max_running_cost / 2,
-    () => run_query(asked, selections, send),
+    () => run_query(asked, parsed, send),
   )
   if ran is none { send(replies.error(asked.id, "busy")) }
 }
 
 // This task keeps the query's state, and others make its calls, so that the sources overlap. The
 // queues have room for a call to every source, which is the most that a query has at a time.
-fn run_query<E>(asked: Request, selections: [Selection], send: fn(Text) fails E) {
+fn run_query<E>(asked: Request, parsed: Query, send: fn(Text) fails E) {
   room = Source.all.size
   queue.Queue<Batch>.new(room).with_handle(batches => {
     queue.Queue<Fetched>.new(room).with_handle(
       results => tasks.cancel_when(
         () => drive(
           asked,
-          selections,
+          parsed.selections,
           batch => queue.put(batches, batch),
           () => queue.pop(results),
           send,

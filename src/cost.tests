@@ -1,4 +1,4 @@
-fn cost_of(text: Str) -> i128 { estimate(query.parse(text)) }
+fn cost_of(text: Str) -> i128 { estimate(query.parse(text).selections) }
 
 test cost_of {
   `{ product(id: "a") { name } }`                                 => 3

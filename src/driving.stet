@@ -1,15 +1,21 @@
 // The loop that takes one query from its first call to `done`. The claims on `drive` are about the
 // calls that it really starts, and the lines that it really sends.
 import tasks
+import ./client { builds }
 import ./cost
 import ./execution { Execution }
 import ./lookups { Batch, Outcome }
-import ./query { Selection }
+import ./query { Selection, fits_schema }
 import ./replies
 import ./request { Request }
 import ./schema { Source }
+import ./value { Value, has_quick_fields }
+import ./wire { Json, Reply, shown }
 
 pub data Fetched { source: Source, outcomes: List<Outcome> }
+
+// All that has been sent for a query. Only `deliver` adds to it.
+type Sent { text: ProofOnly<List<u8>> = proof_only([]) }
 
 // If it's canceled, because the connection has ended, it returns without sending `done`.
 pub fn drive<E>(
@@ -19,6 +25,36 @@ pub fn drive<E>(
   next_result: fn() -> tasks.Next<Fetched>,
   send: fn(Text) fails E,
 ) {
+  proved require fits_schema(selections, :store)
+
+  // Whatever has been sent so far, a client can apply it. No patch precedes its parent or
+  // overwrites anything.
+  claim before deliver(sent, lines, _) {
+    replies.done called or any page: Json { builds(sent.text + lines, asked.id, page) }
+  }
+
+  // What comes before `done` adds up to the finished answer, whether or not the client waited.
+  claim before replies.done(_, _) {
+    last deliver(sent, _, _) returned _
+      and last Execution.finish_call(ended, _, _) returned _
+      and ended.progress.selections == selections
+      and ended.progress.is_done()
+      and builds(sent.text, asked.id, shown(ended.progress.answer, selections))
+  }
+
+  // Nothing follows `done`.
+  claim after replies.done(_, _) returned _ {
+    deliver.calls.size <= 1 and replies.done never called
+  }
+
+  // The first reply is one `data` line, which has every quick field.
+  claim before deliver(_, lines, _) {
+    deliver called or any first: Value {
+      has_quick_fields(first, selections)
+        and lines == wire.line(asked.id, Reply { path: [], data: shown(first, selections) })
+    }
+  }
+
   // Nothing is looked up twice.
   claim before start(batch, _) {
     batch.is_sound() and every start(earlier, _) returned _ {
@@ -28,7 +64,7 @@ pub fn drive<E>(
 
   // The first reply goes out before any slow call starts.
   claim before start(batch, _) {
-    if asked.command is :query and not batch.source.is_quick { deliver called }
+    if asked.command is not :wait and not batch.source.is_quick { deliver called }
   }
 
   // It only waits when it has started a call whose result it hasn't had.
@@ -39,13 +75,26 @@ pub fn drive<E>(
   claim if succeeds {
     start returned false
       or any await_result(_) returned next { next is not :ok(_) }
-      or any replies.done(_, _) returned line { last deliver(sent, _) returned _ and sent == line }
+      or any replies.done(_, _) returned line {
+        last deliver(_, lines, _) returned _ and lines == line
+      }
   }
 
-  var execution = Execution(selections), sizes = Map<Text, List<Int>>()
+  var execution = Execution(selections), sizes = Map<Text, List<Int>>(), sent = Sent {}
+  proof client.nothing_builds_pending(asked.id)
   while not execution.progress.is_done() {
     invariant start.calls.size == await_result.calls.size + execution.calls.size
-    invariant asked.command is not :query or execution.progress.answer is :pending or deliver called
+    invariant not replies.done called
+    invariant if asked.command is :wait or execution.progress.answer is :pending {
+      not deliver called and sent.text.size == 0
+    } else {
+      last deliver(latest, _, _) returned _ and latest.text == sent.text
+    }
+
+    invariant asked.command is :wait
+      or builds(sent.text, asked.id, shown(execution.progress.answer, selections))
+    invariant execution.progress.answer is :pending
+      or (last Execution.finish_call(latest, _, _) returned _ and identical(latest, execution))
     invariant every start(earlier, _) returned _ {
       every lookup in earlier.lookups { execution.has_asked(lookup) }
     }
@@ -70,16 +119,26 @@ pub fn drive<E>(
     proof execution.knows_less_than_its_cost()
     :ok(fetched) = await_result(next_result) else return
     patches = execution.finish_call(fetched.source, fetched.outcomes)
-    if asked.command is :query and not patches.is_empty() {
-      deliver(replies.patches(asked.id, patches, execution.progress.answer, selections), send)
+    if asked.command is not :wait and not patches.is_empty() {
+      proof client.answers_have_distinct_keys(execution.progress.answer, selections, :store)
+      proof client.patches_build(
+        sent.text, asked.id, previous.progress.answer, patches, execution.progress.answer,
+        selections,
+      )
+      deliver(
+        edit sent,
+        replies.patches(asked.id, patches, execution.progress.answer, selections),
+        send,
+      )
     }
   }
 
   if asked.command is :wait {
-    deliver(replies.data(asked.id, execution.progress.answer, selections), send)
+    proof client.data_builds(asked.id, shown(execution.progress.answer, selections))
+    deliver(edit sent, replies.data(asked.id, execution.progress.answer, selections), send)
   }
 
-  deliver(replies.done(asked.id, sizes), send)
+  deliver(edit sent, replies.done(asked.id, sizes), send)
 }
 
 // A claim can't name a parameter's calls, so `drive` makes them all through these helpers.
@@ -87,4 +146,7 @@ fn start(batch: Batch, start_call: fn(Batch) -> Bool) -> Bool { start_call(batch
 
 fn await_result(next_result: fn() -> tasks.Next<Fetched>) -> tasks.Next<Fetched> { next_result() }
 
-fn deliver<E>(lines: Text, send: fn(Text) fails E) { send(lines) }
+fn deliver<E>(edit sent: Sent, lines: Text, send: fn(Text) fails E) {
+  send(lines)
+  sent.text = proof_only(sent.text + lines)
+}

@@ -93,6 +93,16 @@ pub fn Execution.finish_call(edit self, source: Source, outcomes: [Outcome]) -> 
   claim @progress.known.size > old @progress.known.size
   claim @progress.selections == old @progress.selections
   claim applied(old @progress.answer, result) == some(@progress.answer)
+  claim if old @progress.answer is :pending {
+    if @progress.answer is :pending {
+      result.is_empty()
+    } else {
+      result == [Patch { path: [], value: @progress.answer }]
+    }
+  } else {
+    @progress.answer is not :pending
+  }
+
   claim every lookup: Lookup {
     if (old self).has_asked(lookup) { @has_asked(lookup) }
   }

@@ -31,6 +31,9 @@ pub spec fn applied(answer: Value, patches: [Patch]) -> Value? {
 // Returns the patches that turn one state of an answer into a later one.
 pub fn between(before: Value, after: Value) -> List<Patch> {
   claim if grows_into(before, after) { applied(before, result) == some(after) }
+  claim if before is :pending {
+    if after is :pending { result.is_empty() } else { result == [Patch { path: [], value: after }] }
+  }
 
   if before is :pending and after is not :pending { return [Patch { path: [], value: after }] }
   var patches = List<Patch>()

@@ -93,6 +93,16 @@ pub fn Progress.learn(edit self, lookups: [Lookup], outcomes: [Outcome]) -> List
   claim @sent == old @sent + result
   claim @selections == old @selections
   claim applied(old @answer, result) == some(@answer)
+  claim if old @answer is :pending {
+    if @answer is :pending {
+      result.is_empty()
+    } else {
+      result == [Patch { path: [], value: @answer }]
+    }
+  } else {
+    @answer is not :pending
+  }
+
   claim agrees_with(old @known, @known)
   claim if lookups.size > 0 and not (old @known).has(lookups[0]) { @known.size > old @known.size }
   claim every lookup: Lookup {

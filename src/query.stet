@@ -20,6 +20,10 @@ pub data Selection {
   children: List<Selection> = [],
 }
 
+// The selections on the store. Only `parse` makes one.
+pub type Query { pub readonly selections: List<Selection> }
+  claim fits_schema(@selections, :store)
+
 // Whether these are some of this type's fields, with a different key for each, and so on inward.
 pub spec fn fits_schema(selections: [Selection], owner: Kind) -> Bool {
   selections.size > 0
@@ -39,17 +43,15 @@ pub spec fn is_field_of(selection: Selection, owner: Kind) -> Bool {
 const name_letters = ascii_set_where(c => c is 'a'..='z' | 'A'..='Z' | '0'..='9' | '_')
 const number_letters = ascii_set("-0123456789")
 
-// Returns the selections on the store, or fails with the query's first mistake.
-pub fn parse(text: Str) -> List<Selection> fails scan.ParseError {
-  claim if succeeds { fits_schema(result, :store) }
-
+// Fails with the query's first mistake.
+pub fn parse(text: Str) -> Query fails scan.ParseError {
   var input = scan.new(text)
   selections = parse_block(edit input, :store) catch TooDeep(_) {
     fail input.error("a query may nest at most {max_nesting} levels")
   }
 
   input.expect_end()
-  selections
+  Query { selections }
 }
 
 fn parse_block(edit input: Scanner, owner: Kind) -> List<Selection> {

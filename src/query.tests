@@ -11,7 +11,8 @@ test "a selection has an alias, arguments and children" {
     Selection { key: "variants", field: :product_variants, first: 3, skip: 2, children: [stock] },
   ]
 
-  expect parse(text) == [Selection { key: "it", field: :store_product, id: "a\"é", children }]
+  expect parse(text).selections
+    == [Selection { key: "it", field: :store_product, id: "a\"é", children }]
 }
 
 test mistake {

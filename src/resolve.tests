@@ -5,7 +5,7 @@ import ./simulated { SimulatedSources }
 
 // Resolves a query with all that the given sources know, and returns it with what it still lacks.
 fn resolve_with(text: Str, sources: [Source]) -> (Text, List<Text>) {
-  selections = query.parse(text)
+  selections = query.parse(text).selections
   shop = SimulatedSources(sample_catalog())
   var known = Known()
   loop {

@@ -33,6 +33,12 @@ pub proof fn nothing_builds_pending(id: Str) {
   transcript_builds(Transcript { replies: [] }, id, pending_mark())
 }
 
+pub proof fn data_builds(id: Str, page: Json) {
+  claim builds(wire.line(id, Reply { path: [], data: page }), id, page)
+
+  transcript_builds(Transcript { replies: [Reply { path: [], data: page }] }, id, page)
+}
+
 // The lines for some patches bring a client from one state of the answer to the next.
 pub proof fn patches_build(
   received: [u8],
