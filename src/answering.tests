@@ -3,7 +3,7 @@ import random
 import sim
 import ./catalog { Catalog }
 import ./helpers { sample_catalog }
-import ./lookups { Sources }
+import ./lookups { Outcome, Record, Sources }
 import ./model
 import ./request { Command }
 import ./simulated { SimulatedSources }
@@ -127,4 +127,26 @@ test "the patches fit together and end, whichever calls are lost or late"
     with Sources = SimulatedSources(sample_catalog()) {
   lines = simulate(() => replies_to(:query, everything))
   expect model.assemble(lines.lines()).get("products") is not none
+}
+
+test "a drawn query ends whichever calls are lost, and only their sources fail" (seed: u64) {
+  var rng = random.new(seed)
+  shop = model.any_catalog(edit rng)
+  picks = model.any_picks(edit rng, "store", 5)
+  with Sources = SimulatedSources(shop) {
+    lines = simulate(() => replies_to(:query, model.query_text(picks)))
+    lost = Sources.fetch.calls
+      .filter(call => call.result is not some(:answered(_)))
+      .map(call => copy call.args.batch.source.name)
+    expected = model.answer(shop, "store", "", picks)
+    expect model.matches_but_for(lost, model.assemble(lines.lines()), expected)
+  }
+}
+
+test "a source's answer fails if it has the wrong size, or lacks a required field"
+    with Sources = SimulatedSources(sample_catalog()) {
+  empty = Outcome.found(Frozen.of(Record()))
+  Sources.fetch.answer_next(:answered(each([], [empty], [Outcome.missing, :missing])))
+  expect model.assemble(replies_to(:query, `{ product(id: "tent") { name } }`).lines()).json()
+    == `{"product":{"$error":"catalog"}}`
 }

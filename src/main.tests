@@ -1,6 +1,7 @@
 // These tests run the real main on a simulated network and clock, so a wait takes no time and a
 // race can be repeated.
 import json
+import random
 import tasks
 import server/scenarios { checkpoint, send_sigterm, write_bytes, write_bytes_until }
 import ./helpers { sample }
@@ -183,6 +184,24 @@ test "a shutdown lets a running query finish" with scenarios {
   })
 }
 
+test "a shutdown gives up on a query after about ten seconds" with scenarios {
+  var contents = helpers.sample_catalog()
+  contents.sources["recommendations"] = catalog.Behavior { delay_ms: 4500 }
+  contents.products[0].accessories = ["stove"]
+  contents.products[3].accessories = ["tarp"]
+  files = [("catalog.json", json.encode(contents).bytes)]
+  scenarios.run(main, settings: arguments, files: files, () => {
+    // Its four slow calls would take 18 s.
+    text = `{ product(id: "tent") ` + `{ accessories(first: 1) `.repeat(4) + `{ id` + "}".repeat(6)
+    expect outline(send("a", "query 1 {text}")) == ["1 data"]
+    since = checkpoint()
+    send_sigterm()
+    expect outline(exchange("a", "", 20s)) == ["1 patch", "1 patch", "- goodbye"]
+    expect since.exit_codes() == [0]
+    expect checkpoint().at - since.at < 12_000
+  })
+}
+
 // With `only: []` there are no faults, and just the order of the server's tasks changes.
 test "clients with several queries at once each get their own answers" with scenarios {
   with_server(() => {
@@ -200,6 +219,25 @@ test "clients with several queries at once each get their own answers" with scen
         own = lines.lines().filter(line => line.starts_with("\{\"id\":\"{id}\""))
         expect model.assemble(own) == expected[at]
       }
+    }
+  })
+}
+
+// Each client sends more than the eight that run at once, so that some of them wait.
+test "drawn queries from several clients at once each get the model's answer" (seed: u64)
+    with scenarios {
+  var rng = random.new(seed)
+  shop = model.any_catalog(edit rng)
+  picks = List.filled_by(20, _ => model.any_picks(edit rng, "store", 4))
+  requests = List.filled_by(20, n => "query {n} {model.query_text(picks[n])}\n")
+  files = [("catalog.json", json.encode(shop).bytes)]
+  scenarios.run(main, settings: arguments, files: files, () => {
+    replies = tasks.map_index(2, c => exchange("c{c}", requests[c * 10..][..10].join(""), 10s))
+    for n in 0..20 {
+      own = replies[n / 10].lines().filter(line => line.starts_with("\{\"id\":\"{n}\""))
+      expected = model.answer(shop, "store", "", picks[n])
+      expect json.parse(own[0]).at("data").json() == model.first_reply(expected, picks[n]).json()
+      expect model.assemble(own).json() == expected.json()
     }
   })
 }

@@ -297,6 +297,22 @@ pub fn assemble(lines: [Str]) -> Tree {
   page
 }
 
+// Whether a page is the expected one, apart from places that have an error from these sources.
+pub fn matches_but_for(sources: [Text], page: Tree, expected: Tree) -> Bool {
+  if page == expected or sources.any(source => page == error_of(source)) { return true }
+  match (page, expected) {
+    (:list(items), :list(right)) => all_match_but_for(sources, items, right)
+    (:object(fields), :object(right)) =>
+      fields.names == right.names and all_match_but_for(sources, fields.values, right.values)
+    else => false
+  }
+}
+
+fn all_match_but_for(sources: [Text], parts: [Tree], expected: [Tree]) -> Bool {
+  parts.size == expected.size
+    and every at in 0..parts.size { matches_but_for(sources, parts[at], expected[at]) }
+}
+
 pub fn value_count(tree: Tree) -> Int {
   match tree {
     :list(items) => 1 + items.sum(item => value_count(item))
