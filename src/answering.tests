@@ -1,7 +1,9 @@
 import json
 import random
+import runtime
 import sim
-import ./catalog { Catalog }
+import tasks
+import ./catalog { Behavior, Catalog }
 import ./helpers { sample_catalog }
 import ./lookups { Outcome, Record, Sources }
 import ./model
@@ -149,4 +151,21 @@ test "a source's answer fails if it has the wrong size, or lacks a required fiel
   Sources.fetch.answer_next(:answered(each([], [empty], [Outcome.missing, :missing])))
   expect model.assemble(replies_to(:query, `{ product(id: "tent") { name } }`).lines()).json()
     == `{"product":{"$error":"catalog"}}`
+}
+
+test "running queries may cost 500,000 in all, however many addresses they come from" {
+  var shop = sample_catalog()
+  shop.sources["reviews"] = Behavior { delay_ms: 4000 }
+  shop.sources["catalog"] = Behavior { delay_ms: 2000 }
+  large = `{ products(first: 100) { variants(first: 100) { sku name a: sku b: sku c: sku `
+    + `d: sku e: sku f: sku } stars } }`  // It costs 90,302, and runs for 8 s.
+  with Sources = SimulatedSources(shop) {
+    ends = tasks.map_index(7, address => {
+      runtime.set_tenant(address + 1)
+      replies_to(:wait, large)
+    })
+
+    expect ends.count(lines => lines.contains(`"type":"done"`)) == 5
+    expect ends.count(lines => lines.contains(`"code":"busy"`)) == 2
+  }
 }
