@@ -59,6 +59,7 @@ pub proof fn optional_failures_spoil_nothing(
     resolve.slow_losses_are_optional(lost, first.selections, store_id, healthy)
   }
 
+  // Each run ends with the answer that knowing all its outcomes would give, so compare those.
   finished_answer_is_final(first, healthy)
   finished_answer_is_final(second, faulty)
   resolve.object_keeps_the_rest(lost, first.selections, store_id, healthy, faulty)

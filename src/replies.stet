@@ -72,11 +72,7 @@ pub fn patches(id: Str, patches: [Patch], answer: Value, selections: [Selection]
   claim result == wire.lines(id, wire.replies_for(patches, answer, selections))
 
   var lines = ""
-  for at, patch in patches {
-    invariant lines == wire.lines(id, wire.replies_for(patches[..at], answer, selections))
-
-    lines.add(patch_line(id, patch, answer, selections))
-  }
+  for patch in patches { lines.add(patch_line(id, patch, answer, selections)) }
 
   lines
 }

@@ -27,11 +27,7 @@ pub proof fn answers_have_distinct_keys(value: Value, selections: [Selection], o
   }
 }
 
-pub proof fn nothing_builds_pending(id: Str) {
-  claim builds([], id, pending_mark())
-
-  transcript_builds(Transcript { replies: [] }, id, pending_mark())
-}
+pub proof fn nothing_builds_pending(id: Str) { claim builds([], id, pending_mark()) }
 
 pub proof fn data_builds(id: Str, page: Json) {
   claim builds(wire.line(id, Reply { path: [], data: page }), id, page)

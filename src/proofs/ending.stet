@@ -60,7 +60,6 @@ proof fn field_stays_reached(selection: Selection, owner_id: Str, known: Known, 
   }
 
   ids = ids_in(selection, owner_id, known)
-  prove ids.is_empty() or ids == ids_in(selection, owner_id, later)
   items_stay_reached(selection.children, ids, known, later)
 }
 

@@ -122,6 +122,8 @@ proof fn field_keeps_the_rest(
       } by {
         item_is_object(selection.children, ids, healthy, at)
         item_is_object(selection.children, ids, faulty, at)
+
+        // Each item is an object, to which the same rule applies.
         object_keeps_the_rest(lost, selection.children, ids[at], healthy, faulty)
       }
     }
