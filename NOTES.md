@@ -2,6 +2,7 @@
 
 ## Open questions about the spec
 - **What does a failed required field spoil?** The spec only covers optional ones. Here it spoils its object, and so on upward, as far as the nearest optional field or list item.
+- **Can an optional field fail alone if a required one has the same source?** Not if the whole lookup fails, since both come from it. If pricing fails for a variant, `sale_cents` is just an error in place, unless `price_cents` is selected beside it, whose own failure spoils the variant.
 - **May a slow field be required?** Not here. Its failure would have to take back an object that the client already has, so the schema makes every slow field optional.
 - **What is a query's cost?** Here it's the most values that its answer could hold, worked out from the query alone. So a query can be refused although today's catalog would give it a small answer.
 
@@ -11,13 +12,15 @@
 3. A failed optional field spoils nothing around it.
 4. A query over the cost limit makes no lookups.
 5. No answer is larger than its estimate.
-6. Once my query has begun, its first reply never waits for a slow source.
+6. Once my query has begun, its first reply never waits for a slow source, and has every quick field that isn't inside a slow one.
+7. Within a query, each source is asked about an object only once, so its fields agree wherever it appears.
+8. Once my query has begun, it gets to `done`, whichever calls fail, unless my connection ends first.
 
 ## Other rules
 - A source is quick or slow by the schema, whatever delay the catalog file gives it.
 - A call to a source fails after 5 s, and isn't tried again. A source's answer of the wrong type, or without a required field, is a failure too.
 - If several required fields of an object fail, the error names the source of the first one in the selection.
-- Within a query, each source is asked about an object only once, so its fields agree wherever it appears. Nothing is kept between queries.
+- Nothing is kept between queries.
 - A query has one call at a time to each source, and its slow calls wait until its quick lookups are done.
 - An unknown id gives `null`, and a `skip` past the end gives an empty list.
 - Two fields of one object can't have the same name in the answer, even if they're the same field.

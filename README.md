@@ -51,20 +51,41 @@ A query's cost is the most values that its answer could hold, if every list were
 It's read once, at the start. sample/catalog.json shows its form. Ids and names may have 200 bytes, and descriptions 2,000. Under `sources`, each source may have `delay_ms`, `is_down`, and `failing`, a list of the ids and SKUs whose lookups fail.
 
 ## What's proved
-These are about answers and patches as the server holds them, before they're written as JSON.
-- If the sources give the same outcomes, a finished query's patches add up to exactly the answer of one that waited, in whatever order and batches the outcomes arrive. Nothing in it is left pending.
-- Each patch lands on a pending place that the replies before it have delivered. So none precedes its parent, and none overwrites anything.
+The proofs about replies go as far as the bytes of the lines that a query hands to its connection. src/wire.stet says what those bytes are, and src/client.stet how a client applies them by their keys and indexes. The proofs about calls go as far as the batches that a query hands to its worker tasks.
+
+**Patches**
+- The lines before `done` add up to the finished answer, with nothing left pending, and no line of that query follows `done`. If the sources give the same outcomes, that's exactly the answer of a query that waited, in whatever order and batches the outcomes arrive.
+- Each patch lands on a pending place that the lines before it have delivered. So none precedes its parent, and none overwrites anything.
+
+**Failures**
+- If some lookups fail, and only optional fields need them, the answer is the healthy one with an error in just those fields. That covers every failure of a slow source.
 - Once its quick fields are in, an object is shown unless a required field has failed, and each field keeps its own value when an optional one beside it fails. A slow source's failure never takes the place of a whole object that was found.
+
+**The first reply**
+- It's one `data` line in which every quick field is filled in, apart from those inside a pending slow field. Nothing else is pending.
+- For `query`, no slow call starts before it's sent, so it only waits for quick ones.
+
+**Lookups and cost**
+- A query looks nothing up twice, and a call only has lookups for its own source.
+- A query only waits while it has a call under way, and waits no more times than its cost. Then it sends `done`, unless it was canceled or has panicked.
 - A query over the cost limit makes no lookups, and no other code reaches the sources.
 - No answer holds more values than its estimate.
-- While the first reply is held back, a lookup from a quick source is still wanted.
+- A selection that's accepted has only its types' fields, and no object in it repeats a key.
+
+## What's checked at run time
+A result has to belong to a call that's under way, and have an outcome for each of its lookups. If that or any other guard fails, the request ends with `internal`. Nothing proves that no request panics.
 
 ## What's only tested
-- That the answers have the right contents. Random queries, catalogs, delays and failures are compared with a plain model.
-- Writing the JSON, sending every patch in order, and that each query gets to `done`, even if calls are lost.
-- Parsing and checking a query, and that one within the limit is accepted.
-- Batching: nothing is looked up twice in a query, and the first reply goes out before any slow call.
-- Many requests and clients at once, slow readers, disconnects and shutdown. test/run.stet runs the largest queries through the built server.
+- That the answers have the right contents, and that a failed required field spoils no more than it should. Random queries, catalogs, delays and failures are compared with a plain model.
+- That the worker tasks make each call once, side by side, and return a result even if the call is lost. Getting to `done` depends on that.
+- That the connection writes a query's lines whole and in order, and that a JSON parser reads them as they were meant.
+- What the other replies say, including the `batches` in `done`.
+- That a selection is read as it was written, that a valid one within the limit is accepted, and that `--max-cost` sets that limit.
+- The fields' weights, and which fields are quick or optional. The proofs take those from the schema.
+- That lookups are grouped into few calls.
+- Many requests and clients at once, the budget that they share, slow readers, disconnects and shutdown. test/run.stet runs the largest queries through the built server.
 
 ## The code
-talk.stet and outbox.stet handle a connection, and answering.stet carries out a request. query.stet checks it against schema.stet, and cost.stet estimates it. progress.stet keeps a query's state, using resolve.stet for the answer so far and patch.stet for what's new in it. batching.stet chooses the next calls, which simulated.stet answers from catalog.stet.
+talk.stet and outbox.stet handle a connection, and answering.stet carries out a request. query.stet checks it against schema.stet, and cost.stet estimates it. driving.stet is a query's loop, and execution.stet keeps its calls that are under way. progress.stet keeps its answer, using resolve.stet for the answer so far and patch.stet for what's new in it. batching.stet chooses the next calls, which simulated.stet answers from catalog.stet.
+
+wire.stet, client.stet, resolve_rules.stet and failure_rules.stet define the terms that the claims use, and src/proofs/ has their lemmas.
