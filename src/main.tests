@@ -314,6 +314,22 @@ test "a client that's slow to read loses nothing, and doesn't hold up another" w
   })
 }
 
+test "an answer counts against the budget while its client hasn't read it" with scenarios {
+  var contents = helpers.sample_catalog()
+  contents.products[0].description = "x".repeat(2000)
+  files = [("catalog.json", json.encode(contents).bytes)]
+  scenarios.run(main, settings: arguments + ["--max-cost", "100000"], files: files, () => {
+    // It costs 99,102, so two fit at a time, and its answer has about 200 KB.
+    aliases = List.filled_by(99, n => "a{n}: description").join(" ")
+    request = "query 1 \{ products(first: 100) \{ {aliases} } }\n"
+    for client in 0..4 { expect exchange("c{client}", request, 0s) == "" }
+    scenarios.wait(10s)
+
+    ends = List.filled_by(4, client => outline(exchange("c{client}", "", 1s)).join(", "))
+    expect ends == ["1 data, 1 done", "1 data, 1 done", "1 error", "1 error"]
+  })
+}
+
 test "a silent client is told goodbye after a minute" with scenarios {
   with_server(() => {
     _ = send("a", "query 1 {slow_query}")
