@@ -330,6 +330,33 @@ test "an answer counts against the budget while its client hasn't read it" with 
   })
 }
 
+test "clients that don't read hold no more answers than their address's budget" (seed: u64)
+    with scenarios {
+  var rng = random.new(seed), contents = helpers.sample_catalog()
+  for edit product in contents.products { product.description = "\"".repeat(2000) }
+
+  // The bulk of the answer, at least 300 KB, is in the first reply or in the last patch.
+  aliases = List.filled_by(40 + rng.below(60), n => "a{n}: description").join(" ")
+  page = "(first: 100) \{ {aliases} }"
+  bulk = if rng.below(2) == 0 { "category \{ products{page} }" } else { "accessories{page}" }
+  text = "\{ product(id: \"tent\") \{ variants(first: 1) \{ price_cents } {bulk} } }"
+
+  files = [("catalog.json", json.encode(contents).bytes)]
+  most_requests = 1 + rng.below(3)
+  requests = List.filled_by(7, _ => List.filled_by(1 + rng.below(most_requests), id => {
+    "{if rng.below(2) == 0 { "query" } else { "wait" }} {id} {text}\n"
+  }))
+
+  scenarios.run(main, settings: arguments + ["--max-cost", "100000"], files: files, () => {
+    room = 250_000 / json.parse(send("a", "cost 1 {text}")).at("cost").int()
+    for client, lines in requests { _ = exchange("c{client}", lines.join(""), 0s) }
+    scenarios.wait(20s)
+
+    // Each query that has begun has asked for one price.
+    expect source_totals().has("pricing {room}/{room}")
+  })
+}
+
 test "a silent client is told goodbye after a minute" with scenarios {
   with_server(() => {
     _ = send("a", "query 1 {slow_query}")
