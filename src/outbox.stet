@@ -3,7 +3,10 @@
 import tasks
 
 const max_running = 8
-const max_unsent_size = 64 << 10  // A request waits while its client is further behind than this.
+
+// A request waits while its client is further behind than this. Even `done` waits, so a query keeps
+// its share of the budget for as long as the connection holds more than this of its answer.
+const max_unsent_size = 64 << 10
 
 pub shared port Outbox = Unsent {
   changed,
@@ -14,6 +17,7 @@ pub shared port Outbox = Unsent {
   add,
   has_news,
   take_text,
+  mark_written,
   is_idle,
 }
 
@@ -21,6 +25,7 @@ pub type Unsent {
   notify: tasks.Notify,
   running: Set<Text> = Set(),  // the ids of the requests that may still add replies
   text: Text = "",
+  writing_size: Size = 0,    // of the text that the connection has taken, and is still writing
   is_changed: Bool = false,  // since the last call of take_text
 }
 
@@ -41,7 +46,7 @@ pub fn Unsent.end(edit self, id: Str) {
   @notify.wake_all()
 }
 
-pub fn Unsent.has_room(self) -> Bool { @text.size < max_unsent_size }
+pub fn Unsent.has_room(self) -> Bool { @writing_size + @text.size < max_unsent_size }
 
 pub fn Unsent.add(edit self, lines: Str) {
   @text.add(lines)
@@ -51,10 +56,16 @@ pub fn Unsent.add(edit self, lines: Str) {
 
 pub fn Unsent.has_news(self) -> Bool { @is_changed }
 
+// The text still takes up room, until `mark_written` is called.
 pub fn Unsent.take_text(edit self) -> Text {
   @is_changed = false
-  @notify.wake_all()
+  @writing_size = @text.size
   replace(edit @text, "")
+}
+
+pub fn Unsent.mark_written(edit self) {
+  @writing_size = 0
+  @notify.wake_all()
 }
 
 pub fn Unsent.is_idle(self) -> Bool { @running.is_empty() and @text.is_empty() }

@@ -76,7 +76,9 @@ fn relay_until(edit connection: Connection, condition: fn() -> Bool) {
 
 fn send_news(edit connection: Connection) {
   text = Outbox.take_text()
-  if not text.is_empty() { connection.send(text) }
+  if text.is_empty() { return }
+  connection.send(text)
+  Outbox.mark_written()
 }
 
 // If a request panics or runs out of memory, its client is told, and the others carry on.
