@@ -169,3 +169,33 @@ test "running queries may cost 500,000 in all, however many addresses they come 
     expect ends.count(lines => lines.contains(`"code":"busy"`)) == 2
   }
 }
+
+fn wide_query(fields: Int) -> Text {
+  "\{ products(first: 3) \{ {List.filled_by(fields, n => "{n}:id").join(" ")} } }"
+}
+
+fn memory_left() -> Int {
+  runtime.read(:memory_left) else panic("this task has a limit")
+}
+
+// Returns the bytes that a request holds while the budget is used up and its client isn't reading.
+fn memory_while_waiting(command: Command, text: Str, limit: Limit) -> Int {
+  asked = Request { command, id: "q", query: text }
+  slots.run_when_free_by_size("queries", max_running_cost, max_running_cost, 1s, () => {
+    tasks.isolated(limits: tasks.Limits { memory: 64 << 20 }, () => {
+      start = memory_left()
+      tasks.cancel_when(
+        () => {
+          _ = tasks.sleep(1s)
+          start - memory_left()
+        },
+        () => answer(asked, limit, _ => { _ = tasks.sleep(1m) }),
+      )
+    })
+  }) else panic("nothing else is running")
+}
+
+test "a wide query that waits for room holds less memory than the longest line"
+    with Sources = SimulatedSources(sample_catalog()) {
+  expect memory_while_waiting(:query, wide_query(2100), 10_000) < request.max_line_size
+}
