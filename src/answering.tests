@@ -199,3 +199,11 @@ test "a wide query that waits for room holds less memory than the longest line"
     with Sources = SimulatedSources(sample_catalog()) {
   expect memory_while_waiting(:query, wide_query(2100), 10_000) < request.max_line_size
 }
+
+type Width = Int where 1 <= it <= 2100
+
+test "outside the budget, no request holds more than the longest line" (width: Width, limit: Limit)
+    with Sources = SimulatedSources(sample_catalog()) {
+  text = wide_query(width) + each("", " a mistake")
+  expect memory_while_waiting(each(Command.all), text, limit) < request.max_line_size
+}
