@@ -30,6 +30,7 @@ fn large_catalog() -> Text {
   })
 
   json.object()
+    .raw("sources", `{"reviews":{"delay_ms":4000}}`)
     .raw("categories", `[{"id":"all","name":"All"}]`)
     .raw_list("products", products)
     .finish()
@@ -40,6 +41,10 @@ fn ask(port: net.Port, requests: Str) -> Text {
   client = net.connect("127.0.0.1", port)
   client.add(requests.bytes)
   Net.shutdown(client)
+  read_rest(client)
+}
+
+fn read_rest(client: net.Conn) -> Text {
   var replies = List<u8>()
   while client.next() is some(bytes) { replies.extend(bytes) }
   replies.utf8_lossy()
@@ -90,9 +95,14 @@ fn main() {
   check_largest_queries(port)
   check_many_clients(port)
 
-  // On Windows, :term is a kill.
-  stopped = exec.stop(server, :term, 10s)
-  if stopped is not :exited(0) and Process.system() is not :windows {
-    panic("the server didn't stop cleanly")
+  // These take turns, so they need 16 s, and the shutdown has to cut one of them off.
+  client = net.connect("127.0.0.1", port)
+  client.add((`query 1 { product(id: "p0") { stars } }` + "\n").repeat(4).bytes)
+  if client.next() is none { panic("there was no first reply") }
+  stopped = exec.stop(server, :term, 20s)
+  if Process.system() is :windows { return }  // There, :term is a kill.
+  if stopped is not :exited(0) { panic("the server didn't stop cleanly") }
+  if not read_rest(client).ends_with(`{"type":"goodbye","code":"shutting_down"}` + "\n") {
+    panic("the shutdown didn't say goodbye")
   }
 }
