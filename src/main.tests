@@ -202,6 +202,23 @@ test "a shutdown gives up on a query after about ten seconds" with scenarios {
   })
 }
 
+// Whether the query outlasts the shutdown, and what its connection is waiting for then, are drawn.
+test "a client that reads is told goodbye, however a shutdown finds it" (seed: u64) with scenarios {
+  var rng = random.new(seed), contents = helpers.sample_catalog()
+  contents.sources["recommendations"] = catalog.Behavior { delay_ms: 500 + rng.below(4000) }
+  contents.products[0].accessories = ["stove"]
+  contents.products[3].accessories = ["tarp"]
+  text = `{ product(id: "tent") ` + `{ accessories(first: 1) `.repeat(4) + `{ id` + "}".repeat(6)
+  requests = List.filled_by(1 + rng.below(10), _ => "query {rng.below(12)} {text}\n").join("")
+  ending = ["", "query 1 \{", "eat pears\n", "x".repeat(20_000)][rng.below(4)]
+  files = [("catalog.json", json.encode(contents).bytes)]
+  scenarios.run(main, settings: arguments, files: files, () => {
+    start = exchange("a", requests + ending, 300ms)
+    simulate(only: [], send_sigterm)
+    expect outline(start + exchange("a", "", 1s)).last() == "- goodbye"
+  })
+}
+
 // With `only: []` there are no faults, and just the order of the server's tasks changes.
 test "clients with several queries at once each get their own answers" with scenarios {
   with_server(() => {
