@@ -69,7 +69,12 @@ fn finish_requests(edit connection: Connection) {
 fn relay_until(edit connection: Connection, condition: fn() -> Bool) {
   while not condition() {
     connection.flush()
-    _ = connection.wait_for(Outbox.changed(), forever, () => Outbox.has_news())
+    _ = connection.wait_for(Outbox.changed(), forever, () => Outbox.has_news()) catch :draining {
+      // The shutdown has run out of time. Only whole lines have been sent, so a goodbye may follow.
+      connection.mark_idle()
+      fail EndReason.draining
+    }
+
     send_news(edit connection)
   }
 }
