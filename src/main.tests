@@ -184,6 +184,15 @@ test "a shutdown lets a running query finish" with scenarios {
   })
 }
 
+test "a shutdown runs the requests that were waiting side by side" with scenarios {
+  with_slow_server(() => {
+    // Two rounds take 6 s.
+    _ = exchange("a", List.filled_by(12, n => "query {n} {slow_query}\n").join(""), 300ms)
+    send_sigterm()
+    expect outline(exchange("a", "", 1s)).count(reply => reply.ends_with("done")) == 12
+  })
+}
+
 test "a shutdown gives up on a query after about ten seconds" with scenarios {
   var contents = helpers.sample_catalog()
   contents.sources["recommendations"] = catalog.Behavior { delay_ms: 4500 }
