@@ -193,6 +193,29 @@ test "a shutdown runs the requests that were waiting side by side" with scenario
   })
 }
 
+test "a shutdown changes no reply to requests that have time to finish" (seed: u64) with scenarios {
+  var rng = random.new(seed), contents = helpers.sample_catalog()
+  count = 1 + rng.below(40)
+  contents.sources["reviews"] = catalog.Behavior {
+    delay_ms: rng.below(min(4000, 8000 / count.ceil_div(8))),
+  }
+
+  requests = List
+    .filled_by(count, n => {
+      "{["query", "wait", "cost"][rng.below(3)]} {n} {[slow_query, quick_query][rng.below(2)]}\n"
+    })
+    .join("")
+
+  head_start = Duration.from_ms(100 + rng.below(2000))
+  files = [("catalog.json", json.encode(contents).bytes)]
+  scenarios.run(main, settings: arguments, files: files, () => {
+    usual = exchange("a", requests, 9s) + `{"type":"goodbye","code":"shutting_down"}`
+    start = exchange("b", requests, head_start)
+    send_sigterm()
+    expect (start + exchange("b", "", 1s)).lines().sorted() == usual.lines().sorted()
+  })
+}
+
 test "a shutdown gives up on a query after about ten seconds" with scenarios {
   var contents = helpers.sample_catalog()
   contents.sources["recommendations"] = catalog.Behavior { delay_ms: 4500 }
