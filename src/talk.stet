@@ -53,8 +53,10 @@ fn next_line(edit connection: Connection) -> List<u8> {
   loop {
     send_news(edit connection)
 
-    // A shutdown doesn't wait for a connection that's marked as idle.
-    if Outbox.is_idle() or listener.is_draining() { finish_requests(edit connection) }
+    // A shutdown doesn't wait for a connection that's marked as idle. Requests that have already
+    // arrived still run side by side.
+    is_ending = listener.is_draining() and not connection.buffered().has('\n')
+    if Outbox.is_idle() or is_ending { finish_requests(edit connection) }
     line = connection.read_line_or(max_line_size, Outbox.changed(), () => Outbox.has_news())
     return line else continue
   }
