@@ -67,6 +67,13 @@ pub fn drive<E>(
     if asked.command is not :wait and not batch.source.is_quick { deliver called }
   }
 
+  // A result is used just as it arrived.
+  claim before Execution.finish_call(_, source, outcomes) {
+    last await_result(_) returned :ok(fetched)
+      and source == fetched.source
+      and identical(outcomes, fetched.outcomes[..])
+  }
+
   // It only waits when it has started a call whose result it hasn't had.
   claim before await_result(_) { await_result.calls.size < start.calls.size }
 

@@ -14,6 +14,7 @@ pub type Execution {
 }
   claim every source, lookups in @calls {
     lookups.size > 0
+      and lookups.all_distinct(lookup => lookup)
       and every lookup in lookups { lookup.source == source and not @progress.known.has(lookup) }
   }
 
@@ -64,6 +65,7 @@ pub fn Execution.start_calls(edit self) -> List<Batch> {
   claim result.all_distinct(batch => batch.source)
   claim every batch in result {
     batch.is_sound()
+      and @calls.get(batch.source) == batch.lookups
       and every lookup in batch.lookups { @has_asked(lookup) and not (old self).has_asked(lookup) }
   }
 
@@ -92,6 +94,12 @@ pub fn Execution.finish_call(edit self, source: Source, outcomes: [Outcome]) -> 
   claim @calls.size == (old @calls).size - 1
   claim @progress.known.size > old @progress.known.size
   claim @progress.selections == old @progress.selections
+
+  // Each lookup gets its own outcome, and no earlier one changes.
+  claim (old @calls).get(source) is some(call)
+    and every at in 0..call.size { identical(@progress.known.get(call[at]), some(outcomes[at])) }
+
+  claim resolve.agrees_with(old @progress.known, @progress.known)
   claim applied(old @progress.answer, result) == some(@progress.answer)
   claim if old @progress.answer is :pending {
     if @progress.answer is :pending {

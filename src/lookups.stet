@@ -33,6 +33,10 @@ pub port Sources {
 // Returns an outcome for each lookup. If the source doesn't answer the call, they have all failed.
 pub fn fetch(batch: Batch) -> List<Outcome> {
   claim result.size == batch.lookups.size
+  claim last Sources.fetch(sent) returned reply and sent == batch and match reply {
+    :answered(outcomes) if outcomes.size == batch.lookups.size => identical(result, outcomes)
+    else => every outcome in result { outcome is :failed }
+  }
 
   Stats.count_call(batch.source, batch.lookups.size)
   match Sources.fetch(batch) {

@@ -105,6 +105,12 @@ pub fn Progress.learn(edit self, lookups: [Lookup], outcomes: [Outcome]) -> List
   }
 
   claim agrees_with(old @known, @known)
+  claim every at in 0..lookups.size {
+    (old @known).has(lookups[at])
+      or lookups[..at].has(lookups[at])
+      or identical(@known.get(lookups[at]), some(outcomes[at]))
+  }
+
   claim if lookups.size > 0 and not (old @known).has(lookups[0]) { @known.size > old @known.size }
   claim every lookup: Lookup {
     @known.has(lookup) == ((old @known).has(lookup) or lookups.has(lookup))
