@@ -32,7 +32,7 @@ A request is one line of up to 16 KB, and each reply is one line of JSON. The cl
 
 To apply a patch, replace the `{"$pending":true}` at its `path` with its `data`, which may have pending fields of its own. A field that failed is `{"$error":SOURCE}`, and one that has no value is `null`. If a required field fails, the error takes the place of its object.
 
-A request can end with an `error` instead, whose `code` is `bad_query` (with a `message`, and a `column` in the selection), `too_costly`, `busy` or `internal`. Before the server closes a connection, it sends a `goodbye` whose `code` is `bad_request`, `line_too_long`, `idle`, `full` or `shutting_down`.
+A request can end with an `error` instead, whose `code` is `bad_query` (with a `message`, and a `column` in the selection), `too_costly`, `busy` or `internal`. Before the server closes a connection, it sends a `goodbye` whose `code` is `bad_request`, `line_too_long`, `idle`, `full` or `shutting_down`. It sends none to a client that has closed its own side, has stopped reading, or speaks HTTP or TLS.
 
 ## Selections
 A selection is a list of fields in braces, up to 12 levels deep, and begins at Store. `alias: field` gives a field another name, of up to 32 letters. A list takes `first` (1 to 100, and 10 by default) and `skip`, as in `products(first: 20, skip: 40) { name }`. Here `?` marks an optional field.
@@ -51,10 +51,10 @@ A query's cost is the most values that its answer could hold, if every list were
 It's read once, at the start. sample/catalog.json shows its form. Ids and names may have 200 bytes, and descriptions 2,000. Under `sources`, each source may have `delay_ms`, `is_down`, and `failing`, a list of the ids and SKUs whose lookups fail.
 
 ## What's proved
-The proofs about replies go as far as the bytes of the lines that a query hands to its connection. src/wire.stet says what those bytes are, and src/client.stet how a client applies them by their keys and indexes. The proofs about calls go as far as the batches that a query hands to its worker tasks.
+The proofs about replies go as far as the bytes of the lines that a query's loop makes. src/wire.stet says what those bytes are, and src/client.stet how a client applies them by their keys and indexes. The proofs about calls go as far as the batches that the loop makes. Handing either on is only tested.
 
 **Patches**
-- The lines before `done` add up to the finished answer, with nothing left pending, and no line of that query follows `done`. If the sources give the same outcomes, that's exactly the answer of a query that waited, in whatever order and batches the outcomes arrive.
+- The lines before `done` add up to the finished answer, with nothing left pending, and the loop makes no line after `done`. If the sources give the same outcomes, that's exactly the answer of a query that waited, in whatever order and batches the outcomes arrive.
 - Each patch lands on a pending place that the lines before it have delivered. So none precedes its parent, and none overwrites anything.
 
 **Failures**
@@ -63,13 +63,14 @@ The proofs about replies go as far as the bytes of the lines that a query hands 
 
 **The first reply**
 - It's one `data` line in which every quick field is filled in, apart from those inside a pending slow field. Nothing else is pending.
-- For `query`, no slow call starts before it's sent, so it only waits for quick ones.
+- For `query`, none of its slow calls starts before it. A query may still have to wait behind others before it begins.
 
 **Lookups and cost**
 - A query looks nothing up twice, and a call only has lookups for its own source.
-- A query only waits while it has a call under way, and waits no more times than its cost. Then it sends `done`, unless it was canceled or has panicked.
+- Each lookup gets the outcome that its source gave for it, and keeps it. If a call has no proper answer, all its lookups fail.
+- A query only waits for a result while it has a call under way, and no more times than its cost. Then it sends `done`, unless it was canceled or has panicked.
 - A query over the cost limit makes no lookups, and no other code reaches the sources.
-- No answer holds more values than its estimate.
+- No answer holds more values than its estimate. Here a description counts as one value, and nothing is proved about an answer's bytes.
 - A selection that's accepted has only its types' fields, and no object in it repeats a key.
 
 ## What's checked at run time
@@ -77,13 +78,13 @@ A result has to belong to a call that's under way, and have an outcome for each 
 
 ## What's only tested
 - That the answers have the right contents, and that a failed required field spoils no more than it should. Random queries, catalogs, delays and failures are compared with a plain model.
-- That the worker tasks make each call once, side by side, and return a result even if the call is lost. Getting to `done` depends on that.
-- That the connection writes a query's lines whole and in order, and that a JSON parser reads them as they were meant.
+- That the worker tasks make each call once, side by side, and pass its result back unchanged, even if the call is lost. Getting to `done` depends on that.
+- That the connection writes all of a query's lines, whole, in order and with no others under its ID, and that a JSON parser reads them as they were meant.
 - What the other replies say, including the `batches` in `done`.
 - That a selection is read as it was written, that a valid one within the limit is accepted, and that `--max-cost` sets that limit.
 - The fields' weights, and which fields are quick or optional. The proofs take those from the schema.
 - That lookups are grouped into few calls.
-- Many requests and clients at once, the budget that they share, slow readers, disconnects and shutdown. test/run.stet runs the largest queries through the built server.
+- Many requests and clients at once, the budget that they share, the memory of waiting requests, slow readers, disconnects and shutdown. test/run.stet runs the largest queries and a shutdown through the built server.
 
 ## The code
 talk.stet and outbox.stet handle a connection, and answering.stet carries out a request. query.stet checks it against schema.stet, and cost.stet estimates it. driving.stet is a query's loop, and execution.stet keeps its calls that are under way. progress.stet keeps its answer, using resolve.stet for the answer so far and patch.stet for what's new in it. batching.stet chooses the next calls, which simulated.stet answers from catalog.stet.
