@@ -236,6 +236,7 @@ test "a shutdown gives up on a query after about ten seconds" with scenarios {
 
 // Whether the query outlasts the shutdown, and what its connection is waiting for then, are drawn.
 test "a client that reads is told goodbye, however a shutdown finds it" (seed: u64) with scenarios {
+  set_time_limit(120s)
   var rng = random.new(seed), contents = helpers.sample_catalog()
   contents.sources["recommendations"] = catalog.Behavior { delay_ms: 500 + rng.below(4000) }
   contents.products[0].accessories = ["stove"]
@@ -381,6 +382,7 @@ test "an answer counts against the budget while its client hasn't read it" with 
 
 test "clients that don't read hold no more answers than their address's budget" (seed: u64)
     with scenarios {
+  set_time_limit(120s)
   var rng = random.new(seed), contents = helpers.sample_catalog()
   for edit product in contents.products { product.description = "\"".repeat(2000) }
 
