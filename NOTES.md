@@ -29,6 +29,6 @@
 - Two fields of one object can't have the same name in the answer, even if they're the same field.
 - A connection runs 8 requests at a time. A ninth, or one whose id is still in use, waits, and so do the lines after it.
 - Running queries may cost 500,000 in all, and 250,000 for one address. A query counts until all but 64 KB of its replies have been written, and one that finds no room within 5 s gets `busy`.
-- A connection is closed after a minute without input. Then, or after a bad line or a half-close, its running requests finish first. A shutdown gives those, and the requests that have already arrived, about 10 s.
+- A connection is closed after a minute without input. Then, or after a bad line or a half-close, its running requests finish first. A shutdown gives those, and the requests that have already arrived, 9 s.
 - The server exits with 2 if the catalog repeats an id, names a category, accessory or source that isn't there, or has a character below U+0020 other than a tab or a line break in an id, a name or a description.
 - The ids in `failing` needn't exist. Each fails for every kind of object that has it, and `""` fails the store's lists.

@@ -1,6 +1,7 @@
 // Handles one connection. Its requests run side by side, so a slow query doesn't hold up the next.
 import net
 import queue
+import runtime
 import tasks
 import server/listener { Connection, EndReason }
 import ./answering
@@ -15,6 +16,10 @@ pub const options: listener.Options = listener.Options {
   // Running queries have a budget of their own, in answering.stet.
   memory_per_connection: 512 << 10,
 }
+
+// The listener cancels a connection 0.6 s before `shutdown_timeout`, and resets it if that
+// interrupts a write. So no reply is begun once a shutdown has gone on for this long.
+const time_for_replies = 9s
 
 pub fn handle_connection(edit connection: Connection, limit: Limit) {
   with Outbox = outbox.new() {
@@ -32,7 +37,7 @@ fn read_requests(edit connection: Connection, start: fn(take Request) -> Bool) {
   loop {
     line = next_line(edit connection) catch reason {
       // A client that has stopped sending may still be reading.
-      if reason is not :aborted { finish_requests(edit connection) }
+      if reason is not :aborted | :draining { finish_requests(edit connection) }
       fail reason
     }
 
@@ -44,7 +49,7 @@ fn read_requests(edit connection: Connection, start: fn(take Request) -> Bool) {
 
     relay_until(edit connection, () => Outbox.can_begin(asked.id))
     Outbox.begin(asked.id)
-    if not start(asked) { fail EndReason.aborted }
+    if not start(asked) { cut_off(edit connection) }
   }
 }
 
@@ -72,9 +77,7 @@ fn relay_until(edit connection: Connection, condition: fn() -> Bool) {
   while not condition() {
     connection.flush()
     _ = connection.wait_for(Outbox.changed(), forever, () => Outbox.has_news()) catch :draining {
-      // The shutdown has run out of time. Only whole lines have been sent, so a goodbye may follow.
-      connection.mark_idle()
-      fail EndReason.draining
+      cut_off(edit connection)
     }
 
     send_news(edit connection)
@@ -84,8 +87,18 @@ fn relay_until(edit connection: Connection, condition: fn() -> Bool) {
 fn send_news(edit connection: Connection) {
   text = Outbox.take_text()
   if text.is_empty() { return }
+  if runtime.read(:since_sigterm_ms) is some(ms) and ms >= time_for_replies.ms() {
+    cut_off(edit connection)
+  }
+
   connection.send(text)
   Outbox.mark_written()
+}
+
+// A shutdown has run out of time. Only whole lines have been sent, so a goodbye may follow.
+fn cut_off(edit connection: Connection) -> never {
+  connection.mark_idle()
+  fail EndReason.draining
 }
 
 // If a request panics or runs out of memory, its client is told, and the others carry on.
