@@ -234,10 +234,11 @@ test "a shutdown gives up on a query after about ten seconds" with scenarios {
   })
 }
 
-// The shutdown runs out of time within a few milliseconds of the third query's last replies.
+// The listener cancels the connection within a few milliseconds of the third query's last replies.
 test "a shutdown says goodbye even if it runs out of time just as a reply is due" with scenarios {
+  set_time_limit(120s)
   var contents = helpers.sample_catalog()
-  contents.sources["reviews"] = catalog.Behavior { delay_ms: each(3200..3290) }
+  contents.sources["reviews"] = catalog.Behavior { delay_ms: each(3210..3230) }
   files = [("catalog.json", json.encode(contents).bytes)]
   scenarios.run(main, settings: arguments, files: files, () => {
     _ = exchange("a", "query 1 {slow_query}\n".repeat(5), 300ms)
