@@ -85,6 +85,7 @@ A result has to belong to a call that's under way, and have an outcome for each 
 - The fields' weights, and which fields are quick or optional. The proofs take those from the schema.
 - That lookups are grouped into few calls.
 - Many requests and clients at once, the budget that they share, the memory of waiting requests, slow readers, disconnects and shutdown. test/run.stet runs the largest queries and a shutdown through the built server.
+- That a client is told `full` when there's no room for it, and that a server which can't listen exits with 1. test/admission.stet tries both.
 
 ## The code
 talk.stet and outbox.stet handle a connection, and answering.stet carries out a request. query.stet checks it against schema.stet, and cost.stet estimates it. driving.stet is a query's loop, and execution.stet keeps its calls that are under way. progress.stet keeps its answer, using resolve.stet for the answer so far and patch.stet for what's new in it. batching.stet chooses the next calls, which simulated.stet answers from catalog.stet.
