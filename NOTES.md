@@ -31,6 +31,7 @@ None.
 - Running queries may cost 500,000 in all, and 250,000 for one address. A query counts until all but 64 KB of its replies have been written, and one that finds no room within 5 s gets `busy`.
 - A client that doesn't read keeps its share of the budget until it has read nothing for a minute.
 - When a client closes its side, whatever follows its last line break is treated exactly as if a line break had ended it. An unfinished line is never run when the connection ends in any other way: idle, reset or shutdown.
+- A first line is only taken for HTTP if its line ending arrives. Without one, it's refused like any other bad line.
 - A connection is closed after a minute without input. Then, or after a bad line or a half-close, its running requests finish first. A shutdown gives those, and the requests that have already arrived, 9 s.
 - The server exits with 2 if the catalog repeats an id, names a category, accessory or source that isn't there, or has a character below U+0020 other than a tab or a line break in an id, a name or a description.
 - The ids in `failing` needn't exist. Each fails for every kind of object that has it, and `""` fails the store's lists.

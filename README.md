@@ -20,7 +20,7 @@ The replies come after about 5, 45 and 125 ms. The sample's inventory is set to 
 There's no sign-in or TLS, so anyone who can reach the port can read the catalog.
 
 ## The protocol
-A request is one line of up to 16 KB, and each reply is one line of JSON. The client chooses the ID, from 1 to 64 letters, digits, `-`, `_` and `.`. Requests run side by side, so replies with different IDs may be interleaved.
+A request is one line of up to 16 KB, and each reply is one line of JSON. The last line needs no line break if the client then closes its sending side. The client chooses the ID, from 1 to 64 letters, digits, `-`, `_` and `.`. Requests run side by side, so replies with different IDs may be interleaved.
 
 | Request | Replies |
 |-|-|
@@ -32,7 +32,7 @@ A request is one line of up to 16 KB, and each reply is one line of JSON. The cl
 
 To apply a patch, replace the `{"$pending":true}` at its `path` with its `data`, which may have pending fields of its own. A field that failed is `{"$error":SOURCE}`, and one that has no value is `null`. If a required field fails, the error takes the place of its object.
 
-A request can end with an `error` instead, whose `code` is `bad_query` (with a `message`, and a `column` in the selection), `too_costly`, `busy` or `internal`. Before the server closes a connection, it sends a `goodbye` whose `code` is `bad_request`, `line_too_long`, `idle`, `full` or `shutting_down`. It sends none to a client that has closed its own side, has stopped reading, or speaks HTTP or TLS.
+A request can end with an `error` instead, whose `code` is `bad_query` (with a `message`, and a `column` in the selection), `too_costly`, `busy` or `internal`. Before the server closes a connection, it sends a `goodbye` whose `code` is `bad_request`, `line_too_long`, `idle`, `full` or `shutting_down`. It sends none to a client that has stopped reading or speaks HTTP or TLS, or once it has answered all the requests of one that has closed its own side.
 
 ## Selections
 A selection is a list of fields in braces, up to 12 levels deep, and begins at Store. `alias: field` gives a field another name, of up to 32 letters. A list takes `first` (1 to 100, and 10 by default) and `skip`, as in `products(first: 20, skip: 40) { name }`. Here `?` marks an optional field.
@@ -84,6 +84,7 @@ A result has to belong to a call that's under way, and have an outcome for each 
 - That a selection is read as it was written, that a valid one within the limit is accepted, and that `--max-cost` sets that limit.
 - The fields' weights, and which fields are quick or optional. The proofs take those from the schema.
 - That lookups are grouped into few calls.
+- That a client which closes its side gets each request answered once, with or without a last line break, and that an unfinished line isn't run otherwise.
 - Many requests and clients at once, the budget that they share, the memory of waiting requests, slow readers, disconnects and shutdown. test/run.stet runs the largest queries and a shutdown through the built server.
 - That a client is told `full` when there's no room for it, and that a server which can't listen exits with 1. test/admission.stet tries both.
 

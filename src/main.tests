@@ -1,11 +1,13 @@
 // These tests run the real main on a simulated network and clock, so a wait takes no time and a
 // race can be repeated.
 import json
+import net
 import random
 import tasks
 import server/scenarios { checkpoint, send_sigterm, write_bytes, write_bytes_until }
 import ./helpers { sample }
 import ./model
+import ./request { max_line_size }
 import ./stats
 
 const arguments: [Str] = ["--listen", "127.0.0.1:8090", "--catalog", "catalog.json"]
@@ -34,6 +36,26 @@ fn send(connection: Str, line: Str) -> Text { exchange(connection, "{line}\n", 1
 
 fn exchange(connection: Str, text: Str, time: Duration) -> Text {
   write_bytes_until(connection, text, time, _ => false).bytes().utf8_lossy()
+}
+
+// A scene's named connections can't close just their sending side, or be reset. This one can.
+fn connect_and_send(text: Str) -> net.Conn {
+  client = net.connect("127.0.0.1", scenarios.port)
+  client.add(text.bytes)
+  client
+}
+
+fn read_rest(client: net.Conn) -> Text {
+  var replies = List<u8>()
+  while client.next() is some(bytes) { replies.extend(bytes) }
+  replies.utf8_lossy()
+}
+
+// Sends the text and closes the sending side. Returns all that arrives before the server closes.
+fn send_and_close(text: Str) -> Text {
+  client = connect_and_send(text)
+  Net.shutdown(client)
+  read_rest(client)
 }
 
 // Returns the id and the type of each reply, as in "1 data".
@@ -426,5 +448,116 @@ test "a silent client is told goodbye after a minute" with scenarios {
     _ = send("a", "query 1 {slow_query}")
     scenarios.wait(61s)
     expect exchange("a", "", 1s) == `{"type":"goodbye","code":"idle"}` + "\n"
+  })
+}
+
+test "a last line needs no line break" with scenarios {
+  with_server(() => {
+    replies = send_and_close("query 1 {slow_query}\n" + `query 2 { product(id: "pegs") { name } }`)
+    expect outline(replies).sorted() == ["1 data", "1 done", "1 patch", "2 data", "2 done"]
+    expect replies.contains(`{"id":"2","type":"data","data":{"product":{"name":"Alloy pegs"}}}`)
+    expect outline(replies).last() == "1 done"
+  })
+}
+
+test "a last line that's cut short is refused like any other" with scenarios {
+  with_server(() => {
+    reply = json.parse(send_and_close(`query 1 { product(id: "te`))
+    expect reply.at("code").text() == "bad_query" and reply.at("column").int() == 11
+    expect send_and_close("hel") == `{"type":"goodbye","code":"bad_request"}` + "\n"
+  })
+}
+
+test "a close adds no reply if nothing follows the last line break" with scenarios {
+  with_server(() => {
+    expect send_and_close("") == ""
+    expect outline(send_and_close("query 1 {slow_query}\n")) == ["1 data", "1 patch", "1 done"]
+  })
+}
+
+test "a last line gets the same replies with or without a line break" with scenarios {
+  with_server(() => {
+    request = "query 1 {quick_query}"
+    earlier = each("", "query 1 {slow_query}\n")
+    for line in [
+      " ",
+      "hel",
+      request,
+      request.pad_end(max_line_size),
+      request.pad_end(max_line_size + 1),
+    ] {
+      for text in [earlier + line, earlier + line + "\r"] {
+        expect send_and_close(text) == send_and_close(text + "\n")
+      }
+    }
+  })
+}
+
+// With few ids, some clients' requests take turns for longer than the minute that they may be idle.
+test "each request of a client that closes its side is answered once" (seed: u64) with scenarios {
+  var rng = random.new(seed)
+  id_count = 1 + rng.below(4)
+  ids = List.filled_by(1 + rng.below(30), _ => rng.below(id_count))
+  requests = ids.map(id => "query {id} {slow_query}").join("\n") + ["", "\n"][rng.below(2)]
+  with_slow_server(() => {
+    replies = outline(send_and_close(requests))
+    expect replies.size == 3 * ids.size
+    for id in 0..id_count {
+      expect replies.filter(reply => reply.starts_with("{id} "))
+        == ids.filter(each => each == id).flat_map(_ => ["{id} data", "{id} patch", "{id} done"])
+    }
+  })
+}
+
+test "an unfinished line isn't run when its connection is idle" with scenarios {
+  with_server(() => {
+    expect exchange("a", "query 1 {slow_query}", 59s) == ""
+    expect exchange("a", "", 2s) == `{"type":"goodbye","code":"idle"}` + "\n"
+    expect source_totals() == []
+  })
+}
+
+test "an unfinished line isn't run when its connection is reset" with scenarios {
+  with_slow_server(() => {
+    // The second of these waits for its id, so then the reset finds the server not reading.
+    earlier = "query 1 {slow_query}\n".repeat(each(0..3))
+    client = connect_and_send(earlier + `query 2 { product(id: "tent") { variants { stock } } }`)
+    scenarios.wait(1s)
+    before = source_totals()
+    Net.reset_on_close(client)
+    Net.close(client)
+    scenarios.wait(10s)
+    expect source_totals() == before
+  })
+}
+
+test "an unfinished line isn't run in a shutdown" with scenarios {
+  with_slow_server(() => {
+    count = each(0..3)
+    client = connect_and_send("query 1 {slow_query}\n".repeat(count) + "query 2 {quick_query}")
+    scenarios.wait(1s)
+    send_sigterm()
+    expect outline(read_rest(client)).join(", ")
+      == "1 data, 1 patch, 1 done, ".repeat(count) + "- goodbye"
+  })
+}
+
+test "a shutdown treats a last line the same with or without a line break" with scenarios {
+  with_slow_server(() => {
+    // Three that take turns need 9 s, so the last query only has time if it runs beside them.
+    requests = "query 1 {slow_query}\n".repeat(each(0..4)) + "query 2 {slow_query}"
+    clients = [connect_and_send(requests), connect_and_send(requests + "\n")]
+    for client in clients { Net.shutdown(client) }
+    scenarios.wait(1s)
+    send_sigterm()
+    without = outline(read_rest(clients[0])).sorted()
+    expect without.has("2 done") and without == outline(read_rest(clients[1])).sorted()
+  })
+}
+
+test "nothing is run for a client that speaks HTTP" with scenarios {
+  with_server(() => {
+    expect send_and_close("POST / HTTP/1.1\r\nhost: a\r\n\r\nquery 1 {quick_query}") == ""
+    expect source_totals() == []
   })
 }

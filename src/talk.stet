@@ -60,11 +60,33 @@ fn next_line(edit connection: Connection) -> List<u8> {
 
     // A shutdown doesn't wait for a connection that's marked as idle. Requests that have already
     // arrived still run side by side.
-    is_ending = listener.is_draining() and not connection.buffered().has('\n')
+    is_ending = listener.is_draining() and not has_more_to_read(connection)
     if Outbox.is_idle() or is_ending { finish_requests(edit connection) }
-    line = connection.read_line_or(max_line_size, Outbox.changed(), () => Outbox.has_news())
+    line = connection.read_line_or(
+      max_line_size,
+      Outbox.changed(),
+      () => Outbox.has_news(),
+    ) catch :closed {
+      last_line(edit connection)
+    }
+
     return line else continue
   }
+}
+
+// Whether a whole line is buffered, or the socket has more input or a close, which may end one.
+fn has_more_to_read(connection: Connection) -> Bool {
+  connection.buffered().has('\n') or Net.peek(connection.socket) is :has_input
+}
+
+// Returns what follows the last line break of a client that has closed its side, as if a line break
+// had ended it. A client that speaks HTTP or TLS is `:closed` too, but none of its input is kept.
+fn last_line(edit connection: Connection) -> List<u8> {
+  if connection.buffered_size() == 0 { fail EndReason.closed }
+  rest = connection.read_exact(connection.buffered_size())
+  line = rest.strip_suffix("\r") else rest
+  if line.size > max_line_size { fail EndReason.too_long }
+  line
 }
 
 fn finish_requests(edit connection: Connection) {
