@@ -17,10 +17,12 @@ The replies come after about 5, 45 and 125 ms. The sample's inventory is set to 
     {"id":"1","type":"patch","path":["product","variants",1,"stock"],"data":{"$error":"inventory"}}
     {"id":"1","type":"done","batches":{"catalog":[1,2,2],"recommendations":[1],"inventory":[2]}}
 
+The server allows about 20 MB for each connection, out of half of its memory, so each GB admits 26. `STET_MEMORY=2G` sets its memory, which is otherwise the container's or the machine's. The other half is for running queries, whose budget doesn't shrink with it, so give the server at least 512 MB.
+
 There's no sign-in or TLS, so anyone who can reach the port can read the catalog.
 
 ## The protocol
-A request is one line of up to 16 KB, and each reply is one line of JSON. The last line needs no line break if the client then closes its sending side. The client chooses the ID, from 1 to 64 letters, digits, `-`, `_` and `.`. Requests run side by side, so replies with different IDs may be interleaved.
+A request is one line of up to 16 KB, and each reply is one line of JSON. The last line needs no line break if the client then closes its sending side. The client chooses the ID, from 1 to 64 letters, digits, `-`, `_` and `.`. A connection runs up to 100 requests side by side, so replies with different IDs may be interleaved.
 
 | Request | Replies |
 |-|-|
@@ -84,9 +86,10 @@ A result has to belong to a call that's under way, and have an outcome for each 
 - That a selection is read as it was written, that a valid one within the limit is accepted, and that `--max-cost` sets that limit.
 - The fields' weights, and which fields are quick or optional. The proofs take those from the schema.
 - That lookups are grouped into few calls.
+- That a query begins at once beside up to 99 others on its connection.
 - That a client which closes its side gets each request answered once, with or without a last line break, and that an unfinished line isn't run otherwise.
 - Many requests and clients at once, the budget that they share, the memory of waiting requests, slow readers, disconnects and shutdown. test/run.stet runs the largest queries and a shutdown through the built server.
-- That a client is told `full` when there's no room for it, and that a server which can't listen exits with 1. test/admission.stet tries both.
+- That a client is told `full` when there's no room for it, that those who are admitted have memory for 100 cheap or waiting queries each, and that a server which can't listen exits with 1. test/admission.stet tries these.
 
 ## The code
 talk.stet and outbox.stet handle a connection, and answering.stet carries out a request. query.stet checks it against schema.stet, and cost.stet estimates it. driving.stet is a query's loop, and execution.stet keeps its calls that are under way. progress.stet keeps its answer, using resolve.stet for the answer so far and patch.stet for what's new in it. batching.stet chooses the next calls, which simulated.stet answers from catalog.stet.

@@ -69,6 +69,11 @@ fn outline(replies: Str) -> List<Text> {
 const quick_query = `{ product(id: "tent") { name } }`
 const slow_query = `{ product(id: "tent") { name stars } }`
 
+// Their ids count from 1.
+fn slow_queries(count: Size) -> Text {
+  List.filled_by(count, n => "query {n + 1} {slow_query}\n").join("")
+}
+
 test "the schema gives each field's type and source" with scenarios {
   with_server(() => {
     reply = json.parse(send("a", "schema s"))
@@ -176,15 +181,53 @@ test "requests with the same id take turns" with scenarios {
   with_slow_server(() => {
     replies = exchange("a", "query 1 {slow_query}\ncost 1 {quick_query}\n", 4s)
     expect outline(replies) == ["1 data", "1 patch", "1 done", "1 cost"]
+    expect outline(exchange("a", "query a {slow_query}\n".repeat(2), 7s))
+      == ["a data", "a patch", "a done", "a data", "a patch", "a done"]
   })
 }
 
-test "a connection runs eight requests at a time, and the rest wait" with scenarios {
+test "a hundred queries all get their first reply before any gets a patch" with scenarios {
+  with_server(() => {
+    start = Clock.monotonic()
+    replies = send_and_close(slow_queries(100)).lines().map(line => copy line)
+    expect 300ms <= Clock.monotonic() - start < 400ms
+    expect replies.size == 300 and replies[..100].all(line => line.contains(`"type":"data"`))
+    for n in 1..=100 {
+      own = "\{\"id\":\"{n}\",\"type\":"
+      expect replies.filter_map(line => line.strip_prefix(own).map(rest => copy rest)) == [
+        `"data","data":{"product":{"name":"Ridge tent","stars":{"$pending":true}}}}`,
+        `"patch","path":["product","stars"],"data":5}`,
+        `"done","batches":{"catalog":[1],"reviews":[1]}}`,
+      ]
+    }
+  })
+}
+
+test "the 101st request waits for another to end, and so do the lines after it" with scenarios {
+  with_server(() => {
+    replies = outline(exchange("a", slow_queries(101) + "schema s\n", 1s))
+    first_done = replies.find_where(reply => reply.ends_with("done")) else panic("none finished")
+    expect replies[..first_done].count(reply => reply.ends_with("data")) == 100
+    expect replies[first_done..].has("101 data") and replies[first_done..].has("s schema")
+    expect replies.count(reply => reply.ends_with("done")) == 101
+  })
+}
+
+test "a quick query waits for none of up to 99 others" with scenarios {
   with_slow_server(() => {
-    requests = List.filled_by(10, n => "query {n} {slow_query}\n").join("")
-    expect outline(exchange("a", requests, 1s)).sorted() == List.filled_by(8, n => "{n} data")
-    rest = outline(exchange("a", "", 6s))
-    expect rest.count(reply => reply.ends_with("done")) == 10
+    _ = exchange("a", slow_queries(each(1, 8, 9, 50, 99)), 300ms)
+    expect outline(exchange("a", "query q {quick_query}\n", 100ms)) == ["q data", "q done"]
+  })
+}
+
+test "first replies stay quick at 40 pages a second" with scenarios {
+  with_server(() => {
+    client = connect_and_send("")
+    for n in 0..200 {
+      client.add("query {n} {slow_query}\n".bytes)
+      scenarios.wait(25ms)
+      expect outline((client.next() else panic("it closed")).utf8_lossy()).has("{n} data")
+    }
   })
 }
 
@@ -209,17 +252,17 @@ test "a shutdown lets a running query finish" with scenarios {
 test "a shutdown runs the requests that were waiting side by side" with scenarios {
   with_slow_server(() => {
     // Two rounds take 6 s.
-    _ = exchange("a", List.filled_by(12, n => "query {n} {slow_query}\n").join(""), 300ms)
+    _ = exchange("a", slow_queries(150), 300ms)
     send_sigterm()
-    expect outline(exchange("a", "", 1s)).count(reply => reply.ends_with("done")) == 12
+    expect outline(exchange("a", "", 1s)).count(reply => reply.ends_with("done")) == 150
   })
 }
 
 test "a shutdown changes no reply to requests that have time to finish" (seed: u64) with scenarios {
   var rng = random.new(seed), contents = helpers.sample_catalog()
-  count = 1 + rng.below(40)
+  count = 1 + rng.below(500)
   contents.sources["reviews"] = catalog.Behavior {
-    delay_ms: rng.below(min(4000, 8000 / count.ceil_div(8))),
+    delay_ms: rng.below(min(4000, 8000 / count.ceil_div(100))),
   }
 
   requests = List
@@ -279,9 +322,10 @@ test "a client that reads is told goodbye, however a shutdown finds it" (seed: u
   text = `{ product(id: "tent") ` + `{ accessories(first: 1) `.repeat(4) + `{ id` + "}".repeat(6)
   requests = List.filled_by(1 + rng.below(10), _ => "query {rng.below(12)} {text}\n").join("")
   ending = ["", "query 1 \{", "eat pears\n", "x".repeat(20_000)][rng.below(4)]
+  others = List.filled_by([0, 95][rng.below(2)], n => "query other{n} {text}\n").join("")
   files = [("catalog.json", json.encode(contents).bytes)]
   scenarios.run(main, settings: arguments, files: files, () => {
-    start = exchange("a", requests + ending, 300ms)
+    start = exchange("a", others + requests + ending, 300ms)
     simulate(only: [], send_sigterm)
     expect outline(start + exchange("a", "", 1s)).last() == "- goodbye"
   })
@@ -308,16 +352,18 @@ test "clients with several queries at once each get their own answers" with scen
   })
 }
 
-// Each client sends more than the eight that run at once, so that some of them wait.
+// Each client sends more than the hundred that run at once, so that some of them wait.
 test "drawn queries from several clients at once each get the model's answer" (seed: u64)
     with scenarios {
   var rng = random.new(seed)
   shop = model.any_catalog(edit rng)
   picks = List.filled_by(20, _ => model.any_picks(edit rng, "store", 4))
   requests = List.filled_by(20, n => "query {n} {model.query_text(picks[n])}\n")
+  others = List.filled_by(92, n => "query other{n} \{ products(first: 1) \{ stars } }\n").join("")
   files = [("catalog.json", json.encode(shop).bytes)]
   scenarios.run(main, settings: arguments, files: files, () => {
-    replies = tasks.map_index(2, c => exchange("c{c}", requests[c * 10..][..10].join(""), 10s))
+    replies =
+      tasks.map_index(2, c => exchange("c{c}", others + requests[c * 10..][..10].join(""), 10s))
     for n in 0..20 {
       own = replies[n / 10].lines().filter(line => line.starts_with("\{\"id\":\"{n}\""))
       expected = model.answer(shop, "store", "", picks[n])

@@ -2,7 +2,7 @@
 // the connection's task writes to the socket.
 import tasks
 
-const max_running = 8
+pub const max_running = 100
 
 // A request waits while its client is further behind than this. Even `done` waits, so a query keeps
 // its share of the budget for as long as the connection holds more than this of its answer.

@@ -3,6 +3,7 @@ import exec
 import io
 import net
 import settings
+import tasks
 
 const sample: [u8] = embed "../sample/catalog.json"
 
@@ -61,6 +62,41 @@ fn check_file_limit(port: net.Port) {
   stop_server(server)
 }
 
+// Fills every connection that's admitted with 100 of the query, each padded to the longest line.
+// Returns all the replies. A request that runs out of memory gets `internal`.
+fn fill_server(port: net.Port, query: Str) -> Text {
+  memory = exec.EnvVar { name: "STET_MEMORY", value: "256M" }
+  server = start_server(port, exec.Start { settings: [memory] })
+  requests = List.filled_by(100, n => "query {n} \{".pad_end(16_383 - query.size) + query + "}\n")
+  clients = connect_until_full(port)
+  replies = tasks.map_index(clients.size, at => {
+    clients[at].add(requests.join("").bytes)
+    Net.shutdown(clients[at])
+    var own = List<u8>()
+    while clients[at].next() is some(bytes) { own.extend(bytes) }
+    text = own.utf8_lossy()
+    if text.count(`"type":"done"`) + text.count(`"code":"busy"`) != 100 {
+      panic("the server had no memory for a client that it admitted")
+    }
+
+    text
+  })
+
+  stop_server(server)
+  replies.join("")
+}
+
+fn check_memory_limit(port: net.Port) {
+  // An id takes the most memory for its cost, since a query has several copies of it.
+  for (count, size) in [(1, 16_300), (56, 258)] {
+    fields = List.filled_by(count, n => "a{n}:product(id:\"{n.zero_pad(size)}\")\{id}")
+    if fill_server(port, fields.join(" ")).contains("busy") { panic("a cheap query was refused") }
+  }
+
+  large = `products(first: 97) { variants(first: 50) { sku } stars }`
+  if not fill_server(port, large).contains("busy") { panic("no query had to wait for room") }
+}
+
 fn check_port_in_use(port: net.Port) {
   server = start_server(port, exec.Start {})
   second = exec.run(server_command(port), timeout: 20s)
@@ -70,8 +106,11 @@ fn check_port_in_use(port: net.Port) {
 }
 
 fn main() {
-  io.save("catalog.json", sample)
+  // The catalog is slow, so that the queries that fill the server are all running at once.
+  slow_catalog = `"sources": {"catalog": {"delay_ms": 2000},`
+  io.save("catalog.json", sample.replace(`"sources": {`, slow_catalog))
   port = settings.port("PORT") else panic("PORT isn't set")
   check_file_limit(port)
+  check_memory_limit(port)
   check_port_in_use(port)
 }

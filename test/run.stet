@@ -76,8 +76,8 @@ fn check_largest_queries(port: net.Port) {
 fn check_many_clients(port: net.Port) {
   tasks.each_index(100, client => {
     request = "\{ product(id: \"p{client}\") \{ name variants \{ stock } } }"
-    replies = ask(port, List.filled_by(20, n => "query {n} {request}\n").join(""))
-    if replies.count("\"Product {client}\"") != 20 or replies.count(`"type":"patch"`) != 200 {
+    replies = ask(port, List.filled_by(120, n => "query {n} {request}\n").join(""))
+    if replies.count("\"Product {client}\"") != 120 or replies.count(`"type":"patch"`) != 1200 {
       panic("a client got the wrong replies")
     }
   })
@@ -88,8 +88,13 @@ fn main() {
   program = Env.get("PROGRAM") else panic("PROGRAM isn't set")
   port = settings.port("PORT") else panic("PORT isn't set")
   command = exec.any_program(program, ["--listen", "127.0.0.1:{port}", "--catalog", "catalog.json"])
-  :started(server) = exec.start(command, exec.Start { output: :pipe, error: :inherit })
-    else panic("the server didn't start")
+  memory = exec.EnvVar { name: "STET_MEMORY", value: "8G" }  // to admit 100 clients on any machine
+  :started(server) = exec.start(command, exec.Start {
+    output: :pipe,
+    error: :inherit,
+    settings: [memory],
+  }) else panic("the server didn't start")
+
   if Exec.stream(server, :output)?.next() is none { panic("the server didn't start") }
 
   check_largest_queries(port)
