@@ -12,7 +12,7 @@ None.
 6. Once my query has begun, its first reply never waits for a slow source, and has every quick field that isn't inside a slow one.
 7. Within a query, each source is asked about an object only once, so its fields agree wherever it appears.
 8. Once my query has begun, it gets to `done`, whichever calls fail, unless my connection ends first.
-9. While I have fewer than 100 requests running, my id is free and the budget has room, my query begins without waiting for any other, unless a line before it is waiting for its id.
+9. While I have fewer than 100 requests running, my id is free and the budget has room, my query begins without waiting for any other, unless a line before it is waiting for its id. Room that an earlier query is waiting for doesn't count as free.
 10. If I close my sending side and keep reading, each request that I sent is answered once, with or without a last line break.
 11. The server admits no more connections than it has memory for, even if each is full of cheap queries or of queries that wait for room.
 
@@ -29,6 +29,7 @@ None.
 - Two fields of one object can't have the same name in the answer, even if they're the same field.
 - A connection runs 100 requests at a time. The 101st, or one whose id is still in use, waits, and so do the lines after it.
 - Running queries may cost 500,000 in all, and 250,000 for one address. A query counts until all but 64 KB of its replies have been written, and one that finds no room within 5 s gets `busy`.
+- One address's queries get room in the order that they came. So while a large one waits for room, a small one behind it waits too, even if it would fit.
 - A client that doesn't read keeps its share of the budget until it has read nothing for a minute.
 - When a client closes its side, whatever follows its last line break is treated exactly as if a line break had ended it. An unfinished line is never run when the connection ends in any other way: idle, reset or shutdown.
 - A first line is only taken for HTTP if its line ending arrives. Without one, it's refused like any other bad line.

@@ -421,6 +421,19 @@ test "large queries wait for room, and are refused after five seconds" with scen
   })
 }
 
+test "one connection's queries share the budget, and a quick one takes its turn" with scenarios {
+  with_slow_server(() => {
+    large = `{ products(first: 97) { variants(first: 50) { sku } stars } }`  // 25 fit at a time.
+    requests = List.filled_by(60, n => "query {n} {large}\n")
+    start = exchange("a", requests[..25].join(""), 300ms)
+    expect outline(exchange("a", "query q {quick_query}\n", 100ms)) == ["q data", "q done"]
+
+    rest = exchange("a", requests[25..].join("") + "query q {quick_query}\n", 8s)
+    expect outline(start + rest).count(reply => reply.ends_with("done")) == 51
+    expect rest.count(`"code":"busy"`) == 10 and outline(rest).has("q done")
+  })
+}
+
 test "the operator can set the cost limit" with scenarios {
   limited = arguments + ["--max-cost", "3"]
   scenarios.run(main, settings: limited, files: [("catalog.json", sample)], () => {
