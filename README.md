@@ -86,7 +86,7 @@ A result has to belong to a call that's under way, and have an outcome for each 
 - That a selection is read as it was written, that a valid one within the limit is accepted, and that `--max-cost` sets that limit.
 - The fields' weights, and which fields are quick or optional. The proofs take those from the schema.
 - That lookups are grouped into few calls.
-- That a query begins at once beside up to 99 others on its connection.
+- That a query begins at once beside up to 99 others on its connection, if no earlier one is waiting for its ID or for room.
 - That a client which closes its side gets each request answered once, with or without a last line break, and that an unfinished line isn't run otherwise.
 - Many requests and clients at once, the budget that they share, the memory of waiting requests, slow readers, disconnects and shutdown. test/run.stet runs the largest queries and a shutdown through the built server.
 - That a client is told `full` when there's no room for it, that those who are admitted have memory for 100 cheap or waiting queries each, and that a server which can't listen exits with 1. test/admission.stet tries these.
