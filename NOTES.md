@@ -1,7 +1,7 @@
 # Notes
 
 ## Open questions about the spec
-None.
+- A list or count that uses a slow source "comes in one patch". What if it's settled before its object is sent, as it may be when the list is empty or longer than `scan`, a quick lookup fails, or nothing passes the quick filters? For now it comes with its object, even in the first reply, and needs no patch.
 
 ## Rules that must always hold
 1. Applying all the patches to the first reply gives exactly the answer that I'd have got by waiting.
@@ -9,16 +9,19 @@ None.
 3. A failed optional field spoils nothing around it.
 4. A query over the cost limit makes no lookups.
 5. No answer is larger than its estimate.
-6. Once my query has begun, its first reply never waits for a slow source, and has every quick field that isn't inside a slow one.
+6. Once my query has begun, its first reply never waits for a slow source, and has every quick field that isn't inside a slow one. A list or count is a slow field if its filters or order use a slow source.
 7. Within a query, each source is asked about an object only once, so its fields agree wherever it appears.
 8. Once my query has begun, it gets to `done`, whichever calls fail, unless my connection ends first.
 9. While I have fewer than 100 requests running, my id is free and the budget has room, my query begins without waiting for any other, unless a line before it is waiting for its id. Room that an earlier query is waiting for doesn't count as free.
 10. If I close my sending side and keep reading, each request that I sent is answered once, with or without a last line break.
 11. The server admits no more connections than it has memory for, even if each is full of cheap queries or of queries that wait for room.
+12. Paging through a list gives every match exactly once, in order, and `product_count` with the same filters is their number.
+13. A failed filter or order gives an error, never a shorter or reordered list.
+14. A query makes fewer lookups than its cost.
 
 ## Other rules
 - A failed required field spoils its object, up to the nearest optional field or list item. That's so even if an optional field came from the same lookup, as `sale_cents` does beside `price_cents`.
-- Every slow field is optional.
+- Every slow field is optional, and so is every list that has a filter or an order.
 - A query's cost is its worst case, from the query alone. So it can be refused although today's catalog would give it a small answer.
 - A source is quick or slow by the schema, whatever delay the catalog file gives it.
 - A call to a source fails after 5 s, and isn't tried again. A source's answer of the wrong type, or without a required field, is a failure too.
@@ -26,6 +29,11 @@ None.
 - Nothing is kept between queries.
 - A query has one call at a time to each source, and its slow calls wait until its quick lookups are done.
 - An unknown id gives `null`, and a `skip` past the end gives an empty list.
+- A list or count with a filter or an order is settled only once all the sources that it has asked have answered, even if one has already failed.
+- The first reply doesn't wait for a slow list's or count's lookups of products, even the quick ones. It always waits for the query's first call to the catalog.
+- An accessory that the catalog file lists twice is two entries of its list, with or without a filter or an order. Both count against `scan`.
+- `min_cents` and `max_cents` have to fit in 64 bits, as prices do. A minimum above the maximum matches nothing.
+- `from_cents` uses a variant's `sale_cents` even if that's above its `price_cents`. A variant with no `stock` isn't in stock, and a product with no variants is neither on sale nor in stock.
 - Two fields of one object can't have the same name in the answer, even if they're the same field.
 - A connection runs 100 requests at a time. The 101st, or one whose id is still in use, waits, and so do the lines after it.
 - Running queries may cost 500,000 in all, and 250,000 for one address. A query counts until all but 64 KB of its replies have been written, and one that finds no room within 5 s gets `busy`.
