@@ -42,12 +42,14 @@ A selection is a list of fields in braces, up to 12 levels deep, and begins at S
 | Source | Delay | Fields |
 |-|-|-|
 | catalog | quick, 2 ms | Store: `product(id)?` `products?` `category(id)?` `categories?`. Category: `id` `name` `products`. Product: `id` `name` `description?` `category` `variants`. Variant: `sku` `name` `product` |
-| pricing | quick, 5 ms | Variant: `price_cents` `sale_cents?` |
+| pricing | quick, 5 ms | Product: `from_cents?` `on_sale?`. Variant: `price_cents` `sale_cents?` |
 | recommendations | slow, 40 ms | Product: `accessories?` |
-| inventory | slow, 120 ms | Variant: `stock?` |
+| inventory | slow, 120 ms | Product: `in_stock?`. Variant: `stock?` |
 | reviews | slow, 300 ms | Product: `stars?` `review_count?` |
 
-A query's cost is the most values that its answer could hold, if every list were full. Each object, list, text and number counts as 1, and a description as 10. The limit is 10,000, and `--max-cost` sets it, up to 100,000.
+`from_cents` is the least that a variant sells for, using its `sale_cents` if it has one, and is null with no variants. `on_sale` says whether any variant has `sale_cents`, and `in_stock` whether any has stock above 0. Each is one lookup of the product, so a failing SKU doesn't affect it.
+
+A query's cost is the most values that its answer could hold, if every list were full. Each object, list, text, number and boolean counts as 1, and a description as 10. The limit is 10,000, and `--max-cost` sets it, up to 100,000.
 
 ## The catalog file
 It's read once, at the start. sample/catalog.json shows its form. Ids and names may have 200 bytes, and descriptions 2,000. Under `sources`, each source may have `delay_ms`, `is_down`, and `failing`, a list of the ids and SKUs whose lookups fail.

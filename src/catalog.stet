@@ -100,11 +100,23 @@ fn add_product(edit records: Records, product: Product) {
   put(edit records, id, :product_accessories, :links(product.accessories.map(each => each)))
   put(edit records, id, :product_stars, product.stars.map(stars => Datum.number(stars)))
   put(edit records, id, :product_reviews, :number(product.review_count))
+  add_variant_summary(edit records, id, product.variants)
   for variant in product.variants { add_variant(edit records, id, variant) }
 
   edit category = records[lookup_of(:category_products, product.category)]
   :links(siblings) = edit category[:category_products] else panic("add_category makes this list")
   siblings.push(id)
+}
+
+// These are in the product's own records, so each takes one lookup, and no SKU's failure affects
+// it.
+fn add_variant_summary(edit records: Records, id: Str, variants: [Variant]) {
+  least = variants.map(variant => variant.sale_cents else variant.price_cents).min()
+  is_on_sale = variants.any(variant => variant.sale_cents is not none)
+  is_in_stock = variants.any(variant => variant.stock is some(stock) and stock > 0)
+  put(edit records, id, :product_from_cents, least.map(cents => Datum.number(cents)))
+  put(edit records, id, :product_on_sale, :bool(is_on_sale))
+  put(edit records, id, :product_in_stock, :bool(is_in_stock))
 }
 
 fn add_variant(edit records: Records, product_id: Str, variant: Variant) {

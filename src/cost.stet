@@ -1,5 +1,5 @@
 // A query's cost is the most values that its answer could hold, whatever is in the catalog. Each
-// object, list, text, number and null is one value, and a long text counts as several.
+// object, list, text, number, boolean and null is one value, and a long text counts as several.
 import ./query { Selection }
 
 pub type Limit = Int where 1 <= it <= 100_000
@@ -11,7 +11,7 @@ pub spec fn field_cost(selection: Selection) -> Int {
 
   one = 1 + selection.children.sum(child => field_cost(child))
   match selection.field.shape {
-    :text | :number => selection.field.weight()
+    :text | :number | :bool => selection.field.weight()
     :one(_) | :by_id(_) => one
     :many(_) => 1 + selection.first * one
   }
@@ -29,7 +29,7 @@ pub fn estimate(selections: [Selection]) -> i128 {
   for selection in selections {
     one = estimate(selection.children)
     total += match selection.field.shape {
-      :text | :number => selection.field.weight()
+      :text | :number | :bool => selection.field.weight()
       :one(_) | :by_id(_) => one
       :many(_) => 1 + one * selection.first
     }

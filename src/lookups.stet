@@ -8,7 +8,7 @@ pub const store_id = ""
 // A request for all that one source has about one object.
 pub data Lookup { source: Source, kind: Kind, id: Text }
 
-pub type Datum = text(Text) | number(Int) | link(Text) | links(List<Text>)
+pub type Datum = text(Text) | number(Int) | bool(Bool) | link(Text) | links(List<Text>)
 
 // A field that isn't in the record is null.
 pub type Record = Map<Field, Datum>

@@ -81,6 +81,8 @@ test "the schema gives each field's type and source" with scenarios {
     expect reply.at("types").at("Product").at("accessories").json()
       == `{"type":"[Product]","arguments":["first","skip"],"optional":true,`
         + `"source":"recommendations","quick":false,"weight":1}`
+    expect reply.at("types").at("Product").at("on_sale").json()
+      == `{"type":"Bool","arguments":[],"optional":true,"source":"pricing","quick":true,"weight":1}`
   })
 }
 
@@ -618,5 +620,19 @@ test "nothing is run for a client that speaks HTTP" with scenarios {
   with_server(() => {
     expect send_and_close("POST / HTTP/1.1\r\nhost: a\r\n\r\nquery 1 {quick_query}") == ""
     expect source_totals() == []
+  })
+}
+
+test "a product's price and stock take one lookup each, which no failing SKU affects"
+    with scenarios {
+  with_server(() => {
+    expect send("a", "wait 1 \{ products \{ id from_cents on_sale in_stock } }").lines() == [
+      `{"id":"1","type":"data","data":{"products":[`
+        + `{"id":"tent","from_cents":24900,"on_sale":true,"in_stock":true},`
+        + `{"id":"pegs","from_cents":1200,"on_sale":false,"in_stock":true},`
+        + `{"id":"tarp","from_cents":3500,"on_sale":false,"in_stock":false},`
+        + `{"id":"stove","from_cents":4500,"on_sale":false,"in_stock":true}]}}`,
+      `{"id":"1","type":"done","batches":{"catalog":[1,4],"pricing":[4],"inventory":[4]}}`,
+    ]
   })
 }

@@ -10,7 +10,8 @@ fn labels_of(kind: Str) -> List<Text> {
   words = match kind {
     "store" => "product products category categories"
     "category" => "id name products"
-    "product" => "id name description category variants accessories stars review_count"
+    "product" => "id name description category variants accessories stars review_count "
+      + "from_cents on_sale in_stock"
     else => "sku name product price_cents sale_cents stock"
   }
 
@@ -85,7 +86,7 @@ pub fn any_catalog(edit rng: Rng) -> Catalog {
     product.description = maybe(edit rng).map(word => "\"d{word}\"\n")
     for _ in 0..rng.below(4) { product.accessories.push("{rng.below(4)}") }
     for v in 0..rng.below(4) {
-      (sale_cents, stock) = (maybe(edit rng), maybe(edit rng))
+      (sale_cents, stock) = (maybe(edit rng), maybe(edit rng).map(count => count - 1))
       product.variants.push(Variant {
         sku: "{v * 4 + n}",
         name: "v{v}",
@@ -118,7 +119,7 @@ pub fn answer(shop: Catalog, kind: Str, id: Str, picks: [Pick]) -> Tree {
   for pick in picks {
     is_optional = kind == "store"
       or pick.label is "description" | "accessories" | "stars" | "review_count" | "sale_cents"
-        | "stock"
+        | "stock" | "from_cents" | "on_sale" | "in_stock"
     member = field_of(shop, kind, if pick.id == "" { id } else { pick.id }, pick)
     if member.get("$error") is not none and not is_optional { return member }
     members.push((pick.key, member))
@@ -129,8 +130,9 @@ pub fn answer(shop: Catalog, kind: Str, id: Str, picks: [Pick]) -> Tree {
 
 table source_of(label: Str) -> Str {
   "price_cents" or "sale_cents" => "pricing"
+  "from_cents" or "on_sale"     => "pricing"
   "accessories"                 => "recommendations"
-  "stock"                       => "inventory"
+  "stock" or "in_stock"         => "inventory"
   "stars" or "review_count"     => "reviews"
   else                          => "catalog"
 }
@@ -248,8 +250,22 @@ fn product_value(product: Product, label: Str) -> Tree {
     "variants" => tree_of(product.variants.map(variant => variant.sku))
     "accessories" => tree_of(product.accessories)
     "stars" => tree_of(product.stars)
+    "from_cents" => tree_of(least_price(product))
+    "on_sale" =>
+      :bool(product.variants.count(variant => variant.sale_cents is none) < product.variants.size)
+    "in_stock" => :bool(product.variants.sum(variant => variant.stock else 0) > 0)
     else => tree_of(product.review_count)
   }
+}
+
+fn least_price(product: Product) -> Int? {
+  var least: Int? = none
+  for variant in product.variants {
+    price: Int = if variant.sale_cents is some(cents) { cents } else { variant.price_cents }
+    if price <= (least else price) { least = price }
+  }
+
+  least
 }
 
 fn variant_value(product: Product, variant: Variant, label: Str) -> Tree {

@@ -99,6 +99,7 @@ fn summary(field: Field) -> FieldSummary {
   (type_name, arguments): (Text, List<Text>) = match field.shape {
     :text => ("Text", [])
     :number => ("Int", [])
+    :bool => ("Bool", [])
     :one(kind) => (kind.title, [])
     :by_id(kind) => (kind.title, ["id"])
     :many(kind) => ("[{kind.title}]", ["first", "skip"])

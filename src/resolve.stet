@@ -56,7 +56,7 @@ fn holds_back(selection: Selection, member: Value) -> Bool {
   match member {
     :pending => selection.field.source.is_quick
     :failed(_) => not selection.field.is_optional
-    :null | :text(_) | :number(_) | :group(_, _) => false
+    :null | :text(_) | :number(_) | :bool(_) | :group(_, _) => false
   }
 }
 
@@ -142,6 +142,7 @@ fn read_field(selection: Selection, outcome: Outcome) -> Reading {
   match datum {
     :text(text) if field.shape is :text => :leaf(:text(text))
     :number(number) if field.shape is :number => :leaf(:number(number))
+    :bool(truth) if field.shape is :bool => :leaf(:bool(truth))
     :link(id) if field.shape is :one(_) => :one(id)
     :links(ids) if field.shape is :many(_) =>
       :many(copy ids[min(selection.skip, ids.size)..].first_items(selection.first))

@@ -20,6 +20,7 @@ pub table Kind | title: Str {
 pub type Shape =
   | text
   | number
+  | bool
   | one(Kind)
   | by_id(Kind)  // The query names the object, with the argument `id`.
   | many(Kind)   // The query chooses a page of the list, with `first` and `skip`.
@@ -40,6 +41,9 @@ pub table Field       | owner: Kind | label: Str     | shape: Shape      | sourc
   product_accessories | :product    | "accessories"  | :many(:product)   | :recommendations | true
   product_stars       | :product    | "stars"        | :number           | :reviews         | true
   product_reviews     | :product    | "review_count" | :number           | :reviews         | true
+  product_from_cents  | :product    | "from_cents"   | :number           | :pricing         | true
+  product_on_sale     | :product    | "on_sale"      | :bool             | :pricing         | true
+  product_in_stock    | :product    | "in_stock"     | :bool             | :inventory       | true
   variant_sku         | :variant    | "sku"          | :text             | :catalog         | false
   variant_name        | :variant    | "name"         | :text             | :catalog         | false
   variant_product     | :variant    | "product"      | :one(:product)    | :catalog         | false
@@ -61,7 +65,7 @@ pub fn Field.weight(self) -> Int {
 // The type of the objects in such a field, or none if it holds a plain value.
 pub fn Shape.kind(self) -> Kind? {
   match self {
-    :text | :number => none
+    :text | :number | :bool => none
     :one(kind) | :by_id(kind) | :many(kind) => kind
   }
 }

@@ -12,6 +12,7 @@ pub type Value =
   | null
   | text(Text)
   | number(Int)
+  | bool(Bool)
   | group(Layout, List<Value>)  // An object has a value for each of its selections, in order.
 
 pub spec fn value_count(value: Value) -> Int {
@@ -85,6 +86,7 @@ pub fn Value.write(self, selections: [Selection], edit out: json.Encoder) {
     :null => out.add_null()
     :text(text) => out.add_text(text)
     :number(number) => out.add_int(number)
+    :bool(truth) => out.add_bool(truth)
     :group(:list, items) => {
       out.open_list()
       spec start = out.text

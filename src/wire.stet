@@ -6,7 +6,7 @@ import ./value { Layout, Value }
 
 pub spec type Json =
   | null
-  | yes
+  | bool(Bool)
   | number(Int)
   | text(Text)
   | list(List<Json>)
@@ -15,7 +15,7 @@ pub spec type Json =
 pub spec fn written(doc: Json) -> [u8] {
   match doc {
     :null => "null".bytes
-    :yes => "true".bytes
+    :bool(truth) => if truth { "true".bytes } else { "false".bytes }
     :number(number) => signed_decimal(number)
     :text(text) => json.quoted(text)
     :list(items) => "[" + items_written(items) + "]"
@@ -40,7 +40,7 @@ spec fn comma_before(at: Int) -> [u8] {
   if at > 0 { ",".bytes } else { [] }
 }
 
-pub spec fn pending_mark() -> Json { :object(["$pending"], [:yes]) }
+pub spec fn pending_mark() -> Json { :object(["$pending"], [:bool(true)]) }
 
 // How a value looks to a client. `selections` gives the keys of the object, or of each in the list.
 pub spec fn shown(value: Value, selections: [Selection]) -> Json {
@@ -50,6 +50,7 @@ pub spec fn shown(value: Value, selections: [Selection]) -> Json {
     :null => :null
     :text(text) => :text(text)
     :number(number) => :number(number)
+    :bool(truth) => :bool(truth)
     :group(:list, items) => :list(items_shown(items, selections))
     :group(:object, members) => :object(keys_of(selections), members_shown(members, selections))
   }
