@@ -41,7 +41,7 @@ A selection is a list of fields in braces, up to 12 levels deep, and begins at S
 
 | Source | Delay | Fields |
 |-|-|-|
-| catalog | quick, 2 ms | Store: `product(id)?` `products?` `category(id)?` `categories?`. Category: `id` `name` `products`. Product: `id` `name` `description?` `category` `variants`. Variant: `sku` `name` `product` |
+| catalog | quick, 2 ms | Store: `product(id)?` `products?` `category(id)?` `categories?` `product_count?`. Category: `id` `name` `products` `product_count?`. Product: `id` `name` `description?` `category` `variants`. Variant: `sku` `name` `product` |
 | pricing | quick, 5 ms | Product: `from_cents?` `on_sale?`. Variant: `price_cents` `sale_cents?` |
 | recommendations | slow, 40 ms | Product: `accessories?` |
 | inventory | slow, 120 ms | Product: `in_stock?`. Variant: `stock?` |

@@ -11,7 +11,7 @@ pub spec fn field_cost(selection: Selection) -> Int {
 
   one = 1 + selection.children.sum(child => field_cost(child))
   match selection.field.shape {
-    :text | :number | :bool => selection.field.weight()
+    :text | :number | :bool | :count => selection.field.weight()
     :one(_) | :by_id(_) => one
     :many(_) => 1 + selection.first * one
   }
@@ -29,7 +29,7 @@ pub fn estimate(selections: [Selection]) -> i128 {
   for selection in selections {
     one = estimate(selection.children)
     total += match selection.field.shape {
-      :text | :number | :bool => selection.field.weight()
+      :text | :number | :bool | :count => selection.field.weight()
       :one(_) | :by_id(_) => one
       :many(_) => 1 + one * selection.first
     }

@@ -1,10 +1,11 @@
 fn cost_of(text: Str) -> i128 { estimate(query.parse(text).selections) }
 
 test cost_of {
-  `{ product(id: "a") { name } }`                                 => 3
-  `{ product(id: "a") { name category { id name } } }`            => 6
-  `{ product(id: "a") { description } }`                          => 12
-  `{ products { name } }`                                         => 22
+  `{ product(id: "a") { name } }`                      => 3
+  `{ product(id: "a") { name category { id name } } }` => 6
+  `{ product(id: "a") { description } }`               => 12
+  `{ product_count }`                                  => 2
+  `{ products { name } }`                              => 22
   `{ products(first: 2, skip: 50) { variants(first: 3) { sku stock } } }` => 24
   `{ a: products(first: 1) { id } b: products(first: 1) { id } }` => 7
 }

@@ -8,8 +8,8 @@ pub data Pick { key: Text, label: Text, id: Text, first: Int, skip: Int, inner: 
 
 fn labels_of(kind: Str) -> List<Text> {
   words = match kind {
-    "store" => "product products category categories"
-    "category" => "id name products"
+    "store" => "product products category categories product_count"
+    "category" => "id name products product_count"
     "product" => "id name description category variants accessories stars review_count "
       + "from_cents on_sale in_stock"
     else => "sku name product price_cents sale_cents stock"
@@ -37,7 +37,7 @@ pub fn any_picks(edit rng: Rng, kind: Str, levels: Int) -> List<Pick> {
   for at in 0..=rng.below(3) {
     label = labels[rng.below(labels.size)]
     inner = if kind_in(label) == "" { [] } else { any_picks(edit rng, kind_in(label), levels - 1) }
-    id = if kind == "store" and not is_list(label) { any_id(edit rng) } else { "" }
+    id = if kind == "store" and label is "product" | "category" { any_id(edit rng) } else { "" }
     picks.push(Pick {
       key: "{label}_{levels}{at}",  // It differs by level, so that a path's keys can't be mixed up.
       label,
@@ -119,7 +119,7 @@ pub fn answer(shop: Catalog, kind: Str, id: Str, picks: [Pick]) -> Tree {
   for pick in picks {
     is_optional = kind == "store"
       or pick.label is "description" | "accessories" | "stars" | "review_count" | "sale_cents"
-        | "stock" | "from_cents" | "on_sale" | "in_stock"
+        | "stock" | "from_cents" | "on_sale" | "in_stock" | "product_count"
     member = field_of(shop, kind, if pick.id == "" { id } else { pick.id }, pick)
     if member.get("$error") is not none and not is_optional { return member }
     members.push((pick.key, member))
@@ -141,6 +141,11 @@ fn field_of(shop: Catalog, kind: Str, id: Str, pick: Pick) -> Tree {
   source = source_of(pick.label)
   if shop.sources[source].is_down or shop.sources[source].failing.has(id) {
     return error_of(source)
+  }
+
+  if pick.label == "product_count" {
+    :list(products) = stored_value(shop, kind, id, "products") else panic("it's a list")
+    return tree_of(products.size)
   }
 
   stored = stored_value(shop, kind, id, pick.label)

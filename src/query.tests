@@ -29,6 +29,8 @@ test mistake {
   `{ product(id: 7) { id } }`              => "11: id must be a text in quotes"
   `{ product(id: "a\") { id } }`           => "11: id must be a text in quotes"
   `{ product(first: 1) { id } }`           => "11: product has no argument first"
+  `{ product_count(first: 5) }`            => "17: product_count has no argument first"
+  `{ product_count { id } }`               => "3: product_count has no fields to select"
   `{ products(first: "1") { id } }`        => "19: first must be a whole number"
   `{ products(first: 0) { id } }`          => "12: first must be from 1 to 100"
   `{ products(first: 101) { id } }`        => "12: first must be from 1 to 100"

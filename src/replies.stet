@@ -98,7 +98,7 @@ data FieldSummary is json.Json {
 fn summary(field: Field) -> FieldSummary {
   (type_name, arguments): (Text, List<Text>) = match field.shape {
     :text => ("Text", [])
-    :number => ("Int", [])
+    :number | :count => ("Int", [])
     :bool => ("Bool", [])
     :one(kind) => (kind.title, [])
     :by_id(kind) => (kind.title, ["id"])

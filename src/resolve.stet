@@ -138,7 +138,7 @@ fn read_field(selection: Selection, outcome: Outcome) -> Reading {
   }
 
   if field.shape is :by_id(_) and selection.id is some(id) { return :one(id) }
-  datum = record.value.get(field) else return :leaf(absent)
+  datum = record.value.get(field.stored_as()) else return :leaf(absent)
   match datum {
     :text(text) if field.shape is :text => :leaf(:text(text))
     :number(number) if field.shape is :number => :leaf(:number(number))
@@ -146,6 +146,7 @@ fn read_field(selection: Selection, outcome: Outcome) -> Reading {
     :link(id) if field.shape is :one(_) => :one(id)
     :links(ids) if field.shape is :many(_) =>
       :many(copy ids[min(selection.skip, ids.size)..].first_items(selection.first))
+    :links(ids) if field.shape is :count => :leaf(:number(ids.size))
     else => :leaf(:failed(field.source))  // The source's answer has the wrong type.
   }
 }

@@ -66,3 +66,8 @@ test "a source's answer of the wrong type is a failure" {
   stock = Selection { key: "stock", field: :variant_stock }
   expect read_field(stock, :found(Frozen.of(record))) == :leaf(:failed(:inventory))
 }
+
+test "the store and each category count their products" {
+  expect answer(`{ product_count categories { product_count } }`)
+    == `{"product_count":4,"categories":[{"product_count":3},{"product_count":1}]}`
+}
