@@ -96,7 +96,8 @@ test "a failed lookup changes only the optional fields that asked for it" (seed:
     id = "{rng.below(4)}"
     var faulty = copy shop
     faulty.sources[source].failing.add(id)
-    expect page_from(faulty, text).json() == model.with_errors(healthy, picks, source, id).json()
+    expect page_from(faulty, text).json()
+      == model.with_errors(healthy, "store", picks, faulty, source, id).json()
   }
 }
 

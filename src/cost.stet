@@ -1,5 +1,6 @@
 // A query's cost is the most values that its answer could hold, whatever is in the catalog. Each
 // object, list, text, number, boolean and null is one value, and a long text counts as several.
+// Each lookup that a search could make counts as one more.
 import ./query { Selection }
 
 pub type Limit = Int where 1 <= it <= 100_000
@@ -10,7 +11,7 @@ pub spec fn field_cost(selection: Selection) -> Int {
   claim result >= 1
 
   one = 1 + selection.children.sum(child => field_cost(child))
-  match selection.field.shape {
+  selection.search.cost() + match selection.field.shape {
     :text | :number | :bool | :count => selection.field.weight()
     :one(_) | :by_id(_) => one
     :many(_) => 1 + selection.first * one
@@ -28,6 +29,7 @@ pub fn estimate(selections: [Selection]) -> i128 {
   var total: i128 = 1
   for selection in selections {
     one = estimate(selection.children)
+    total += selection.search.cost()
     total += match selection.field.shape {
       :text | :number | :bool | :count => selection.field.weight()
       :one(_) | :by_id(_) => one

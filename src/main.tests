@@ -79,8 +79,13 @@ test "the schema gives each field's type and source" with scenarios {
     reply = json.parse(send("a", "schema s"))
     expect reply.at("id").text() == "s"
     expect reply.at("types").at("Product").at("accessories").json()
-      == `{"type":"[Product]","arguments":["first","skip"],"optional":true,`
-        + `"source":"recommendations","quick":false,"weight":1}`
+      == `{"type":"[Product]","arguments":["first","skip","min_cents","max_cents","on_sale",`
+        + `"scan"],"optional":true,"source":"recommendations","quick":false,"weight":1}`
+    expect reply.at("types").at("Category").at("product_count").json()
+      == `{"type":"Int","arguments":["min_cents","max_cents","on_sale",`
+        + `"scan"],"optional":true,"source":"catalog","quick":true,"weight":1}`
+    expect reply.at("types").at("Product").at("variants").at("arguments").json()
+      == `["first","skip"]`
     expect reply.at("types").at("Product").at("on_sale").json()
       == `{"type":"Bool","arguments":[],"optional":true,"source":"pricing","quick":true,"weight":1}`
   })

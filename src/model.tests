@@ -4,7 +4,16 @@ import json { Tree }
 import random { Rng }
 import ./catalog { Behavior, Catalog, Category, Product, Variant }
 
-pub data Pick { key: Text, label: Text, id: Text, first: Int, skip: Int, inner: List<Pick> }
+pub data Pick {
+  key: Text,
+  label: Text,
+  id: Text,
+  first: Int,
+  skip: Int,
+  inner: List<Pick>,
+  filters: Map<Text, Tree> = Map(),
+  scan: Int? = none,
+}
 
 fn labels_of(kind: Str) -> List<Text> {
   words = match kind {
@@ -38,25 +47,41 @@ pub fn any_picks(edit rng: Rng, kind: Str, levels: Int) -> List<Pick> {
     label = labels[rng.below(labels.size)]
     inner = if kind_in(label) == "" { [] } else { any_picks(edit rng, kind_in(label), levels - 1) }
     id = if kind == "store" and label is "product" | "category" { any_id(edit rng) } else { "" }
-    picks.push(Pick {
+    pick = Pick {
       key: "{label}_{levels}{at}",  // It differs by level, so that a path's keys can't be mixed up.
       label,
       id,
       first: 1 + rng.below(3),
       skip: rng.below(4) / 3,
       inner,
-    })
+    }
+
+    takes_search = label is "products" | "accessories" | "product_count"
+    picks.push(if takes_search and rng.below(2) == 0 { with_search(edit rng, pick) } else { pick })
   }
 
   picks
+}
+
+pub fn with_search(edit rng: Rng, take pick: Pick) -> Pick {
+  for name in ["min_cents", "max_cents"] {
+    if rng.below(4) == 0 { pick.filters[name] = tree_of(rng.below(5)) }
+  }
+
+  if rng.below(4) == 0 { pick.filters["on_sale"] = :bool(rng.below(2) == 0) }
+  pick.scan = 1 + rng.below(12)
+  pick
 }
 
 pub fn query_text(picks: [Pick]) -> Text {
   var text = "\{ "
   for pick in picks {
     text.add("{pick.key}: {pick.label}")
-    if pick.id != "" { text.add("(id: \"{pick.id}\")") }
-    if is_list(pick.label) { text.add("(first: {pick.first}, skip: {pick.skip})") }
+    var arguments = pick.filters.map((name, value) => "{name}: {value.json()}")
+    if pick.id != "" { arguments.push("id: \"{pick.id}\"") }
+    if is_list(pick.label) { arguments.push("first: {pick.first}, skip: {pick.skip}") }
+    if pick.scan is some(scan) { arguments.push("scan: {scan}") }
+    if not arguments.is_empty() { text.add("({arguments.join(", ")})") }
     text.add(if pick.inner.is_empty() { " " } else { query_text(pick.inner) })
   }
 
@@ -118,6 +143,7 @@ pub fn answer(shop: Catalog, kind: Str, id: Str, picks: [Pick]) -> Tree {
   var members = List<(Str, Tree)>()
   for pick in picks {
     is_optional = kind == "store"
+      or not sources_used(pick).is_empty()
       or pick.label is "description" | "accessories" | "stars" | "review_count" | "sale_cents"
         | "stock" | "from_cents" | "on_sale" | "in_stock" | "product_count"
     member = field_of(shop, kind, if pick.id == "" { id } else { pick.id }, pick)
@@ -137,22 +163,53 @@ table source_of(label: Str) -> Str {
   else                          => "catalog"
 }
 
+fn is_failing(shop: Catalog, source: Str, id: Str) -> Bool {
+  shop.sources[source].is_down or shop.sources[source].failing.has(id)
+}
+
 fn field_of(shop: Catalog, kind: Str, id: Str, pick: Pick) -> Tree {
   source = source_of(pick.label)
-  if shop.sources[source].is_down or shop.sources[source].failing.has(id) {
-    return error_of(source)
-  }
+  if is_failing(shop, source, id) { return error_of(source) }
 
-  if pick.label == "product_count" {
-    :list(products) = stored_value(shop, kind, id, "products") else panic("it's a list")
-    return tree_of(products.size)
-  }
-
-  stored = stored_value(shop, kind, id, pick.label)
-  if pick.inner.is_empty() or stored is :null { return stored }
+  stored = matches(shop, kind, id, pick)
+  if pick.label == "product_count" and stored is :list(links) { return tree_of(links.size) }
+  if pick.inner.is_empty() or stored is :null | :object(_) { return stored }
   follow = link_answers(shop, pick, if stored is :list(links) { links } else { [stored] })
   if not is_list(pick.label) { return follow[0] }
   :list(copy follow[min(pick.skip, follow.size)..min(pick.skip + pick.first, follow.size)])
+}
+
+// In the order in which their failures are named.
+fn sources_used(pick: Pick) -> List<Text> {
+  var sources = List<Text>()
+  if ["min_cents", "max_cents", "on_sale"].any(name => pick.filters.has(name)) {
+    sources.push("pricing")
+  }
+
+  sources
+}
+
+// Returns a field as it's stored, but with only the ids that match its search, or with its error.
+fn matches(shop: Catalog, kind: Str, id: Str, pick: Pick) -> Tree {
+  label = if pick.label == "product_count" { "products" } else { pick.label[..] }
+  stored = stored_value(shop, kind, id, label)
+  if sources_used(pick).is_empty() { return stored }
+
+  :list(links) = stored else panic("only a list has a search")
+  if links.size > (pick.scan else 500) { return error_of("scan") }
+  var products = links.flat_map(link => shop.products.filter(each => each.id == link.as_text()))
+  for source in sources_used(pick) {
+    if products.any(each => is_failing(shop, source, each.id)) { return error_of(source) }
+  }
+
+  for name, value in pick.filters { products.retain(each => passes(each, name, value)) }
+  tree_of(products.map(each => each.id))
+}
+
+fn passes(product: Product, filter: Str, value: Tree) -> Bool {
+  bound = value.as_int() else return product_value(product, filter) == value
+  cents = least_price(product) else return false
+  if filter == "min_cents" { bound <= cents } else { cents <= bound }
 }
 
 pub fn is_slow(source: Str) -> Bool { source is "recommendations" | "inventory" | "reviews" }
@@ -186,19 +243,35 @@ pub fn with_ids(picks: [Pick]) -> List<Pick> {
   })
 }
 
-// Returns an answer that has ids, with an error in each field that this source has for this id.
-pub fn with_errors(healthy: Tree, picks: [Pick], source: Str, id: Str) -> Tree {
+// Returns an answer that has ids, with an error in each field that this source has for this id,
+// and in each search that asks about it. `faulty` is the catalog in which that lookup fails.
+pub fn with_errors(
+  healthy: Tree,
+  kind: Str,
+  picks: [Pick],
+  faulty: Catalog,
+  source: Str,
+  id: Str,
+) -> Tree {
   if healthy is :list(items) {
-    return :list(items.map(item => with_errors(item, picks, source, id)))
+    return :list(items.map(item => with_errors(item, kind, picks, faulty, source, id)))
   }
 
   if healthy is not :object(_) or healthy.get("$error") is not none { return healthy }
   var members = List<(Str, Tree)>()
+  who = healthy.at("who").as_text() else ""
   for pick in picks {
-    member = if source_of(pick.label) == source and healthy.at("who").as_text() == id {
+    is_lost = if source_of(pick.label) == source {
+      who == id
+    } else {
+      sources_used(pick).has(source) and field_of(faulty, kind, who, pick) == error_of(source)
+    }
+
+    member = if is_lost {
       error_of(source)
     } else {
-      with_errors(healthy.at(pick.key).tree(), pick.inner, source, id)
+      before = healthy.at(pick.key).tree()
+      with_errors(before, kind_in(pick.label), pick.inner, faulty, source, id)
     }
 
     members.push((pick.key, member))

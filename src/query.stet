@@ -3,6 +3,7 @@
 import json
 import scan { Scanner }
 import ./schema { Field, Kind }
+import ./search { Condition, Filter, FilterName, Scan, Search, max_scan }
 
 pub const max_nesting = 12
 pub const max_page_size = 100
@@ -17,8 +18,12 @@ pub data Selection {
   id: Text? = none,
   first: PageSize = default_page_size,
   skip: Size = 0,
+  search: Search = Search {},
   children: List<Selection> = [],
 }
+
+// A search's error spoils nothing around it, even on a list that's otherwise required.
+pub fn Selection.is_optional(self) -> Bool { @field.is_optional or not @search.is_empty() }
 
 // The selections on the store. Only `parse` makes one.
 pub type Query { pub readonly selections: List<Selection> }
@@ -116,12 +121,34 @@ fn parse_arguments(edit input: Scanner, edit selection: Selection) {
         else fail input.error_at(start, "first must be from 1 to {max_page_size}")
       (:many(_), "skip") => selection.skip = Size.of(parse_int(edit input, name))
         else fail input.error_at(start, "skip must be from 0 to 2^56")
+      (:many(:product) | :count, "scan") => selection.search.scan = Scan.of(
+        parse_int(edit input, name)
+      ) else fail input.error_at(start, "scan must be from 1 to {max_scan}")
+      (:many(:product) | :count, _) if FilterName.from_name(name) is some(filter) => {
+        condition = parse_condition(edit input, filter, start)
+        selection.search.filters.push(Filter { field: filter.field, condition })
+      }
       else => fail input.error_at(start, "{selection.field.label} has no argument {name}")
     }
 
     seen.push(name)
     _ = input.eat_token(",")
     if input.eat_token(")") { return }
+  }
+}
+
+// Reads the value of a filter, whose name is at `start`.
+fn parse_condition(edit input: Scanner, filter: FilterName, start: Size) -> Condition {
+  match filter {
+    :min_cents | :max_cents => {
+      cents = parse_int(edit input, filter.name)
+      if cents < 0 {
+        fail input.error_at(start, "{filter.name} must be 0 or more")
+      }
+
+      if filter is :min_cents { :at_least(cents) } else { :at_most(cents) }
+    }
+    :on_sale => :equals(parse_bool(edit input, filter.name))
   }
 }
 
@@ -146,6 +173,15 @@ fn parse_int(edit input: Scanner, argument: Str) -> Int {
   start = next_token(edit input)
   input.eat_word(number_letters).to_int()
     else fail input.error_at(start, "{argument} must be a whole number")
+}
+
+fn parse_bool(edit input: Scanner, argument: Str) -> Bool {
+  start = next_token(edit input)
+  match input.eat_word(name_letters) {
+    "true" => true
+    "false" => false
+    else => fail input.error_at(start, "{argument} must be true or false")
+  }
 }
 
 // Reads a string as JSON writes it.

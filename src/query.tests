@@ -29,6 +29,13 @@ test mistake {
   `{ product(id: 7) { id } }`              => "11: id must be a text in quotes"
   `{ product(id: "a\") { id } }`           => "11: id must be a text in quotes"
   `{ product(first: 1) { id } }`           => "11: product has no argument first"
+  `{ products(min_cents: -1) { id } }`     => "12: min_cents must be 0 or more"
+  `{ product_count(max_cents: -1) }`       => "17: max_cents must be 0 or more"
+  `{ product_count(on_sale: "true") }`     => "26: on_sale must be true or false"
+  `{ products(scan: 0) { id } }`           => "12: scan must be from 1 to 100000"
+  `{ products(scan: 100001) { id } }`      => "12: scan must be from 1 to 100000"
+  `{ categories(scan: 5) { id } }`         => "14: categories has no argument scan"
+  `{ categories(on_sale: true) { id } }`   => "14: categories has no argument on_sale"
   `{ product_count(first: 5) }`            => "17: product_count has no argument first"
   `{ product_count { id } }`               => "3: product_count has no fields to select"
   `{ products(first: "1") { id } }`        => "19: first must be a whole number"

@@ -3,7 +3,8 @@ import json
 import scan
 import ./patch { Patch }
 import ./query { Selection }
-import ./schema { Field }
+import ./schema { Field, Kind }
+import ./search { FilterName }
 import ./stats { Totals }
 import ./value { Value }
 import ./wire { Reply }
@@ -96,12 +97,15 @@ data FieldSummary is json.Json {
 }
 
 fn summary(field: Field) -> FieldSummary {
+  filters = FilterName.all.map(filter => copy filter.name)
   (type_name, arguments): (Text, List<Text>) = match field.shape {
     :text => ("Text", [])
-    :number | :count => ("Int", [])
+    :number => ("Int", [])
+    :count => ("Int", filters + ["scan"])
     :bool => ("Bool", [])
     :one(kind) => (kind.title, [])
     :by_id(kind) => (kind.title, ["id"])
+    :many(:product) => ("[{Kind.product.title}]", ["first", "skip"] + filters + ["scan"])
     :many(kind) => ("[{kind.title}]", ["first", "skip"])
   }
 

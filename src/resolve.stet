@@ -1,9 +1,11 @@
 // Works out as much of an answer as the lookups so far allow, and which lookups come next.
-part resolve_rules, failure_rules, proofs/resolve, proofs/failures, proofs/ending
+part matching, resolve_rules, failure_rules, proofs/resolve, proofs/failures, proofs/ending
 
 import ./cost { field_cost, object_cost }
 import ./lookups { Datum, Lookup, Outcome }
 import ./query { Selection }
+import ./schema { Field, Source }
+import ./search { Search }
 import ./value { Value, grows_into, has_quick_fields, is_whole, value_count }
 
 pub type Known = Map<Lookup, Outcome>
@@ -55,8 +57,8 @@ pub fn resolve_object(
 fn holds_back(selection: Selection, member: Value) -> Bool {
   match member {
     :pending => selection.field.source.is_quick
-    :failed(_) => not selection.field.is_optional
-    :null | :text(_) | :number(_) | :bool(_) | :group(_, _) => false
+    :failed(_) => not selection.is_optional()
+    :too_long | :null | :text(_) | :number(_) | :bool(_) | :group(_, _) => false
   }
 }
 
@@ -81,11 +83,27 @@ fn resolve_field(
     return :pending
   }
 
-  match read_field(selection, outcome) {
+  match read_field(selection.field, selection.id, outcome) {
     :leaf(value) => value
     :one(id) => resolve_object(selection.children, id, known, edit wanted)
-    :many(ids) => resolve_list(selection.children, ids, known, edit wanted)
+    :many(ids) if selection.search.is_empty() => resolve_matches(selection, ids, known, edit wanted)
+    :many(ids) => match find_matches(selection.search, ids, known, edit wanted) {
+      :all(matches) => resolve_matches(selection, matches, known, edit wanted)
+      :instead(value) => value
+    }
   }
+}
+
+// Returns their number, or the selected page of them.
+fn resolve_matches(
+  selection: Selection,
+  matches: [Text],
+  known: Known,
+  edit wanted: List<Lookup>,
+) -> Value {
+  if selection.field.shape is :count { return :number(matches.size) }
+  page = matches[min(selection.skip, matches.size)..].first_items(selection.first)
+  resolve_list(selection.children, page, known, edit wanted)
 }
 
 // A list is pending while any item is. An item that fails stays in its place.
@@ -125,11 +143,11 @@ fn lookup_for(selection: Selection, owner_id: Str) -> Lookup {
   Lookup { source: field.source, kind: field.owner, id: owner_id }
 }
 
-// What one lookup says about a field: its whole value, or the ids of the objects in it.
-type Reading = leaf(Value) | one(Text) | many(List<Text>)
+// What one lookup says about a field: its whole value, or the ids of all the objects for it.
+type Reading = leaf(Value) | one(Text) | many([Text])
 
-fn read_field(selection: Selection, outcome: Outcome) -> Reading {
-  field = selection.field
+// `named` is the field's `id`, if it has one.
+fn read_field(field: Field, named: Text?, outcome: Outcome) -> Reading {
   absent = if field.is_optional { Value.null } else { Value.failed(field.source) }
   record = match outcome {
     :found(found) => found
@@ -137,16 +155,14 @@ fn read_field(selection: Selection, outcome: Outcome) -> Reading {
     :failed => return :leaf(:failed(field.source))
   }
 
-  if field.shape is :by_id(_) and selection.id is some(id) { return :one(id) }
+  if field.shape is :by_id(_) and named is some(id) { return :one(id) }
   datum = record.value.get(field.stored_as()) else return :leaf(absent)
   match datum {
     :text(text) if field.shape is :text => :leaf(:text(text))
     :number(number) if field.shape is :number => :leaf(:number(number))
     :bool(truth) if field.shape is :bool => :leaf(:bool(truth))
     :link(id) if field.shape is :one(_) => :one(id)
-    :links(ids) if field.shape is :many(_) =>
-      :many(copy ids[min(selection.skip, ids.size)..].first_items(selection.first))
-    :links(ids) if field.shape is :count => :leaf(:number(ids.size))
+    :links(ids) if field.shape is :many(_) | :count => :many(ids)
     else => :leaf(:failed(field.source))  // The source's answer has the wrong type.
   }
 }

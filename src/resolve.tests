@@ -1,6 +1,5 @@
 import json
 import ./helpers { sample_catalog }
-import ./schema { Source }
 import ./simulated { SimulatedSources }
 
 // Resolves a query with all that the given sources know, and returns it with what it still lacks.
@@ -63,11 +62,22 @@ test "nothing is shown until every quick field is known" {
 
 test "a source's answer of the wrong type is a failure" {
   record = Map.of_pairs([(schema.Field.variant_stock, Datum.text("many"))])
-  stock = Selection { key: "stock", field: :variant_stock }
-  expect read_field(stock, :found(Frozen.of(record))) == :leaf(:failed(:inventory))
+  expect read_field(:variant_stock, none, :found(Frozen.of(record))) == :leaf(:failed(:inventory))
 }
 
 test "the store and each category count their products" {
   expect answer(`{ product_count categories { product_count } }`)
     == `{"product_count":4,"categories":[{"product_count":3},{"product_count":1}]}`
+}
+
+test "a product has to pass every filter, and bounds are inclusive" {
+  expect answer(`{ products(min_cents: 1200, max_cents: 4500, on_sale: false, skip: 1) { id } }`)
+    == `{"products":[{"id":"tarp"},{"id":"stove"}]}`
+  expect answer(`{ product_count(min_cents: 5000, max_cents: 4000) }`) == `{"product_count":0}`
+}
+
+test "a list that's longer than its scan is an error, unless it has no search" {
+  text = `{ category(id: "shelter") { a: product_count(scan: 2) `
+    + `b: product_count(min_cents: 0, scan: 3) products(min_cents: 0, scan: 2) { id } } }`
+  expect answer(text) == `{"category":{"a":3,"b":3,"products":{"$error":"scan"}}}`
 }

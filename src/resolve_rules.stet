@@ -19,7 +19,7 @@ pub spec fn object_value(selections: [Selection], id: Str, known: Known) -> Valu
 
 pub spec fn field_value(selection: Selection, owner_id: Str, known: Known) -> Value {
   outcome = known.get(lookup_for(selection, owner_id)) else return :pending
-  match read_field(selection, outcome) {
+  match read_field(selection.field, selection.id, outcome) {
     :leaf(value) => value
     :one(id) => object_value(selection.children, id, known)
     :many(ids) => list_of(item_values(selection.children, ids, known))

@@ -9,6 +9,7 @@ pub type Layout = object | list
 pub type Value =
   | pending
   | failed(Source)
+  | too_long  // The list has more products than its search may examine.
   | null
   | text(Text)
   | number(Int)
@@ -77,12 +78,8 @@ pub fn Value.write(self, selections: [Selection], edit out: json.Encoder) {
       out.add_bool(true)
       out.close_object()
     }
-    :failed(source) => {
-      out.open_object()
-      out.add_name("$error")
-      out.add_text(source.name)
-      out.close_object()
-    }
+    :failed(source) => write_error(source.name, edit out)
+    :too_long => write_error("scan", edit out)
     :null => out.add_null()
     :text(text) => out.add_text(text)
     :number(number) => out.add_int(number)
@@ -117,4 +114,11 @@ pub fn Value.write(self, selections: [Selection], edit out: json.Encoder) {
       out.close_object()
     }
   }
+}
+
+fn write_error(cause: Str, edit out: json.Encoder) {
+  out.open_object()
+  out.add_name("$error")
+  out.add_text(cause)
+  out.close_object()
 }

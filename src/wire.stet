@@ -47,6 +47,7 @@ pub spec fn shown(value: Value, selections: [Selection]) -> Json {
   match value {
     :pending => pending_mark()
     :failed(source) => :object(["$error"], [:text(source.name)])
+    :too_long => :object(["$error"], [:text("scan")])
     :null => :null
     :text(text) => :text(text)
     :number(number) => :number(number)

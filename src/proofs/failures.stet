@@ -102,7 +102,7 @@ proof fn field_keeps_the_rest(
 
   if lost.has(needed_by(selection, owner_id)) { return }
   outcome = healthy.get(lookup_for(selection, owner_id)) else return
-  match read_field(selection, outcome) {
+  match read_field(selection.field, selection.id, outcome) {
     :leaf(_) => {}
     :one(id) => {
       prove ids_in(selection, owner_id, healthy) == [id]

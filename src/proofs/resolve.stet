@@ -29,7 +29,7 @@ proof fn field_only_grows(selection: Selection, owner_id: Str, known: Known, lat
   claim grows_into(field_value(selection, owner_id, known), field_value(selection, owner_id, later))
 
   outcome = known.get(lookup_for(selection, owner_id)) else return
-  match read_field(selection, outcome) {
+  match read_field(selection.field, selection.id, outcome) {
     :leaf(_) => {}
     :one(id) => object_only_grows(selection.children, id, known, later)
     :many(ids) => items_only_grow(selection.children, ids, known, later)

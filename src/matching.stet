@@ -1,0 +1,46 @@
+// Works out which of a list's products match a search, as far as the lookups so far allow.
+part of resolve
+
+// The ids of all the matches, or else the value that their field has in place of them.
+type Matches = all(List<Text>) | instead(Value)
+
+// Adds the lookups that it lacks to `wanted`.
+fn find_matches(search: Search, ids: [Text], known: Known, edit wanted: List<Lookup>) -> Matches {
+  if ids.size > search.scan { return :instead(:too_long) }
+  if examine(search, ids, known, edit wanted) is some(obstacle) { return :instead(obstacle) }
+  :all(ids.filter(id => passes(search, id, known)))
+}
+
+// Returns none once the search's sources have all answered for all these products. Until then it's
+// pending, even after a failure, so that the error doesn't depend on which source answers first.
+fn examine(search: Search, ids: [Text], known: Known, edit wanted: List<Lookup>) -> Value? {
+  start = wanted.size
+  for source in Source.all {
+    if not search.uses(source) { continue }
+    for id in ids {
+      lookup = Lookup { source, kind: :product, id }
+      if not known.has(lookup) { wanted.push(lookup) }
+    }
+  }
+
+  if wanted.size > start { return :pending }
+  :failed(try Source.all.first_where(source => has_failed(search, source, ids, known)))
+}
+
+fn has_failed(search: Search, source: Source, ids: [Text], known: Known) -> Bool {
+  Field.all.any(field => {
+    field.source == source
+      and search.reads(field)
+      and ids.any(id => product_value(field, id, known) is :failed(_))
+  })
+}
+
+fn passes(search: Search, id: Str, known: Known) -> Bool {
+  search.filters.all(filter => filter.condition.is_met_by(product_value(filter.field, id, known)))
+}
+
+// A search sees a product's plain field just as a query that selected it would.
+fn product_value(field: Field, id: Str, known: Known) -> Value {
+  outcome = known.get(Lookup { source: field.source, kind: :product, id }) else return :pending
+  if read_field(field, none, outcome) is :leaf(value) { value } else { :null }
+}

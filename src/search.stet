@@ -1,0 +1,46 @@
+// The filters of a list or a count of products, and what they need from the sources.
+import ./schema { Field, Source }
+import ./value { Value }
+
+pub const max_scan = 100_000
+const default_scan = 500
+
+pub type Scan = Int where 1 <= it <= max_scan
+
+// The arguments that filter a list, and the field that each one tests.
+pub table FilterName | field: Field {
+  min_cents          | :product_from_cents
+  max_cents          | :product_from_cents
+  on_sale            | :product_on_sale
+}
+
+pub type Condition = at_least(Int) | at_most(Int) | equals(Bool)
+
+// A condition on one of a product's fields.
+pub data Filter { field: Field, condition: Condition }
+
+pub data Search {
+  filters: List<Filter> = [],
+  scan: Scan = default_scan,  // the most products that it may examine
+}
+
+// Null meets no condition.
+pub fn Condition.is_met_by(self, value: Value) -> Bool {
+  match self {
+    :at_least(least) => value is :number(number) and number >= least
+    :at_most(most) => value is :number(number) and number <= most
+    :equals(wanted) => value is :bool(truth) and truth == wanted
+  }
+}
+
+// Whether it leaves its list as it is, and so examines nothing.
+pub fn Search.is_empty(self) -> Bool { @filters.is_empty() }
+
+pub fn Search.reads(self, field: Field) -> Bool { @filters.any(filter => filter.field == field) }
+
+pub fn Search.uses(self, source: Source) -> Bool {
+  @filters.any(filter => filter.field.source == source)
+}
+
+// The most lookups that it can make, which it adds to its field's cost.
+pub fn Search.cost(self) -> Int { @scan * Source.all.count(source => @uses(source)) }
