@@ -49,7 +49,8 @@ test "the first reply has every quick field, and waits only for quick calls" (se
       })
 
       (line, time, calls) = first else panic("there was no reply")
-      expected = model.first_reply(model.answer(shop, "store", "", picks), picks)
+      shown = json.parse(line).at("data").tree()
+      expected = model.first_reply(model.answer(shop, "store", "", picks), picks, shown)
       expect line == `{"id":"q","type":"data","data":` + expected.json() + "}\n"
 
       sources = Sources.fetch.calls[earlier_calls..calls].map(call => call.args.batch.source)

@@ -79,10 +79,11 @@ test "the schema gives each field's type and source" with scenarios {
     reply = json.parse(send("a", "schema s"))
     expect reply.at("id").text() == "s"
     expect reply.at("types").at("Product").at("accessories").json()
-      == `{"type":"[Product]","arguments":["first","skip","min_cents","max_cents","on_sale",`
-        + `"scan"],"optional":true,"source":"recommendations","quick":false,"weight":1}`
+      == `{"type":"[Product]","arguments":["first","skip","min_cents","max_cents","min_stars",`
+        + `"on_sale","in_stock","scan"],"optional":true,"source":"recommendations",`
+        + `"quick":false,"weight":1}`
     expect reply.at("types").at("Category").at("product_count").json()
-      == `{"type":"Int","arguments":["min_cents","max_cents","on_sale",`
+      == `{"type":"Int","arguments":["min_cents","max_cents","min_stars","on_sale","in_stock",`
         + `"scan"],"optional":true,"source":"catalog","quick":true,"weight":1}`
     expect reply.at("types").at("Product").at("variants").at("arguments").json()
       == `["first","skip"]`
@@ -374,7 +375,8 @@ test "drawn queries from several clients at once each get the model's answer" (s
     for n in 0..20 {
       own = replies[n / 10].lines().filter(line => line.starts_with("\{\"id\":\"{n}\""))
       expected = model.answer(shop, "store", "", picks[n])
-      expect json.parse(own[0]).at("data").json() == model.first_reply(expected, picks[n]).json()
+      shown = json.parse(own[0]).at("data").tree()
+      expect shown.json() == model.first_reply(expected, picks[n], shown).json()
       expect model.assemble(own).json() == expected.json()
     }
   })
@@ -638,6 +640,33 @@ test "a product's price and stock take one lookup each, which no failing SKU aff
         + `{"id":"tarp","from_cents":3500,"on_sale":false,"in_stock":false},`
         + `{"id":"stove","from_cents":4500,"on_sale":false,"in_stock":true}]}}`,
       `{"id":"1","type":"done","batches":{"catalog":[1,4],"pricing":[4],"inventory":[4]}}`,
+    ]
+  })
+}
+
+test "a list with a slow filter is pending, and then comes in one patch" with scenarios {
+  with_server(() => {
+    text = `{ category(id: "shelter") { name product_count `
+      + `products(in_stock: true, max_cents: 5000) { name } } }`
+    expect send("a", "query 3 {text}").lines() == [
+      `{"id":"3","type":"data","data":{"category":{"name":"Shelter","product_count":3,`
+        + `"products":{"$pending":true}}}}`,
+      `{"id":"3","type":"patch","path":["category","products"],"data":[{"name":"Alloy pegs"}]}`,
+      `{"id":"3","type":"done","batches":{"catalog":[1,1],"pricing":[3],"inventory":[2]}}`,
+    ]
+  })
+}
+
+test "a query whose fields are all slow still gets its first reply at once" with scenarios {
+  with_slow_server(() => {
+    text = `{ products(in_stock: false) { id stars } }`
+    expect exchange("a", "query 1 {text}\n", 100ms).lines()
+      == [`{"id":"1","type":"data","data":{"products":{"$pending":true}}}`]
+    expect exchange("a", "", 5s).lines() == [
+      `{"id":"1","type":"patch","path":["products"],`
+        + `"data":[{"id":"tarp","stars":{"$pending":true}}]}`,
+      `{"id":"1","type":"patch","path":["products",0,"stars"],"data":4}`,
+      `{"id":"1","type":"done","batches":{"catalog":[1,1],"inventory":[4],"reviews":[1]}}`,
     ]
   })
 }

@@ -4,19 +4,33 @@ part of resolve
 // The ids of all the matches, or else the value that their field has in place of them.
 type Matches = all(List<Text>) | instead(Value)
 
+type Stage = quick | slow
+
+fn Stage.has(self, source: Source) -> Bool { source.is_quick == (self is :quick) }
+
 // Adds the lookups that it lacks to `wanted`.
 fn find_matches(search: Search, ids: [Text], known: Known, edit wanted: List<Lookup>) -> Matches {
   if ids.size > search.scan { return :instead(:too_long) }
-  if examine(search, ids, known, edit wanted) is some(obstacle) { return :instead(obstacle) }
-  :all(ids.filter(id => passes(search, id, known)))
+
+  // The slow sources are only asked about the products that pass the quick filters.
+  if examine(search, :quick, ids, known, edit wanted) is some(value) { return :instead(value) }
+  passed = ids.filter(id => passes(search, :quick, id, known))
+  if examine(search, :slow, passed, known, edit wanted) is some(value) { return :instead(value) }
+  :all(passed.filter(id => passes(search, :slow, id, known)))
 }
 
-// Returns none once the search's sources have all answered for all these products. Until then it's
+// Returns none once this stage's sources have all answered for all these products. Until then it's
 // pending, even after a failure, so that the error doesn't depend on which source answers first.
-fn examine(search: Search, ids: [Text], known: Known, edit wanted: List<Lookup>) -> Value? {
+fn examine(
+  search: Search,
+  stage: Stage,
+  ids: [Text],
+  known: Known,
+  edit wanted: List<Lookup>,
+) -> Value? {
   start = wanted.size
-  for source in Source.all {
-    if not search.uses(source) { continue }
+  sources = Source.all.filter(source => stage.has(source) and search.uses(source))
+  for source in sources {
     for id in ids {
       lookup = Lookup { source, kind: :product, id }
       if not known.has(lookup) { wanted.push(lookup) }
@@ -24,7 +38,7 @@ fn examine(search: Search, ids: [Text], known: Known, edit wanted: List<Lookup>)
   }
 
   if wanted.size > start { return :pending }
-  :failed(try Source.all.first_where(source => has_failed(search, source, ids, known)))
+  :failed(try sources.first_where(source => has_failed(search, source, ids, known)))
 }
 
 fn has_failed(search: Search, source: Source, ids: [Text], known: Known) -> Bool {
@@ -35,8 +49,11 @@ fn has_failed(search: Search, source: Source, ids: [Text], known: Known) -> Bool
   })
 }
 
-fn passes(search: Search, id: Str, known: Known) -> Bool {
-  search.filters.all(filter => filter.condition.is_met_by(product_value(filter.field, id, known)))
+fn passes(search: Search, stage: Stage, id: Str, known: Known) -> Bool {
+  search.filters.all(filter => {
+    not stage.has(filter.field.source)
+      or filter.condition.is_met_by(product_value(filter.field, id, known))
+  })
 }
 
 // A search sees a product's plain field just as a query that selected it would.

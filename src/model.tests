@@ -68,7 +68,11 @@ pub fn with_search(edit rng: Rng, take pick: Pick) -> Pick {
     if rng.below(4) == 0 { pick.filters[name] = tree_of(rng.below(5)) }
   }
 
-  if rng.below(4) == 0 { pick.filters["on_sale"] = :bool(rng.below(2) == 0) }
+  if rng.below(4) == 0 { pick.filters["min_stars"] = tree_of(1 + rng.below(5)) }
+  for name in ["on_sale", "in_stock"] {
+    if rng.below(4) == 0 { pick.filters[name] = :bool(rng.below(2) == 0) }
+  }
+
   pick.scan = 1 + rng.below(12)
   pick
 }
@@ -181,12 +185,14 @@ fn field_of(shop: Catalog, kind: Str, id: Str, pick: Pick) -> Tree {
 
 // In the order in which their failures are named.
 fn sources_used(pick: Pick) -> List<Text> {
-  var sources = List<Text>()
-  if ["min_cents", "max_cents", "on_sale"].any(name => pick.filters.has(name)) {
-    sources.push("pricing")
-  }
+  used = pick.filters.map((name, _) => source_for_argument(name))
+  "catalog pricing inventory reviews".words().filter(each => used.has(each)).map(each => copy each)
+}
 
-  sources
+table source_for_argument(word: Str) -> Str {
+  "in_stock"  => "inventory"
+  "min_stars" => "reviews"
+  else        => "pricing"
 }
 
 // Returns a field as it's stored, but with only the ids that match its search, or with its error.
@@ -198,39 +204,61 @@ fn matches(shop: Catalog, kind: Str, id: Str, pick: Pick) -> Tree {
   :list(links) = stored else panic("only a list has a search")
   if links.size > (pick.scan else 500) { return error_of("scan") }
   var products = links.flat_map(link => shop.products.filter(each => each.id == link.as_text()))
-  for source in sources_used(pick) {
-    if products.any(each => is_failing(shop, source, each.id)) { return error_of(source) }
+  for slow in [false, true] {
+    sources = sources_used(pick).filter(source => is_slow(source) == slow)
+    for source in sources {
+      if products.any(each => is_failing(shop, source, each.id)) { return error_of(source) }
+    }
+
+    for name, value in pick.filters {
+      if sources.has(source_for_argument(name)) {
+        products.retain(each => passes(each, name, value))
+      }
+    }
   }
 
-  for name, value in pick.filters { products.retain(each => passes(each, name, value)) }
   tree_of(products.map(each => each.id))
 }
 
 fn passes(product: Product, filter: Str, value: Tree) -> Bool {
   bound = value.as_int() else return product_value(product, filter) == value
+  if filter == "min_stars" { return product.stars is some(stars) and bound <= stars }
   cents = least_price(product) else return false
   if filter == "min_cents" { bound <= cents } else { cents <= bound }
 }
 
 pub fn is_slow(source: Str) -> Bool { source is "recommendations" | "inventory" | "reviews" }
 
-// Returns what the first reply shows of a whole answer: every quick field, and no slow one.
-pub fn first_reply(whole: Tree, picks: [Pick]) -> Tree {
-  if whole is :list(items) { return :list(items.map(item => first_reply(item, picks))) }
+// Returns what the first reply shows of a whole answer: every quick field, and no slow one. A slow
+// search that the quick sources have settled may be there too, so that's taken from `shown`.
+pub fn first_reply(whole: Tree, picks: [Pick], shown: Tree) -> Tree {
+  if whole is :list(items) {
+    :list(seen) = shown else panic("a list is missing")
+    return :list(List.filled_by(items.size, at => first_reply(items[at], picks, seen[at])))
+  }
+
   if whole is not :object(_) or whole.get("$error") is not none { return whole }
 
   var members = List<(Str, Tree)>()
   for pick in picks {
-    member = if is_slow(source_of(pick.label)) {
+    (final, seen) = (whole.at(pick.key).tree(), shown.at(pick.key).tree())
+    is_early = seen == final and could_need_no_slow_lookup(final)
+    member = if is_slow(source_of(pick.label))
+        or (sources_used(pick).any(source => is_slow(source)) and not is_early) {
       json.from_members([("$pending", Tree.bool(true))])
     } else {
-      first_reply(whole.at(pick.key).tree(), pick.inner)
+      first_reply(final, pick.inner, seen)
     }
 
     members.push((pick.key, member))
   }
 
   json.from_members(members)
+}
+
+fn could_need_no_slow_lookup(search: Tree) -> Bool {
+  search.json() is "[]" | "0"
+    or ["scan", "catalog", "pricing"].any(cause => search == error_of(cause))
 }
 
 // Adds the key `who` to each object, so that an answer says which object is where.

@@ -14,6 +14,7 @@ pub type Progress {
   sent: ProofOnly<List<Patch>> = proof_only([]),  // all that `learn` has returned
 }
   claim @answer == object_value(@selections, store_id, @known)
+    or (@answer is :pending and @known.is_empty())
   // A client that starts with nothing can apply every patch in turn, and then has this answer.
   claim applied(:pending, @sent) == some(@answer)
   claim value.value_count(@answer) <= cost.object_cost(@selections)
@@ -75,13 +76,15 @@ proof fn finished_answer_is_final(finished: Progress, sources: Known) {
 }
 
 pub fn Progress.new(take selections: List<Selection>) -> Progress {
-  // The store's fields are quick, so there's nothing to show before the first lookup.
   require selections.size > 0 and selections[0].field.owner is :store
 
   known = Known()
   var wanted = List<Lookup>()
-  answer = resolve_object(selections, store_id, known, edit wanted)
-  Progress { selections, known, answer, wanted }
+  _ = resolve_object(selections, store_id, known, edit wanted)
+
+  // Every field of the store begins with a lookup in the catalog. Nothing is shown before that,
+  // even if all those fields are slow, so that the first reply comes from `learn` like the rest.
+  Progress { selections, known, answer: :pending, wanted }
 }
 
 pub fn Progress.is_done(self) -> Bool { @wanted.is_empty() }

@@ -22,6 +22,9 @@ pub data Selection {
   children: List<Selection> = [],
 }
 
+// Whether the first reply waits for it.
+pub fn Selection.is_quick(self) -> Bool { @field.source.is_quick and @search.is_quick() }
+
 // A search's error spoils nothing around it, even on a list that's otherwise required.
 pub fn Selection.is_optional(self) -> Bool { @field.is_optional or not @search.is_empty() }
 
@@ -148,7 +151,12 @@ fn parse_condition(edit input: Scanner, filter: FilterName, start: Size) -> Cond
 
       if filter is :min_cents { :at_least(cents) } else { :at_most(cents) }
     }
-    :on_sale => :equals(parse_bool(edit input, filter.name))
+    :min_stars => {
+      stars = parse_int(edit input, filter.name)
+      if not 1 <= stars <= 5 { fail input.error_at(start, "min_stars must be from 1 to 5") }
+      :at_least(stars)
+    }
+    :on_sale | :in_stock => :equals(parse_bool(edit input, filter.name))
   }
 }
 

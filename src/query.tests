@@ -32,6 +32,9 @@ test mistake {
   `{ products(min_cents: -1) { id } }`     => "12: min_cents must be 0 or more"
   `{ product_count(max_cents: -1) }`       => "17: max_cents must be 0 or more"
   `{ product_count(on_sale: "true") }`     => "26: on_sale must be true or false"
+  `{ products(min_stars: 0) { id } }`      => "12: min_stars must be from 1 to 5"
+  `{ products(min_stars: 6) { id } }`      => "12: min_stars must be from 1 to 5"
+  `{ products(in_stock: 1) { id } }`       => "22: in_stock must be true or false"
   `{ products(scan: 0) { id } }`           => "12: scan must be from 1 to 100000"
   `{ products(scan: 100001) { id } }`      => "12: scan must be from 1 to 100000"
   `{ categories(scan: 5) { id } }`         => "14: categories has no argument scan"

@@ -56,7 +56,7 @@ pub fn resolve_object(
 // Whether a field's value keeps its object from being shown.
 fn holds_back(selection: Selection, member: Value) -> Bool {
   match member {
-    :pending => selection.field.source.is_quick
+    :pending => selection.is_quick()
     :failed(_) => not selection.is_optional()
     :too_long | :null | :text(_) | :number(_) | :bool(_) | :group(_, _) => false
   }
@@ -72,7 +72,7 @@ fn resolve_field(
   claim value_count(result) <= field_cost(selection)
   claim (old wanted).is_prefix_of(wanted)
   claim is_whole(result) or wanted.size > (old wanted).size
-  claim if result is :pending and selection.field.source.is_quick { has_quick(wanted) }
+  claim if result is :pending and selection.is_quick() { has_quick(wanted) }
   claim result is :pending or has_quick_fields(result, selection.children)
   claim if knows_none(known, old wanted) { knows_none(known, wanted) }
   claim adds_only(wanted, old wanted, field_reached(selection, owner_id, known))

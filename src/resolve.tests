@@ -81,3 +81,17 @@ test "a list that's longer than its scan is an error, unless it has no search" {
     + `b: product_count(min_cents: 0, scan: 3) products(min_cents: 0, scan: 2) { id } } }`
   expect answer(text) == `{"category":{"a":3,"b":3,"products":{"$error":"scan"}}}`
 }
+
+test "the slow sources' fields can filter too, and null never passes" {
+  expect answer(`{ product(id: "tent") { accessories(in_stock: false) { id } } }`)
+    == `{"product":{"accessories":[{"id":"tarp"}]}}`
+  expect answer(`{ product_count(min_stars: 1) }`) == `{"product_count":3}`
+}
+
+test "both slow sources are asked at once, about the products that pass the quick filters" {
+  text = `{ product_count(min_stars: 1, in_stock: true, min_cents: 4500) }`
+  expect resolve_with(text, [:catalog]).1
+    == ["pricing tent", "pricing pegs", "pricing tarp", "pricing stove"]
+  expect resolve_with(text, [:catalog, :pricing]).1
+    == ["inventory tent", "inventory stove", "reviews tent", "reviews stove"]
+}

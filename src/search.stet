@@ -11,7 +11,9 @@ pub type Scan = Int where 1 <= it <= max_scan
 pub table FilterName | field: Field {
   min_cents          | :product_from_cents
   max_cents          | :product_from_cents
+  min_stars          | :product_stars
   on_sale            | :product_on_sale
+  in_stock           | :product_in_stock
 }
 
 pub type Condition = at_least(Int) | at_most(Int) | equals(Bool)
@@ -40,6 +42,10 @@ pub fn Search.reads(self, field: Field) -> Bool { @filters.any(filter => filter.
 
 pub fn Search.uses(self, source: Source) -> Bool {
   @filters.any(filter => filter.field.source == source)
+}
+
+pub fn Search.is_quick(self) -> Bool {
+  Source.all.all(source => source.is_quick or not @uses(source))
 }
 
 // The most lookups that it can make, which it adds to its field's cost.

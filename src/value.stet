@@ -36,7 +36,7 @@ pub spec fn has_quick_fields(value: Value, selections: [Selection]) -> Bool {
     :pending => false
     :group(:list, items) => every item in items { has_quick_fields(item, selections) }
     :group(:object, members) => members.size == selections.size and every at in 0..members.size {
-      (members[at] is :pending and not selections[at].field.source.is_quick)
+      (members[at] is :pending and not selections[at].is_quick())
         or has_quick_fields(members[at], selections[at].children)
     }
     else => true
