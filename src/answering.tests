@@ -209,3 +209,35 @@ test "outside the budget, no request holds more than the longest line" (width: W
   text = wide_query(width) + each("", " a mistake")
   expect memory_while_waiting(each(Command.all), text, limit) < request.max_line_size
 }
+
+// Returns the answer and the sizes of the calls, for the shelter's name and its products by stars.
+fn shelter_by_stars(shop: Catalog, filters: Str) -> (Text, Text) {
+  text = "\{ category(id: \"shelter\") \{ name products(order: \"-stars\" {filters}) \{ id } } }"
+  with Sources = SimulatedSources(shop) {
+    lines = replies_to(:wait, text).lines()
+    (model.assemble(lines).at("category").json(), json.parse(lines[1]).at("batches").json())
+  }
+}
+
+test "a search fails only if a lookup that it needs does, and spoils nothing around it" {
+  var shop = sample_catalog()
+  shop.sources["reviews"] = Behavior { failing: Set.of(["tarp"]) }
+  expect shelter_by_stars(shop, "").0 == `{"name":"Shelter","products":{"$error":"reviews"}}`
+  expect shelter_by_stars(shop, "min_cents: 5000")
+    == (
+      `{"name":"Shelter","products":[{"id":"tent"}]}`,
+      `{"catalog":[1,1],"pricing":[3],"reviews":[1]}`,
+    )
+
+  shop.sources["pricing"].is_down = true
+  expect shelter_by_stars(shop, "min_cents: 5000")
+    == (`{"name":"Shelter","products":{"$error":"pricing"}}`, `{"catalog":[1],"pricing":[3]}`)
+}
+
+test "a search's error names the same source, whichever answers first" {
+  var shop = sample_catalog()
+  shop.sources["inventory"] = Behavior { failing: Set.of(["tarp"]), delay_ms: each(1, 1000) }
+  shop.sources["reviews"] = Behavior { failing: Set.of(["tent"]) }
+  expect shelter_by_stars(shop, "in_stock: true").0
+    == `{"name":"Shelter","products":{"$error":"inventory"}}`
+}

@@ -80,7 +80,7 @@ test "the schema gives each field's type and source" with scenarios {
     expect reply.at("id").text() == "s"
     expect reply.at("types").at("Product").at("accessories").json()
       == `{"type":"[Product]","arguments":["first","skip","min_cents","max_cents","min_stars",`
-        + `"on_sale","in_stock","scan"],"optional":true,"source":"recommendations",`
+        + `"on_sale","in_stock","order","scan"],"optional":true,"source":"recommendations",`
         + `"quick":false,"weight":1}`
     expect reply.at("types").at("Category").at("product_count").json()
       == `{"type":"Int","arguments":["min_cents","max_cents","min_stars","on_sale","in_stock",`
@@ -667,6 +667,54 @@ test "a query whose fields are all slow still gets its first reply at once" with
         + `"data":[{"id":"tarp","stars":{"$pending":true}}]}`,
       `{"id":"1","type":"patch","path":["products",0,"stars"],"data":4}`,
       `{"id":"1","type":"done","batches":{"catalog":[1,1],"inventory":[4],"reviews":[1]}}`,
+    ]
+  })
+}
+
+test "a count and a page in order share one call, and come in the first reply" with scenarios {
+  with_server(() => {
+    (arguments_after, page) =
+      each(("", `{"id":"stove"},{"id":"tarp"}`), (", skip: 2", `{"id":"pegs"}`))
+    text = `{ product_count(max_cents: 4500) products(max_cents: 4500, order: "-price", first: 2`
+      + arguments_after
+      + `) { id } }`
+    expect send("a", "cost 2 {text}").contains(`"cost":1007,`)
+    expect send("a", "query 2 {text}").lines() == [
+      `{"id":"2","type":"data","data":{"product_count":3,"products":[` + page + "]}}",
+      `{"id":"2","type":"done","batches":{"catalog":[1,`
+        + "{page.count("id")}"
+        + `],"pricing":[4]}}`,
+    ]
+  })
+}
+
+test "a list that's longer than its scan examines nothing" with scenarios {
+  with_server(() => {
+    text = `{ product_count products(order: "price", scan: 3) { id } }`
+    expect send("a", "wait 6 {text}").lines() == [
+      `{"id":"6","type":"data","data":{"product_count":4,"products":{"$error":"scan"}}}`,
+      `{"id":"6","type":"done","batches":{"catalog":[1]}}`,
+    ]
+    expect send("a", "wait 6 {text.replace("3", "4")}")
+      .contains(`"products":[{"id":"pegs"},{"id":"tarp"},{"id":"stove"},{"id":"tent"}]`)
+  })
+}
+
+test "each list's scan counts against the limit, and their lookups share calls" with scenarios {
+  with_server(() => {
+    text = `{ categories { products(order: "-stars", in_stock: true) { id } } }`
+    expect send("a", "query 7 {text}").contains(`"code":"too_costly","cost":10222,`)
+    expect source_totals() == []
+
+    bounded = text.replace("true", "true, scan: 3")
+    expect send("a", "cost 7 {bounded}").contains(`"cost":282,`)
+    expect send("a", "query 7 {bounded}").lines() == [
+      `{"id":"7","type":"data","data":{"categories":`
+        + `[{"products":{"$pending":true}},{"products":{"$pending":true}}]}}`,
+      `{"id":"7","type":"patch","path":["categories",0,"products"],`
+        + `"data":[{"id":"tent"},{"id":"pegs"}]}`,
+      `{"id":"7","type":"patch","path":["categories",1,"products"],"data":[{"id":"stove"}]}`,
+      `{"id":"7","type":"done","batches":{"catalog":[1,2,3],"inventory":[4],"reviews":[4]}}`,
     ]
   })
 }

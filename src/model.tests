@@ -12,6 +12,7 @@ pub data Pick {
   skip: Int,
   inner: List<Pick>,
   filters: Map<Text, Tree> = Map(),
+  order: Text? = none,
   scan: Int? = none,
 }
 
@@ -73,6 +74,10 @@ pub fn with_search(edit rng: Rng, take pick: Pick) -> Pick {
     if rng.below(4) == 0 { pick.filters[name] = :bool(rng.below(2) == 0) }
   }
 
+  if is_list(pick.label) and rng.below(2) == 0 {
+    pick.order = ["", "-"][rng.below(2)] + ["name", "price", "stars"][rng.below(3)]
+  }
+
   pick.scan = 1 + rng.below(12)
   pick
 }
@@ -84,6 +89,7 @@ pub fn query_text(picks: [Pick]) -> Text {
     var arguments = pick.filters.map((name, value) => "{name}: {value.json()}")
     if pick.id != "" { arguments.push("id: \"{pick.id}\"") }
     if is_list(pick.label) { arguments.push("first: {pick.first}, skip: {pick.skip}") }
+    if pick.order is some(order) { arguments.push("order: \"{order}\"") }
     if pick.scan is some(scan) { arguments.push("scan: {scan}") }
     if not arguments.is_empty() { text.add("({arguments.join(", ")})") }
     text.add(if pick.inner.is_empty() { " " } else { query_text(pick.inner) })
@@ -106,12 +112,12 @@ pub fn any_catalog(edit rng: Rng) -> Catalog {
   for n in 0..4 {
     var product = Product {
       id: "{n}",
-      name: "p{n}",
+      name: ["a", "A", "b", "B", "_", "ab", "é", "É"][rng.below(8)] + "{rng.below(2)}",
       category: "{rng.below(2)}",
       stars: maybe(edit rng),
     }
 
-    product.review_count = n
+    product.review_count = rng.below(4)
     product.description = maybe(edit rng).map(word => "\"d{word}\"\n")
     for _ in 0..rng.below(4) { product.accessories.push("{rng.below(4)}") }
     for v in 0..rng.below(4) {
@@ -185,14 +191,16 @@ fn field_of(shop: Catalog, kind: Str, id: Str, pick: Pick) -> Tree {
 
 // In the order in which their failures are named.
 fn sources_used(pick: Pick) -> List<Text> {
-  used = pick.filters.map((name, _) => source_for_argument(name))
+  var used = pick.filters.map((name, _) => source_for_argument(name))
+  if pick.order is some(order) { used.push(source_for_argument(order.trim_prefix("-"))) }
   "catalog pricing inventory reviews".words().filter(each => used.has(each)).map(each => copy each)
 }
 
 table source_for_argument(word: Str) -> Str {
-  "in_stock"  => "inventory"
-  "min_stars" => "reviews"
-  else        => "pricing"
+  "in_stock"             => "inventory"
+  "min_stars" or "stars" => "reviews"
+  "name"                 => "catalog"
+  else                   => "pricing"
 }
 
 // Returns a field as it's stored, but with only the ids that match its search, or with its error.
@@ -217,7 +225,36 @@ fn matches(shop: Catalog, kind: Str, id: Str, pick: Pick) -> Tree {
     }
   }
 
+  if pick.order is some(order) { products = ordered(products, order) }
   tree_of(products.map(each => each.id))
+}
+
+// Puts each product in turn after all those that it doesn't beat.
+fn ordered(products: [Product], order: Str) -> List<Product> {
+  var placed = List<Product>(), nulls = List<Product>()
+  for product in products {
+    own = sort_key(product, order) else {
+      nulls.push(product)
+      continue
+    }
+
+    at = placed.find_where(other => {
+      theirs = sort_key(other, order) else panic("the nulls are kept apart")
+      if order.starts_with("-") { theirs < own } else { own < theirs }
+    })
+
+    placed.insert(at else placed.size, product)
+  }
+
+  placed + nulls
+}
+
+fn sort_key(product: Product, order: Str) -> List<Int>? {
+  match order.trim_prefix("-") {
+    "name" => product.name.bytes.map(byte => Int(byte) + if byte is 'A'..='Z' { 32 } else { 0 })
+    "price" => [try least_price(product)]
+    else => [try product.stars, product.review_count]
+  }
 }
 
 fn passes(product: Product, filter: Str, value: Tree) -> Bool {

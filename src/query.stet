@@ -3,7 +3,7 @@
 import json
 import scan { Scanner }
 import ./schema { Field, Kind }
-import ./search { Condition, Filter, FilterName, Scan, Search, max_scan }
+import ./search { Condition, Filter, FilterName, Order, Scan, Search, SortKey, max_scan }
 
 pub const max_nesting = 12
 pub const max_page_size = 100
@@ -124,6 +124,11 @@ fn parse_arguments(edit input: Scanner, edit selection: Selection) {
         else fail input.error_at(start, "first must be from 1 to {max_page_size}")
       (:many(_), "skip") => selection.skip = Size.of(parse_int(edit input, name))
         else fail input.error_at(start, "skip must be from 0 to 2^56")
+      (:many(:product), "order") => selection.search.order = parse_order(edit input)
+        else fail input.error_at(
+          start,
+          "order must be name, price or stars, in quotes, with - to descend",
+        )
       (:many(:product) | :count, "scan") => selection.search.scan = Scan.of(
         parse_int(edit input, name)
       ) else fail input.error_at(start, "scan must be from 1 to {max_scan}")
@@ -158,6 +163,12 @@ fn parse_condition(edit input: Scanner, filter: FilterName, start: Size) -> Cond
     }
     :on_sale | :in_stock => :equals(parse_bool(edit input, filter.name))
   }
+}
+
+fn parse_order(edit input: Scanner) -> Order? {
+  text = try parse_text(edit input)
+  key = try SortKey.from_name(text.strip_prefix("-") else text)
+  Order { key, is_descending: text.starts_with("-") }
 }
 
 // Skips any spaces, and returns the offset of what follows them.

@@ -35,6 +35,10 @@ test mistake {
   `{ products(min_stars: 0) { id } }`      => "12: min_stars must be from 1 to 5"
   `{ products(min_stars: 6) { id } }`      => "12: min_stars must be from 1 to 5"
   `{ products(in_stock: 1) { id } }`       => "22: in_stock must be true or false"
+  `{ products(order: "size") { id } }`     => "12: order must be name, price or stars, in quotes, with - to descend"
+  `{ products(order: "--name") { id } }`   => "12: order must be name, price or stars, in quotes, with - to descend"
+  `{ products { variants(order: "price") { sku } } }` => "23: variants has no argument order"
+  `{ product_count(order: "name") }`       => "17: product_count has no argument order"
   `{ products(scan: 0) { id } }`           => "12: scan must be from 1 to 100000"
   `{ products(scan: 100001) { id } }`      => "12: scan must be from 1 to 100000"
   `{ categories(scan: 5) { id } }`         => "14: categories has no argument scan"

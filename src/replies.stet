@@ -105,7 +105,7 @@ fn summary(field: Field) -> FieldSummary {
     :bool => ("Bool", [])
     :one(kind) => (kind.title, [])
     :by_id(kind) => (kind.title, ["id"])
-    :many(:product) => ("[{Kind.product.title}]", ["first", "skip"] + filters + ["scan"])
+    :many(:product) => ("[{Kind.product.title}]", ["first", "skip"] + filters + ["order", "scan"])
     :many(kind) => ("[{kind.title}]", ["first", "skip"])
   }
 

@@ -5,7 +5,7 @@ import ./cost { field_cost, object_cost }
 import ./lookups { Datum, Lookup, Outcome }
 import ./query { Selection }
 import ./schema { Field, Source }
-import ./search { Search }
+import ./search { Order, Search, SortKey }
 import ./value { Value, grows_into, has_quick_fields, is_whole, value_count }
 
 pub type Known = Map<Lookup, Outcome>

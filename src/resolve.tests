@@ -95,3 +95,19 @@ test "both slow sources are asked at once, about the products that pass the quic
   expect resolve_with(text, [:catalog, :pricing]).1
     == ["inventory tent", "inventory stove", "reviews tent", "reviews stove"]
 }
+
+fn ids_by(order: Str) -> Text {
+  page = json.parse(answer("\{ products(order: \"{order}\") \{ id } }")).tree()
+  (page.list_at("products") else panic("it failed"))
+    .map(each => each.at("id").as_text() else "?")
+    .join(" ")
+}
+
+test ids_by {
+  "name"   => "pegs tarp stove tent"
+  "-name"  => "tent stove tarp pegs"
+  "price"  => "pegs tarp stove tent"
+  "-price" => "tent stove tarp pegs"
+  "stars"  => "tarp stove tent pegs"
+  "-stars" => "tent stove tarp pegs"
+}
