@@ -65,10 +65,12 @@ test "no query looks anything up twice, and `done` lists the calls that it made"
   with Sources = SimulatedSources(model.any_catalog(edit rng)) {
     for command in [Command.query, :wait, :query, :wait] {
       earlier_calls = Sources.fetch.calls.size
-      lines = replies_to(command, model.query_text(model.any_picks(edit rng, "store", 5))).lines()
+      text = model.query_text(model.any_picks(edit rng, "store", 5))
+      lines = replies_to(command, text).lines()
       batches = Sources.fetch.calls[earlier_calls..].map(call => call.args.batch)
       all = batches.flat_map(batch => batch.lookups)
       expect Set.of(all).size == all.size
+      expect all.size < json.parse(replies_to(:cost, text)).at("cost").int()
 
       var sizes = Map<Text, List<Int>>()
       for batch in batches {
@@ -240,4 +242,37 @@ test "a search's error names the same source, whichever answers first" {
   shop.sources["reviews"] = Behavior { failing: Set.of(["tent"]) }
   expect shelter_by_stars(shop, "in_stock: true").0
     == `{"name":"Shelter","products":{"$error":"inventory"}}`
+}
+
+// std sorts a list of over 20 items in another way, so this catalog is larger than the others.
+test "the pages of a search have each of the model's matches once, and the count agrees" (
+  seed: u64,
+) {
+  var rng = random.new(seed)
+  var shop = model.any_catalog(edit rng, 70)
+  for source in shop.sources.keys() { shop.sources[source] = Behavior {} }
+  inner = [model.Pick { key: "id", label: "id", id: "", first: 1, skip: 0, inner: [] }]
+  list = model.Pick { key: "page", label: "products", id: "", first: 100, skip: 0, inner }
+  whole = model.Pick { ..model.with_search(edit rng, list), scan: none }
+  count = model.Pick { ..whole, key: "count", label: "product_count", order: none, inner: [] }
+  expected = model.answer(shop, "store", "", [whole]).list_at("page") else panic("it failed")
+
+  first = 5 + rng.below(20)
+  var seen = List<json.Tree>()
+  for skip in 0..=70 by first {
+    page = page_from(shop, model.query_text([model.Pick { ..whole, first, skip }, count]))
+    expect page.at("count").as_int() == expected.size
+    seen.extend(page.list_at("page") else panic("it failed"))
+  }
+
+  expect seen == expected
+}
+
+test "a search examines 500 products by default" {
+  var rng = random.new(1)
+  size = each(500, 501)
+  var shop = model.any_catalog(edit rng, size)
+  shop.sources.clear()
+  shown = page_from(shop, `{ product_count(on_sale: true) }`).at("product_count").json()
+  expect (shown == `{"$error":"scan"}`) == (size > 500)
 }

@@ -102,14 +102,14 @@ fn maybe(edit rng: Rng) -> Int? {
   if rng.below(4) == 0 { none } else { 1 + rng.below(5) }
 }
 
-// Four products, whose sources have random delays and failures.
-pub fn any_catalog(edit rng: Rng) -> Catalog {
+// Some products, whose sources have random delays and failures.
+pub fn any_catalog(edit rng: Rng, count: Int = 4) -> Catalog {
   var shop = Catalog {
     categories: List.filled_by(2, n => Category { id: "{n}", name: "c{n}" }),
     products: [],
   }
 
-  for n in 0..4 {
+  for n in 0..count {
     var product = Product {
       id: "{n}",
       name: ["a", "A", "b", "B", "_", "ab", "é", "É"][rng.below(8)] + "{rng.below(2)}",
@@ -121,9 +121,9 @@ pub fn any_catalog(edit rng: Rng) -> Catalog {
     product.description = maybe(edit rng).map(word => "\"d{word}\"\n")
     for _ in 0..rng.below(4) { product.accessories.push("{rng.below(4)}") }
     for v in 0..rng.below(4) {
-      (sale_cents, stock) = (maybe(edit rng), maybe(edit rng).map(count => count - 1))
+      (sale_cents, stock) = (maybe(edit rng), maybe(edit rng).map(each => each - 1))
       product.variants.push(Variant {
-        sku: "{v * 4 + n}",
+        sku: "{v * count + n}",
         name: "v{v}",
         price_cents: v,
         sale_cents,
