@@ -34,7 +34,9 @@ pub fn next_batches(wanted: [Lookup], busy: Set<Source>) -> List<Batch> {
 
     if busy.has(source) or (wants_quick and not source.is_quick) { continue }
     distinct = Set.of(wanted.filter(lookup => lookup.source == source))
-    if not distinct.is_empty() { batches.push(Batch { source, lookups: distinct.keys() }) }
+    if not distinct.is_empty() {
+      batches.push(Batch { source, lookups: Frozen.of(distinct.keys()) })
+    }
   }
 
   batches

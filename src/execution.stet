@@ -10,7 +10,8 @@ import ./schema { Source }
 
 pub type Execution {
   pub readonly progress: Progress,
-  pub readonly calls: Map<Source, List<Lookup>> = Map(),  // those that haven't been answered yet
+  // those that haven't been answered yet
+  pub readonly calls: Map<Source, Frozen<List<Lookup>>> = Map(),
 }
   claim every source, lookups in @calls {
     lookups.size > 0

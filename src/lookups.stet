@@ -15,8 +15,9 @@ pub type Record = Map<Field, Datum>
 
 pub type Outcome = found(Frozen<Record>) | missing | failed
 
-// The lookups that go to one source in one call.
-pub data Batch { source: Source, lookups: List<Lookup> }
+// The lookups that go to one source in one call. They're shared by the query and the task that
+// makes the call, since a copy of a search's ids for each would outgrow the budget.
+pub data Batch { source: Source, lookups: Frozen<List<Lookup>> }
 
 // Whether a batch has some lookups, each for its own source, and none twice.
 pub spec fn Batch.is_sound(self) -> Bool {

@@ -10,7 +10,7 @@ fn ask_inventory(behavior: Behavior) -> (List<Text>, Duration) {
     ["tent-2", "tent-3", "tent-9"].map(id => Lookup { source: :inventory, kind: :variant, id })
   start = Clock.monotonic()
   with Sources = SimulatedSources(contents) {
-    outcomes = lookups.fetch(Batch { source: :inventory, lookups: wanted })
+    outcomes = lookups.fetch(Batch { source: :inventory, lookups: Frozen.of(wanted) })
     (outcomes.map(describe), Clock.monotonic() - start)
   }
 }

@@ -1,6 +1,7 @@
 // Tries the built server at the limits of its process, which a simulation doesn't have.
 import exec
 import io
+import json
 import net
 import settings
 import tasks
@@ -62,6 +63,15 @@ fn check_file_limit(port: net.Port) {
   stop_server(server)
 }
 
+// Sends the requests and closes the sending side. Returns all the replies.
+fn ask(client: net.Conn, requests: Str) -> Text {
+  client.add(requests.bytes)
+  Net.shutdown(client)
+  var replies = List<u8>()
+  while client.next() is some(bytes) { replies.extend(bytes) }
+  replies.utf8_lossy()
+}
+
 // Fills every connection that's admitted with 100 of the query, each padded to the longest line.
 // Returns all the replies. A request that runs out of memory gets `internal`.
 fn fill_server(port: net.Port, query: Str) -> Text {
@@ -70,11 +80,7 @@ fn fill_server(port: net.Port, query: Str) -> Text {
   requests = List.filled_by(100, n => "query {n} \{".pad_end(16_383 - query.size) + query + "}\n")
   clients = connect_until_full(port)
   replies = tasks.map_index(clients.size, at => {
-    clients[at].add(requests.join("").bytes)
-    Net.shutdown(clients[at])
-    var own = List<u8>()
-    while clients[at].next() is some(bytes) { own.extend(bytes) }
-    text = own.utf8_lossy()
+    text = ask(clients[at], requests.join(""))
     if text.count(`"type":"done"`) + text.count(`"code":"busy"`) != 100 {
       panic("the server had no memory for a client that it admitted")
     }
@@ -97,6 +103,29 @@ fn check_memory_limit(port: net.Port) {
   if not fill_server(port, large).contains("busy") { panic("no query had to wait for room") }
 }
 
+// A search makes a lookup for each unit of its cost, which is more than any other field does. One
+// address has half of the budget, so it gets half of the 512 MB that the server asks for.
+fn check_memory_of_searches(port: net.Port) {
+  products = List.filled_by(2490, n => {
+    json.object().put("id", n.zero_pad(200)).put("name", "p").put("category", "all").finish()
+  })
+
+  catalog = json.object()
+    .raw("sources", `{"reviews":{"delay_ms":2000}}`)
+    .raw("categories", `[{"id":"all","name":"All"}]`)
+    .raw_list("products", products)
+  io.save("catalog.json", catalog.finish())
+
+  memory = exec.EnvVar { name: "STET_MEMORY", value: "256M" }
+  server = start_server(port, exec.Start { settings: [memory] })
+  replies = ask(
+    net.connect("127.0.0.1", port),
+    List.filled_by(100, n => "wait {n} \{ product_count(min_stars: 1, scan: 2490) }\n").join(""),
+  )
+  if replies.count(`"reviews":[2490]`) != 100 { panic("searches in the budget ran out of memory") }
+  stop_server(server)
+}
+
 fn check_port_in_use(port: net.Port) {
   server = start_server(port, exec.Start {})
   second = exec.run(server_command(port), timeout: 20s)
@@ -113,4 +142,5 @@ fn main() {
   check_file_limit(port)
   check_memory_limit(port)
   check_port_in_use(port)
+  check_memory_of_searches(port)
 }
