@@ -83,20 +83,57 @@ fn check_many_clients(port: net.Port) {
   })
 }
 
-fn main() {
-  io.save("catalog.json", large_catalog())
+// Each name and price is different, and both are in the opposite order from the file's.
+fn longest_list(size: Size) -> Text {
+  products = List.filled_by(size, n => {
+    variant = json.object().put("sku", "s{n}").put("name", "v").put("price_cents", size - n)
+    json.object()
+      .put("id", "p{n}")
+      .put("name", (size - n).zero_pad(6))
+      .put("category", "all")
+      .raw_list("variants", [variant.finish()])
+      .finish()
+  })
+
+  json.object()
+    .raw("categories", `[{"id":"all","name":"All"}]`)
+    .raw_list("products", products)
+    .finish()
+}
+
+// With this scan, a page of one product costs 100,000, which is the highest limit.
+fn check_largest_searches(port: net.Port) {
+  server = start_server(port, longest_list(99_996), ["--max-cost", "100000"])
+  for order in ["name", "price"] {
+    page = "products(order: \"{order}\", first: 1, skip: 99990, scan: 99996) \{ id }"
+    if not ask(port, "query 1 \{ {page} }\n").contains(`[{"id":"p5"}]`) { panic("wrong page") }
+  }
+
+  count = ask(port, "query 1 \{ product_count(in_stock: false, scan: 99996) }\n")
+  if not count.contains(`"path":["product_count"],"data":99996}`) { panic("wrong count") }
+  _ = exec.stop(server, :term, 20s)
+}
+
+fn start_server(port: net.Port, catalog: Str, options: [Text]) -> exec.Child {
+  io.save("catalog.json", catalog)
   program = Env.get("PROGRAM") else panic("PROGRAM isn't set")
-  port = settings.port("PORT") else panic("PORT isn't set")
-  command = exec.any_program(program, ["--listen", "127.0.0.1:{port}", "--catalog", "catalog.json"])
+  arguments: List<Text> = ["--listen", "127.0.0.1:{port}", "--catalog", "catalog.json"] + options
   memory = exec.EnvVar { name: "STET_MEMORY", value: "8G" }  // to admit 100 clients on any machine
-  :started(server) = exec.start(command, exec.Start {
+  :started(server) = exec.start(exec.any_program(program, arguments), exec.Start {
     output: :pipe,
     error: :inherit,
     settings: [memory],
   }) else panic("the server didn't start")
 
   if Exec.stream(server, :output)?.next() is none { panic("the server didn't start") }
+  server
+}
 
+fn main() {
+  port = settings.port("PORT") else panic("PORT isn't set")
+  check_largest_searches(port)
+
+  server = start_server(port, large_catalog(), [])
   check_largest_queries(port)
   check_many_clients(port)
 
