@@ -1,6 +1,6 @@
 // What a failed lookup may change in an answer. To say which lookup a field needs, and which
 // objects it leads to, these rules don't call lookup_for or read_field, so that a slip in those
-// can't hide here.
+// can't hide here. Which products a search examines and finds is from matching_rules.stet.
 part of resolve
 
 // Whether the `lost` lookups have failed in `faulty`, and all others are as they are in `healthy`.
@@ -22,14 +22,29 @@ spec fn needed_by(selection: Selection, owner_id: Str) -> Lookup {
   }
 }
 
+// The ids of the whole list that a field pages through or counts.
+spec fn candidates(selection: Selection, owner_id: Str, known: Known) -> [Text] {
+  some(:found(record)) = known.get(needed_by(selection, owner_id)) else return []
+  match (selection.field.shape, record.value.get(selection.field.stored_as())) {
+    (:many(_) | :count, some(:links(ids))) => ids
+    else => []
+  }
+}
+
+// Whether a field's filters or order need a lost lookup.
+spec fn loses_search(lost: [Lookup], selection: Selection, owner_id: Str, healthy: Known) -> Bool {
+  ids = candidates(selection, owner_id, healthy)
+  any lookup in examined(selection.search, ids, healthy) { lost.has(lookup) }
+}
+
 // The ids of the objects that are in a field, in order.
 spec fn ids_in(selection: Selection, owner_id: Str, known: Known) -> [Text] {
   some(:found(record)) = known.get(needed_by(selection, owner_id)) else return []
   match (selection.field.shape, selection.id, record.value.get(selection.field)) {
     (:by_id(_), some(id), _) => [id]
     (:one(_), _, some(:link(id))) => [id]
-    (:many(_), _, some(:links(ids))) =>
-      ids[min(selection.skip, ids.size)..min(selection.skip + selection.first, ids.size)]
+    (:many(_), _, some(:links(ids))) if search_obstacle(selection.search, ids, known) is none =>
+      page_of(selection, matches_of(selection.search, ids, known))
     else => []
   }
 }
@@ -42,8 +57,8 @@ pub spec fn loses_only_optional(
   healthy: Known,
 ) -> Bool {
   every selection in selections {
-    if lost.has(needed_by(selection, id)) {
-      selection.field.is_optional
+    if lost.has(needed_by(selection, id)) or loses_search(lost, selection, id, healthy) {
+      selection.is_optional()
     } else {
       every inner in ids_in(selection, id, healthy) {
         loses_only_optional(lost, selection.children, inner, healthy)
@@ -79,6 +94,9 @@ spec fn field_differs_only_where_lost(
   healthy: Known,
 ) -> Bool {
   if lost.has(needed_by(selection, owner_id)) { return after == :failed(selection.field.source) }
+  if loses_search(lost, selection, owner_id, healthy) {
+    return before is :pending or (after is :failed(source) and selection.search.uses(source))
+  }
 
   ids = ids_in(selection, owner_id, healthy)
   match before {

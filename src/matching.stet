@@ -11,6 +11,21 @@ fn Stage.has(self, source: Source) -> Bool { source.is_quick == (self is :quick)
 
 // Adds the lookups that it lacks to `wanted`.
 fn find_matches(search: Search, ids: [Text], known: Known, edit wanted: List<Lookup>) -> Matches {
+  require not search.is_empty()
+  claim match result {
+    :all(matches) =>
+      search_obstacle(search, ids, known) is none and matches == matches_of(search, ids, known)
+    :instead(value) => search_obstacle(search, ids, known) == some(value)
+  }
+
+  claim (old wanted).is_prefix_of(wanted)
+  claim if result is :instead(:pending) {
+    wanted.size > (old wanted).size and (has_quick(wanted) or not search.is_quick())
+  }
+
+  claim if knows_none(known, old wanted) { knows_none(known, wanted) }
+  claim adds_only(wanted, old wanted, examined(search, ids, known))
+
   if ids.size > search.scan { return :instead(:too_long) }
 
   // The slow sources are only asked about the products that pass the quick filters.
@@ -30,16 +45,46 @@ fn examine(
   known: Known,
   edit wanted: List<Lookup>,
 ) -> Value? {
+  claim result == stage_obstacle(search, stage, ids, known)
+  claim (old wanted).is_prefix_of(wanted)
+  claim (result is some(:pending)) == (wanted.size > (old wanted).size)
+  claim every lookup in wanted[(old wanted).size..] {
+    asked(search, stage, ids).has(lookup) and not known.has(lookup)
+  }
+
   start = wanted.size
   sources = Source.all.filter(source => stage.has(source) and search.uses(source))
-  for source in sources {
-    for id in ids {
+  for done, source in sources {
+    invariant (old wanted).is_prefix_of(wanted)
+    invariant every lookup in wanted[start..] {
+      asked(search, stage, ids).has(lookup) and not known.has(lookup)
+    }
+
+    invariant wanted.size > start or every lookup in asked(search, stage, ids) {
+      known.has(lookup) or not sources[..done].has(lookup.source)
+    }
+
+    spec earlier = wanted.size
+    for at, id in ids {
+      invariant (old wanted).is_prefix_of(wanted) and wanted.size >= earlier
+      invariant every lookup in wanted[start..] {
+        asked(search, stage, ids).has(lookup) and not known.has(lookup)
+      }
+
+      invariant wanted.size > start
+        or every done_id in ids[..at] { known.has(Lookup { source, kind: :product, id: done_id }) }
+
       lookup = Lookup { source, kind: :product, id }
       if not known.has(lookup) { wanted.push(lookup) }
     }
   }
 
   if wanted.size > start { return :pending }
+  prove sources == sources_in(search, stage)
+  prove every source in sources {
+    has_failed(search, source, ids, known) == fails_in(search, source, ids, known)
+  }
+
   :failed(try sources.first_where(source => has_failed(search, source, ids, known)))
 }
 
@@ -61,10 +106,16 @@ fn passes(search: Search, stage: Stage, id: Str, known: Known) -> Bool {
 // What a product is sorted by: a name in lower case, or else a number and its tie breaker.
 type Rank = (Text, Int, Int)
 
-// The sort is stable, so ties keep their order in both directions.
 fn in_order(order: Order, ids: [Text], known: Known) -> List<Text> {
   ranks = ids.map(id => rank_of(order.key, id, known))
-  ranks.sorted_indexes((a, b) => comes_before(a, b, order.is_descending)).map(at => ids[at])
+  ranking(ranks, order.is_descending).map(at => ids[at])
+}
+
+// Returns the positions of the ranks, in order. Ties keep their order in both directions.
+fn ranking(ranks: [Rank?], is_descending: Bool) -> List<Int> {
+  claim result.size == ranks.size and every at in result { 0 <= at < ranks.size }
+
+  ranks.sorted_indexes((a, b) => comes_before(a, b, is_descending))
 }
 
 // Returns none if the key's field is null. A null tie breaker counts as no reviews.

@@ -1,5 +1,12 @@
 // Works out as much of an answer as the lookups so far allow, and which lookups come next.
-part matching, resolve_rules, failure_rules, proofs/resolve, proofs/failures, proofs/ending
+part matching
+part matching_rules
+part resolve_rules
+part failure_rules
+part proofs/matching
+part proofs/resolve
+part proofs/failures
+part proofs/ending
 
 import ./cost { field_cost, object_cost }
 import ./lookups { Datum, Lookup, Outcome }
@@ -25,12 +32,19 @@ pub fn resolve_object(
   claim if result is :pending { has_quick(wanted) } else { has_quick_fields(result, selections) }
   claim if knows_none(known, old wanted) { knows_none(known, wanted) }
   claim adds_only(wanted, old wanted, reached(selections, id, known))
+  claim if known.is_empty() and selections.first() is some(first) and first.field.source.is_quick {
+    has_quick(wanted)
+  }
 
   start = wanted.size
   var members = List<Value>(), obstacle: Value? = none
   for at, selection in selections {
     invariant members == selections[..at].map(each => field_value(each, id, known))
     invariant adds_only(wanted, old wanted, reached(selections[..at], id, known))
+    invariant if known.is_empty() and at > 0 and selections[0].field.source.is_quick {
+      has_quick(wanted) and obstacle is not some(:failed(_))
+    }
+
     invariant members.sum(each => value_count(each))
       <= selections[..at].sum(each => field_cost(each))
     invariant if obstacle is some(value) {
@@ -73,6 +87,7 @@ fn resolve_field(
   claim (old wanted).is_prefix_of(wanted)
   claim is_whole(result) or wanted.size > (old wanted).size
   claim if result is :pending and selection.is_quick() { has_quick(wanted) }
+  claim if known.is_empty() and selection.field.source.is_quick { has_quick(wanted) }
   claim result is :pending or has_quick_fields(result, selection.children)
   claim if knows_none(known, old wanted) { knows_none(known, wanted) }
   claim adds_only(wanted, old wanted, field_reached(selection, owner_id, known))
@@ -101,6 +116,24 @@ fn resolve_matches(
   known: Known,
   edit wanted: List<Lookup>,
 ) -> Value {
+  require selection.field.shape is :many(_) | :count
+  claim result == matches_value(selection, matches, known)
+  claim value_count(result) <= field_cost(selection)
+  claim (old wanted).is_prefix_of(wanted)
+  claim is_whole(result) or wanted.size > (old wanted).size
+  claim if result is :pending {
+    has_quick(wanted)
+  } else {
+    has_quick_fields(result, selection.children)
+  }
+
+  claim if knows_none(known, old wanted) { knows_none(known, wanted) }
+  claim adds_only(
+    wanted,
+    old wanted,
+    items_reached(selection.children, page_of(selection, matches), known),
+  )
+
   if selection.field.shape is :count { return :number(matches.size) }
   page = matches[min(selection.skip, matches.size)..].first_items(selection.first)
   resolve_list(selection.children, page, known, edit wanted)

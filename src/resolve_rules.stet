@@ -22,7 +22,8 @@ pub spec fn field_value(selection: Selection, owner_id: Str, known: Known) -> Va
   match read_field(selection.field, selection.id, outcome) {
     :leaf(value) => value
     :one(id) => object_value(selection.children, id, known)
-    :many(ids) => list_of(item_values(selection.children, ids, known))
+    :many(ids) => search_obstacle(selection.search, ids, known)
+      else matches_value(selection, matches_of(selection.search, ids, known), known)
   }
 }
 
@@ -42,8 +43,8 @@ pub spec fn object_of(selections: [Selection], members: [Value]) -> Value {
 }
 
 pub spec fn is_obstacle(selection: Selection, member: Value) -> Bool {
-  (member is :pending and selection.field.source.is_quick)
-    or (member is :failed(_) and not selection.field.is_optional)
+  (member is :pending and selection.is_quick())
+    or (member is :failed(_) and not selection.is_optional())
 }
 
 pub spec fn list_of(items: [Value]) -> Value {
@@ -58,8 +59,8 @@ pub proof fn optional_failures_stay_in_place(selections: [Selection], id: Str, k
   require selections.size <= Size.max_items()
   require every selection in selections {
     match field_value(selection, id, known) {
-      :pending => not selection.field.source.is_quick
-      :failed(_) => selection.field.is_optional
+      :pending => not selection.is_quick()
+      :failed(_) => selection.is_optional()
       else => true
     }
   }
@@ -75,7 +76,7 @@ pub proof fn slow_sources_spoil_no_object(selections: [Selection], id: Str, know
   claim if object_value(selections, id, known) is :failed(source) { source.is_quick }
 
   prove every selection in selections {
-    if not selection.field.is_optional and field_value(selection, id, known) is :failed(source) {
+    if not selection.is_optional() and field_value(selection, id, known) is :failed(source) {
       source.is_quick
     }
   } by {

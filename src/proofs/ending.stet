@@ -9,6 +9,7 @@ pub spec fn reached(selections: [Selection], id: Str, known: Known) -> [Lookup] 
 
 pub spec fn field_reached(selection: Selection, owner_id: Str, known: Known) -> [Lookup] {
   [lookup_for(selection, owner_id)]
+    + examined(selection.search, candidates(selection, owner_id, known), known)
     + items_reached(selection.children, ids_in(selection, owner_id, known), known)
 }
 
@@ -33,6 +34,7 @@ pub proof fn reaches_less_than_its_cost(selections: [Selection], id: Str, known:
 proof fn field_reaches_less(selection: Selection, owner_id: Str, known: Known) {
   claim field_reached(selection, owner_id, known).size <= field_cost(selection)
 
+  examines_within_its_cost(selection.search, candidates(selection, owner_id, known), known)
   items_reach_less(selection.children, ids_in(selection, owner_id, known), known)
 }
 
@@ -59,6 +61,7 @@ proof fn field_stays_reached(selection: Selection, owner_id: Str, known: Known, 
     field_reached(selection, owner_id, later).has(lookup)
   }
 
+  search_only_grows(selection.search, candidates(selection, owner_id, known), known, later)
   ids = ids_in(selection, owner_id, known)
   items_stay_reached(selection.children, ids, known, later)
 }

@@ -51,7 +51,8 @@ proof fn object_follows_members(
 ) {
   require earlier.size == later.size == selections.size, selections.size <= Size.max_items()
   require every selection in selections {
-    selection.field.is_optional or not lost.has(needed_by(selection, id))
+    selection.is_optional()
+      or not (lost.has(needed_by(selection, id)) or loses_search(lost, selection, id, healthy))
   }
 
   require every at in 0..selections.size {
@@ -85,6 +86,7 @@ proof fn field_keeps_the_rest(
 ) {
   require loses_only(lost, healthy, faulty)
   require lost.has(needed_by(selection, owner_id))
+    or loses_search(lost, selection, owner_id, healthy)
     or every inner in ids_in(selection, owner_id, healthy) {
       loses_only_optional(lost, selection.children, inner, healthy)
     }
@@ -108,7 +110,17 @@ proof fn field_keeps_the_rest(
       prove ids_in(selection, owner_id, healthy) == [id]
       object_keeps_the_rest(lost, selection.children, id, healthy, faulty)
     }
-    :many(ids) => {
+    :many(listed) => {
+      prove candidates(selection, owner_id, healthy) == listed
+      if loses_search(lost, selection, owner_id, healthy) {
+        if search_obstacle(selection.search, listed, healthy) is some(:pending) { return }
+        search_fails_if_lost(lost, selection.search, listed, healthy, faulty)
+        return
+      }
+
+      search_is_the_same(selection.search, listed, healthy, faulty)
+      if search_obstacle(selection.search, listed, healthy) is not none { return }
+      ids = page_of(selection, matches_of(selection.search, listed, healthy))
       prove ids_in(selection, owner_id, healthy) == ids
       prove every at in 0..ids.size {
         differs_only_where_lost(

@@ -32,7 +32,11 @@ proof fn field_only_grows(selection: Selection, owner_id: Str, known: Known, lat
   match read_field(selection.field, selection.id, outcome) {
     :leaf(_) => {}
     :one(id) => object_only_grows(selection.children, id, known, later)
-    :many(ids) => items_only_grow(selection.children, ids, known, later)
+    :many(ids) => {
+      search_only_grows(selection.search, ids, known, later)
+      page = page_of(selection, matches_of(selection.search, ids, known))
+      items_only_grow(selection.children, page, known, later)
+    }
   }
 }
 
@@ -48,7 +52,7 @@ proof fn items_only_grow(selections: [Selection], ids: [Text], known: Known, lat
 }
 
 proof fn required_fields_fail_quickly(selection: Selection, owner_id: Str, known: Known) {
-  claim if not selection.field.is_optional
+  claim if not selection.is_optional()
       and field_value(selection, owner_id, known) is :failed(source) {
     source.is_quick
   }
