@@ -114,6 +114,14 @@ fn in_order(order: Order, ids: [Text], known: Known) -> List<Text> {
 // Returns the positions of the ranks, in order. Ties keep their order in both directions.
 fn ranking(ranks: [Rank?], is_descending: Bool) -> List<Int> {
   claim result.size == ranks.size and every at in result { 0 <= at < ranks.size }
+  claim result.all_distinct(at => at)
+  claim every later in 0..result.size {
+    every earlier in 0..later {
+      not comes_before(ranks[result[later]], ranks[result[earlier]], is_descending)
+        and (result[earlier] < result[later]
+          or comes_before(ranks[result[earlier]], ranks[result[later]], is_descending))
+    }
+  }
 
   ranks.sorted_indexes((a, b) => comes_before(a, b, is_descending))
 }

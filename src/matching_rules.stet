@@ -90,3 +90,106 @@ spec fn matches_value(selection: Selection, matches: [Text], known: Known) -> Va
   if selection.field.shape is :count { return :number(matches.size) }
   list_of(item_values(selection.children, page_of(selection, matches), known))
 }
+
+spec fn passes_all(search: Search, id: Str, known: Known) -> Bool {
+  every filter in search.filters {
+    filter.condition.is_met_by(product_value(filter.field, id, known))
+  }
+}
+
+spec fn precedes(order: Order, a: Str, b: Str, known: Known) -> Bool {
+  comes_before(rank_of(order.key, a, known), rank_of(order.key, b, known), order.is_descending)
+}
+
+// The matches are the products that pass every filter, each as often as the list has it. They're in
+// the search's order, and otherwise in the list's own.
+pub proof fn matches_are_filtered_and_ordered(search: Search, ids: [Text], known: Known) {
+  require search_obstacle(search, ids, known) is none
+
+  spec matches = matches_of(search, ids, known)
+  spec passed = ids.filter(id => passes_all(search, id, known))
+  claim is_permutation(matches, passed)
+  claim if search.order is some(order) {
+    matches.sorted((a, b) => precedes(order, a, b, known))
+      and keeps_ties(matches, passed, (a, b) => precedes(order, a, b, known))
+  } else {
+    matches == passed
+  }
+
+  stages_apply_every_filter(search, ids, known)
+  if search.order is some(order) {
+    ranking_sorts(order, passing(search, :slow, passing(search, :quick, ids, known), known), known)
+  }
+}
+
+// A list that's shown has the matches from `skip` on, up to `first` of them. The matches don't
+// depend on either, so paging gives each one once.
+pub proof fn a_page_is_a_run_of_the_matches(selection: Selection, owner_id: Str, known: Known) {
+  require selection.field.shape is :many(_)
+
+  spec ids = candidates(selection, owner_id, known)
+  spec matches = matches_of(selection.search, ids, known)
+  claim if field_value(selection, owner_id, known) is :group(_, items) {
+    search_obstacle(selection.search, ids, known) is none
+      and items.size == min(selection.first, max(matches.size - selection.skip, 0))
+      and every at in 0..items.size {
+        items[at] == object_value(selection.children, matches[selection.skip + at], known)
+      }
+  }
+
+  page =
+    page_of(selection, matches_of(selection.search, candidates(selection, owner_id, known), known))
+  prove every at in 0..page.size {
+    item_values(selection.children, page, known)[at]
+      == object_value(selection.children, page[at], known)
+  } by {
+    item_is_object(selection.children, page, known, at)
+  }
+}
+
+pub proof fn a_count_is_of_the_matches(selection: Selection, owner_id: Str, known: Known) {
+  require selection.field.shape is :count
+
+  spec ids = candidates(selection, owner_id, known)
+  claim if field_value(selection, owner_id, known) is :number(count) {
+    search_obstacle(selection.search, ids, known) is none
+      and count == ids.count(id => passes_all(selection.search, id, known))
+  }
+
+  if search_obstacle(selection.search, candidates(selection, owner_id, known), known) is none {
+    matches_are_filtered_and_ordered(
+      selection.search,
+      candidates(selection, owner_id, known),
+      known,
+    )
+  }
+}
+
+// No product is left out or misplaced for want of an answer. A search has no matches until each of
+// its sources has answered for every product, apart from those that a quick filter has ruled out.
+pub proof fn no_failure_is_overlooked(
+  search: Search,
+  ids: [Text],
+  source: Source,
+  id: Str,
+  known: Known,
+) {
+  require search_obstacle(search, ids, known) is none, ids.has(id)
+  require (any filter in search.filters { filter.field.source == source })
+    or (search.order is some(order) and order.key.field.source == source)
+  claim known.get(Lookup { source, kind: :product, id }) is some(:found(_) | :missing)
+    or (not source.is_quick and any filter in search.filters {
+      filter.field.source.is_quick
+        and not filter.condition.is_met_by(product_value(filter.field, id, known))
+    })
+
+  lookup = Lookup { source, kind: :product, id }
+  passed = passing(search, :quick, ids, known)
+  if known.get(lookup) is some(:failed) {
+    if source.is_quick {
+      stage_fails(search, :quick, ids, lookup, known)
+    } else if passed.has(id) {
+      stage_fails(search, :slow, passed, lookup, known)
+    }
+  }
+}

@@ -133,3 +133,32 @@ proof fn stage_fails(search: Search, stage: Stage, ids: [Text], lost: Lookup, kn
 
   prove fails_in(search, lost.source, ids, known)
 }
+
+proof fn stages_apply_every_filter(search: Search, ids: [Text], known: Known) {
+  claim passing(search, :slow, passing(search, :quick, ids, known), known)
+    == ids.filter(id => passes_all(search, id, known))
+
+  prove every id in ids {
+    passes_all(search, id, known)
+      == (passes(search, :quick, id, known) and passes(search, :slow, id, known))
+  }
+
+  if ids.size > 0 {
+    stages_apply_every_filter(search, ids[..ids.size - 1], known)
+  }
+}
+
+proof fn ranking_sorts(order: Order, ids: [Text], known: Known) {
+  spec sorted =
+    ranking(ids.map(id => rank_of(order.key, id, known)), order.is_descending).map(at => ids[at])
+  claim sorted.sorted((a, b) => precedes(order, a, b, known))
+  claim keeps_ties(sorted, ids, (a, b) => precedes(order, a, b, known))
+
+  positions = ranking(ids.map(id => rank_of(order.key, id, known)), order.is_descending)
+  keeps_ties_by_indexes(
+    positions.map(at => ids[at]),
+    ids,
+    positions,
+    (a, b) => precedes(order, a, b, known),
+  )
+}
