@@ -4,7 +4,7 @@ import tasks
 import ./client { builds }
 import ./cost
 import ./execution { Execution }
-import ./lookups { Batch, Outcome }
+import ./lookups { Batch, Lookup, Outcome }
 import ./query { Selection, fits_schema }
 import ./replies
 import ./request { Request }
@@ -16,6 +16,9 @@ pub data Fetched { source: Source, outcomes: List<Outcome> }
 
 // All that has been sent for a query. Only `deliver` adds to it.
 type Sent { text: ProofOnly<List<u8>> = proof_only([]) }
+
+// The lookups in all of a query's calls. Only `start` adds to them.
+type Made { lookups: ProofOnly<List<Lookup>> = proof_only([]) }
 
 // If it's canceled, because the connection has ended, it returns without sending `done`.
 pub fn drive<E>(
@@ -56,14 +59,19 @@ pub fn drive<E>(
   }
 
   // Nothing is looked up twice.
-  claim before start(batch, _) {
-    batch.is_sound() and every start(earlier, _) returned _ {
+  claim before start(_, batch, _) {
+    batch.is_sound() and every start(_, earlier, _) returned _ {
       every lookup in earlier.lookups { not batch.lookups.has(lookup) }
     }
   }
 
+  // It makes fewer lookups than its cost.
+  claim before start(made, batch, _) {
+    made.lookups.size + batch.lookups.size < cost.object_cost(selections)
+  }
+
   // The first reply goes out before any slow call starts.
-  claim before start(batch, _) {
+  claim before start(_, batch, _) {
     if asked.command is not :wait and not batch.source.is_quick { deliver called }
   }
 
@@ -88,6 +96,7 @@ pub fn drive<E>(
   }
 
   var execution = Execution(selections), sizes = Map<Text, List<Int>>(), sent = Sent {}
+  var made = Made {}
   proof client.nothing_builds_pending(asked.id)
   while not execution.progress.is_done() {
     invariant start.calls.size == await_result.calls.size + execution.calls.size
@@ -102,24 +111,32 @@ pub fn drive<E>(
       or builds(sent.text, asked.id, shown(execution.progress.answer, selections))
     invariant execution.progress.answer is :pending
       or (last Execution.finish_call(latest, _, _) returned _ and identical(latest, execution))
-    invariant every start(earlier, _) returned _ {
+    invariant every start(_, earlier, _) returned _ {
       every lookup in earlier.lookups { execution.has_asked(lookup) }
     }
 
     invariant await_result.calls.size <= execution.progress.known.size
     invariant execution.progress.selections == selections
+    invariant made.lookups.all_distinct(lookup => lookup)
+      and every lookup in made.lookups { execution.has_asked(lookup) }
 
     spec previous = execution
     batches = execution.start_calls()
     for at, batch in batches {
       invariant start.calls.size == await_result.calls.size + previous.calls.size + at
-      invariant every start(earlier, _) returned _ {
+      invariant every start(_, earlier, _) returned _ {
         every lookup in earlier.lookups {
           previous.has_asked(lookup) or any n in 0..at { batches[n].lookups.has(lookup) }
         }
       }
 
-      if not start(batch, start_call) { return }
+      invariant made.lookups.all_distinct(lookup => lookup) and every lookup in made.lookups {
+        execution.has_asked(lookup)
+          and (previous.has_asked(lookup) or any n in 0..at { batches[n].source == lookup.source })
+      }
+
+      proof execution.asks_less_than_its_cost(made.lookups + batch.lookups.value)
+      if not start(edit made, batch, start_call) { return }
       sizes.get_or_insert(batch.source.name, []).push(batch.lookups.size)
     }
 
@@ -149,7 +166,10 @@ pub fn drive<E>(
 }
 
 // A claim can't name a parameter's calls, so `drive` makes them all through these helpers.
-fn start(batch: Batch, start_call: fn(Batch) -> Bool) -> Bool { start_call(batch) }
+fn start(edit made: Made, batch: Batch, start_call: fn(Batch) -> Bool) -> Bool {
+  made.lookups = proof_only(made.lookups + batch.lookups.value)
+  start_call(batch)
+}
 
 fn await_result(next_result: fn() -> tasks.Next<Fetched>) -> tasks.Next<Fetched> { next_result() }
 
