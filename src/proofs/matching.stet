@@ -25,12 +25,7 @@ proof fn search_is_the_same(search: Search, ids: [Text], known: Known, other: Kn
     rank_of(order.key, id, known) == rank_of(order.key, id, other)
   } by {
     prove passed.has(id) and ids.has(id)
-    prove search.reads(order.key.field)
-    prove if order.key.tie_breaker is some(field) { search.reads(field) }
   }
-
-  prove matches.map(id => rank_of(order.key, id, known))
-    == matches.map(id => rank_of(order.key, id, other))
 }
 
 proof fn stage_is_the_same(search: Search, stage: Stage, ids: [Text], known: Known, other: Known) {
@@ -52,20 +47,10 @@ proof fn stage_is_the_same(search: Search, stage: Stage, ids: [Text], known: Kno
         product_value(field, id, known) == product_value(field, id, other)
       }
     }
-  } by {
-    prove search.uses(field.source)
-    prove every id in ids {
-      asked(search, stage, ids).has(Lookup { source: field.source, kind: :product, id })
-    }
   }
 
   prove every source in sources_in(search, stage) {
     fails_in(search, source, ids, known) == fails_in(search, source, ids, other)
-  }
-
-  prove every filter in search.filters { search.reads(filter.field) }
-  prove every id in ids {
-    passes(search, stage, id, known) == passes(search, stage, id, other)
   }
 
   filter_same(ids, id => passes(search, stage, id, known), id => passes(search, stage, id, other))
@@ -130,8 +115,6 @@ proof fn stage_fails(search: Search, stage: Stage, ids: [Text], lost: Lookup, kn
   prove every field in Field.all {
     if field.source == lost.source { product_value(field, lost.id, known) is :failed(_) }
   }
-
-  prove fails_in(search, lost.source, ids, known)
 }
 
 proof fn stages_apply_every_filter(search: Search, ids: [Text], known: Known) {
