@@ -49,7 +49,30 @@ A selection is a list of fields in braces, up to 12 levels deep, and begins at S
 
 `from_cents` is the least that a variant sells for, using its `sale_cents` if it has one, and is null with no variants. `on_sale` says whether any variant has `sale_cents`, and `in_stock` whether any has stock above 0. Each is one lookup of the product, so a failing SKU doesn't affect it.
 
-A query's cost is the most values that its answer could hold, if every list were full. Each object, list, text, number and boolean counts as 1, and a description as 10. The limit is 10,000, and `--max-cost` sets it, up to 100,000.
+A query's cost is the most values that its answer could hold, if every list were full, plus what its searches may examine. Each object, list, text, number and boolean counts as 1, and a description as 10. The limit is 10,000, and `--max-cost` sets it, up to 100,000.
+
+## Filters, order and counts
+Both `products` lists and `accessories` take the arguments below. `product_count` takes all but `order`, and says how many of its owner's products match.
+
+    query 2 { category(id: "shelter") { product_count(in_stock: true) products(in_stock: true, order: "price", first: 2) { name from_cents } } }
+
+| Argument | Meaning | Source |
+|-|-|-|
+| `min_cents`, `max_cents` | bounds on `from_cents`, 0 or more | pricing |
+| `min_stars` | a bound on `stars`, from 1 to 5 | reviews |
+| `on_sale` | `true` or `false`, which that field must equal | pricing |
+| `in_stock` | the same | inventory |
+| `order: "name"` | by the name's bytes, reading A–Z as a–z | catalog |
+| `order: "price"` | by `from_cents` | pricing |
+| `order: "stars"` | by `stars`, and then `review_count` in the same direction | reviews |
+| `scan` | the most products to examine, from 1 to 100,000, and 500 by default | |
+
+A product must pass every filter. Bounds are inclusive, and null never passes. A leading `-`, as in `"-price"`, makes an order descending. In both directions, nulls come last, and they and other ties keep the list's own order. `skip` and `first` apply after that.
+
+A list or count with a filter or an order is a *search*. Any other ignores `scan`.
+- **Cost.** A search costs `scan` more for each different source that it uses, and the lists around it multiply that. If the unfiltered list is longer than `scan`, the field is `{"$error":"scan"}`, and examines nothing.
+- **Quick and slow.** Its quick sources are asked about every product in the list, and then its slow ones, side by side, about those that passed the quick filters. If it uses a slow source, it's a slow field, and is pending until it's settled.
+- **Failures.** If one of those lookups fails, the field is an error that names the first to have failed of catalog, pricing, inventory and reviews. After a quick failure it asks no slow source. A search is optional, even on a category's `products`.
 
 ## The catalog file
 It's read once, at the start. sample/catalog.json shows its form. Ids and names may have 200 bytes, and descriptions 2,000. Under `sources`, each source may have `delay_ms`, `is_down`, and `failing`, a list of the ids and SKUs whose lookups fail.
@@ -62,14 +85,20 @@ The proofs about replies go as far as the bytes of the lines that a query's loop
 - Each patch lands on a pending place that the lines before it have delivered. So none precedes its parent, and none overwrites anything.
 
 **Failures**
-- If some lookups fail, and only optional fields need them, the answer is the healthy one with an error in just those fields. That covers every failure of a slow source.
+- If some lookups fail, and only optional fields need them, the answer is the healthy one with an error in just those fields. That covers every failure of a slow source, and of a lookup that only searches need. A search's error names one of the sources that it uses.
 - Once its quick fields are in, an object is shown unless a required field has failed, and each field keeps its own value when an optional one beside it fails. A slow source's failure never takes the place of a whole object that was found.
 
 **The first reply**
 - It's one `data` line in which every quick field is filled in, apart from those inside a pending slow field. Nothing else is pending.
 - For `query`, none of its slow calls starts before it. A query may still have to wait behind others before it begins.
 
+**Searches**
+- A search's matches are the products that pass all its filters, each as often as its list has it, sorted by its order, with ties in the list's own order. What one filter lets through, and how two products compare, are only tested.
+- A page has exactly the matches from `skip` on, up to `first` of them, and `product_count` is their number. So paging gives each match once, as long as the sources give each query the same outcomes.
+- A search gives no list or count unless each of its sources has answered, without failing, for every product in the list. The one exception is a slow source and a product that a quick filter has ruled out.
+
 **Lookups and cost**
+- A query's calls have fewer lookups in all than its cost.
 - A query looks nothing up twice, and a call only has lookups for its own source.
 - Each lookup gets the outcome that its source gave for it, and keeps it. If a call has no proper answer, all its lookups fail.
 - A query only waits for a result while it has a call under way, and no more times than its cost. Then it sends `done`, unless it was canceled or has panicked.
@@ -86,14 +115,15 @@ A result has to belong to a call that's under way, and have an outcome for each 
 - That the connection writes all of a query's lines, whole, in order and with no others under its ID, and that a JSON parser reads them as they were meant.
 - What the other replies say, including the `batches` in `done`.
 - That a selection is read as it was written, that a valid one within the limit is accepted, and that `--max-cost` sets that limit.
-- The fields' weights, and which fields are quick or optional. The proofs take those from the schema.
+- The fields' weights, what a search costs, and which fields and searches are quick or optional. The proofs take those from schema.stet, query.stet and search.stet.
+- That `from_cents`, `on_sale` and `in_stock` are worked out rightly, which of several failed sources a search names, and that it asks slow sources about no more products than it should.
 - That lookups are grouped into few calls.
 - That a query begins at once beside up to 99 others on its connection, if no earlier one is waiting for its ID or for room.
 - That a client which closes its side gets each request answered once, with or without a last line break, and that an unfinished line isn't run otherwise.
-- Many requests and clients at once, the budget that they share, the memory of waiting requests, slow readers, disconnects and shutdown. test/run.stet runs the largest queries and a shutdown through the built server.
-- That a client is told `full` when there's no room for it, that those who are admitted have memory for 100 cheap or waiting queries each, and that a server which can't listen exits with 1. test/admission.stet tries these.
+- Many requests and clients at once, the budget that they share, the memory of waiting requests, slow readers, disconnects and shutdown. test/run.stet runs the largest queries and searches, and a shutdown, through the built server.
+- That a client is told `full` when there's no room for it, that those who are admitted have memory for 100 cheap or waiting queries each, that searches which fill an address's budget have memory too, and that a server which can't listen exits with 1. test/admission.stet tries these.
 
 ## The code
-talk.stet and outbox.stet handle a connection, and answering.stet carries out a request. query.stet checks it against schema.stet, and cost.stet estimates it. driving.stet is a query's loop, and execution.stet keeps its calls that are under way. progress.stet keeps its answer, using resolve.stet for the answer so far and patch.stet for what's new in it. batching.stet chooses the next calls, which simulated.stet answers from catalog.stet.
+talk.stet and outbox.stet handle a connection, and answering.stet carries out a request. query.stet checks it against schema.stet, and cost.stet estimates it. driving.stet is a query's loop, and execution.stet keeps its calls that are under way. progress.stet keeps its answer, using resolve.stet for the answer so far and patch.stet for what's new in it. search.stet says what a search asks for, and matching.stet finds its matches. batching.stet chooses the next calls, which simulated.stet answers from catalog.stet.
 
-wire.stet, client.stet, resolve_rules.stet and failure_rules.stet define the terms that the claims use, and src/proofs/ has their lemmas.
+wire.stet, client.stet, resolve_rules.stet, matching_rules.stet and failure_rules.stet define the terms that the claims use, and src/proofs/ has their lemmas.
