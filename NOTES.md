@@ -21,7 +21,7 @@
 
 ## Other rules
 - A failed required field spoils its object, up to the nearest optional field or list item. That's so even if an optional field came from the same lookup, as `sale_cents` does beside `price_cents`.
-- Every slow field is optional, and so is every list that has a filter or an order.
+- Every slow field is optional.
 - A query's cost is its worst case, from the query alone. So it can be refused although today's catalog would give it a small answer.
 - A source is quick or slow by the schema, whatever delay the catalog file gives it.
 - A call to a source fails after 5 s, and isn't tried again. A source's answer of the wrong type, or without a required field, is a failure too.
