@@ -1,12 +1,12 @@
 # Notes
 
 ## Open questions about the spec
-- A list or count that uses a slow source "comes in one patch". What if it's settled before its object is sent, as it may be when the list is empty or longer than `scan`, a quick lookup fails, or nothing passes the quick filters? For now it comes with its object, even in the first reply, and needs no patch.
+- What should `query` do with a mark on a slow field, as in `{ products { name stars! } }`? The first reply would have to wait for `stars` or leave out `name`, against rule 6, or else a patch might have to take the product back, against rule 2. For now it's `bad_query`. Such a mark is allowed wherever those rules aren't at stake: in `wait`, and inside another slow field.
 
 ## Rules that must always hold
 1. Applying all the patches to the first reply gives exactly the answer that I'd have got by waiting.
 2. No patch arrives before its parent, and none changes anything that I already have.
-3. A failed optional field spoils nothing around it.
+3. A failed optional field spoils nothing around it, unless I marked it.
 4. A query over the cost limit makes no lookups.
 5. No answer is larger than its estimate.
 6. Once my query has begun, its first reply never waits for a slow source, and has every quick field that isn't inside a slow one. A list or count is a slow field if its filters or order use a slow source.
@@ -18,14 +18,19 @@
 12. Paging through a list gives every match exactly once, in order, and `product_count` with the same filters is their number.
 13. A failed filter or order gives an error, never a shorter or reordered list.
 14. A query makes fewer lookups than its cost.
+15. No object that I'm given has `null` or an error in a marked field.
+16. If every marked field has a value, the finished answer is the one that I'd get without the marks.
+17. A mark adds nothing to the cost, and one on a required field changes nothing.
 
 ## Other rules
-- A failed required field spoils its object, up to the nearest optional field or list item. That's so even if an optional field came from the same lookup, as `sale_cents` does beside `price_cents`.
-- Every slow field is optional.
+- A failed required field, or a marked one with no value, spoils its object, up to the nearest unmarked optional field or list item. That's so even if an optional field came from the same lookup, as `sale_cents` does beside `price_cents`.
+- Every slow field is optional, unless it's marked.
+- A slow list or count that's settled before its object is sent comes with that object, even in the first reply, and has no patch. That can happen when the list is empty or longer than `scan`, a quick lookup fails, or nothing passes the quick filters.
 - A query's cost is its worst case, from the query alone. So it can be refused although today's catalog would give it a small answer.
 - A source is quick or slow by the schema, whatever delay the catalog file gives it.
 - A call to a source fails after 5 s, and isn't tried again. A source's answer of the wrong type, or without a required field, is a failure too.
-- If several required fields of an object fail, the error names the source of the first one in the selection.
+- If several marked or required fields spoil one object, the first in the selection gives the error, whichever is known first.
+- A marked list has a value even if all its items are errors.
 - Nothing is kept between queries.
 - A query has one call at a time to each source, and its slow calls wait until its quick lookups are done.
 - An unknown id gives `null`, and a `skip` past the end gives an empty list.
