@@ -276,3 +276,17 @@ test "a search examines 500 products by default" {
   shown = page_from(shop, `{ product_count(on_sale: true) }`).at("product_count").json()
   expect (shown == `{"$error":"scan"}`) == (size > 500)
 }
+
+test "an empty text is a value for a marked field" {
+  var shop = sample_catalog()
+  shop.products[0].description = ""
+  expect page_from(shop, `{ product(id: "tent") { description! } }`).json()
+    == `{"product":{"description":""}}`
+}
+
+test "a mark on a required field doesn't change the error for a record that lacks it"
+    with Sources = SimulatedSources(sample_catalog()) {
+  Sources.fetch.answer_next(:answered([Outcome.found(Frozen.of(Record()))]))
+  expect model.assemble(replies_to(:query, `{ product(id: "tent") { name! } }`).lines()).json()
+    == `{"product":{"$error":"catalog"}}`
+}

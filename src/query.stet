@@ -19,14 +19,18 @@ pub data Selection {
   first: PageSize = default_page_size,
   skip: Size = 0,
   search: Search = Search {},
+  is_marked: Bool = false,  // It has a `!`, so its object is no use without a value for it.
   children: List<Selection> = [],
 }
 
 // Whether the first reply waits for it.
 pub fn Selection.is_quick(self) -> Bool { @field.source.is_quick and @search.is_quick() }
 
-// A search's error spoils nothing around it, even on a list that's otherwise required.
-pub fn Selection.is_optional(self) -> Bool { @field.is_optional or not @search.is_empty() }
+// Whether its error spoils nothing around it. That's so of an unmarked search, even on a list
+// that's otherwise required.
+pub fn Selection.is_optional(self) -> Bool {
+  not @is_marked and (@field.is_optional or not @search.is_empty())
+}
 
 // The selections on the store. Only `parse` makes one.
 pub type Query { pub readonly selections: List<Selection> }
@@ -94,6 +98,15 @@ fn parse_selection(edit input: Scanner, owner: Kind) -> Selection {
   if input.eat_token("(") { parse_arguments(edit input, edit selection) }
   if field.shape is :by_id(_) and selection.id is none {
     fail input.error_at(start, "{label} needs an id")
+  }
+
+  selection.is_marked = input.eat_token("!")
+  if selection.is_marked and owner is :store {
+    fail input.error_at(start, "{label} is the store's own field, so it can't be marked")
+  }
+
+  if selection.is_marked and not selection.is_quick() {
+    fail input.error_at(start, "{label} is slow, so it can't be marked")
   }
 
   has_block = input.skip_to_token() is some('{')

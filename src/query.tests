@@ -50,6 +50,13 @@ test mistake {
   `{ products(first: 101) { id } }`        => "12: first must be from 1 to 100"
   `{ products(skip: -1) { id } }`          => "12: skip must be from 0 to 2^56"
   `{ products(first: 1 first: 2) { id } }` => "21: first is given twice"
+  `{ products { about: description ! name!id! } }` => "none"
+  `{ categories { products(order: "price")! { id } } }` => "none"
+  `{ product_count! }`                     => "3: product_count is the store's own field, so it can't be marked"
+  `{ products { stars! } }`                => "14: stars is slow, so it can't be marked"
+  `{ products { name!: description } }`    => "19: expected a field"
+  `{ products { !name } }`                 => "14: expected a field"
+  `{ products { category { id }! } }`      => "29: expected a field"
   `{ a23456789012345678901234567890123: products { id } }` => "3: a name may have at most 32 letters"
 }
 

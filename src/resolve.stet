@@ -18,7 +18,8 @@ import ./value { Value, grows_into, has_quick_fields, is_whole, value_count }
 pub type Known = Map<Lookup, Outcome>
 
 // Returns the selected fields of an object, and adds the lookups that they lack to `wanted`. The
-// object is pending until all its quick fields are known, and fails if a required one does.
+// object is pending until all its quick fields are known, and fails if a required or marked one
+// does.
 pub fn resolve_object(
   selections: [Selection],
   id: Str,
@@ -42,7 +43,7 @@ pub fn resolve_object(
     invariant members == selections[..at].map(each => field_value(each, id, known))
     invariant adds_only(wanted, old wanted, reached(selections[..at], id, known))
     invariant if known.is_empty() and at > 0 and selections[0].field.source.is_quick {
-      has_quick(wanted) and obstacle is not some(:failed(_))
+      has_quick(wanted) and obstacle is some(:pending) | none
     }
 
     invariant members.sum(each => value_count(each))
@@ -63,7 +64,7 @@ pub fn resolve_object(
   }
 
   // Nobody will see the other fields of an object that has failed.
-  if obstacle is some(:failed(_)) { wanted.truncate(start) }
+  if obstacle is some(value) and value.is_error() { wanted.truncate(start) }
   obstacle else :group(:object, members)
 }
 
@@ -71,8 +72,8 @@ pub fn resolve_object(
 fn holds_back(selection: Selection, member: Value) -> Bool {
   match member {
     :pending => selection.is_quick()
-    :failed(_) => not selection.is_optional()
-    :too_long | :null | :text(_) | :number(_) | :bool(_) | :group(_, _) => false
+    :failed(_) | :too_long | :missing => not selection.is_optional()
+    :null | :text(_) | :number(_) | :bool(_) | :group(_, _) => false
   }
 }
 
@@ -99,6 +100,7 @@ fn resolve_field(
   }
 
   match read_field(selection.field, selection.id, outcome) {
+    :leaf(:null) if selection.is_marked => :missing
     :leaf(value) => value
     :one(id) => resolve_object(selection.children, id, known, edit wanted)
     :many(ids) if selection.search.is_empty() => resolve_matches(selection, ids, known, edit wanted)

@@ -111,3 +111,19 @@ test ids_by {
   "stars"  => "tarp stove tent pegs"
   "-stars" => "tent stove tarp pegs"
 }
+
+test "a marked field that's null spoils its object, whose other fields are no longer wanted" {
+  text = `{ products(first: 2) { stars description! } }`
+  expect resolve_with(text, [:catalog]).1 == ["reviews tent"]
+}
+
+test "a marked field's error spreads through required fields, as far as a list item" {
+  expect answer(`{ products(skip: 1, first: 1) { variants { product { description! } } } }`)
+    == `{"products":[{"variants":[{"$error":"missing"}]}]}`
+}
+
+test "a marked list has a value even if all its items are errors" {
+  expect answer(
+    `{ category(id: "kitchen") { products(order: "name")! { variants! { sale_cents! } } } }`
+  ) == `{"category":{"products":[{"variants":[{"$error":"missing"},{"$error":"pricing"}]}]}}`
+}

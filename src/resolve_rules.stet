@@ -20,6 +20,7 @@ pub spec fn object_value(selections: [Selection], id: Str, known: Known) -> Valu
 pub spec fn field_value(selection: Selection, owner_id: Str, known: Known) -> Value {
   outcome = known.get(lookup_for(selection, owner_id)) else return :pending
   match read_field(selection.field, selection.id, outcome) {
+    :leaf(:null) if selection.is_marked => :missing
     :leaf(value) => value
     :one(id) => object_value(selection.children, id, known)
     :many(ids) => search_obstacle(selection.search, ids, known)
@@ -44,7 +45,7 @@ pub spec fn object_of(selections: [Selection], members: [Value]) -> Value {
 
 pub spec fn is_obstacle(selection: Selection, member: Value) -> Bool {
   (member is :pending and selection.is_quick())
-    or (member is :failed(_) and not selection.is_optional())
+    or (member.is_error() and not selection.is_optional())
 }
 
 pub spec fn list_of(items: [Value]) -> Value {
@@ -53,14 +54,14 @@ pub spec fn list_of(items: [Value]) -> Value {
   if any item in items { item is :pending } { :pending } else { :group(:list, items) }
 }
 
-// Once its quick fields are in, an object is shown unless a required field has failed. Each field
-// then has its own value, whatever has become of the optional ones beside it.
+// Once its quick fields are in, an object is shown unless a required or marked field has failed.
+// Each field then has its own value, whatever has become of the optional ones beside it.
 pub proof fn optional_failures_stay_in_place(selections: [Selection], id: Str, known: Known) {
   require selections.size <= Size.max_items()
   require every selection in selections {
     match field_value(selection, id, known) {
       :pending => not selection.is_quick()
-      :failed(_) => selection.is_optional()
+      :failed(_) | :too_long | :missing => selection.is_optional()
       else => true
     }
   }

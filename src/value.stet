@@ -10,11 +10,14 @@ pub type Value =
   | pending
   | failed(Source)
   | too_long  // The list has more products than its search may examine.
+  | missing   // A marked field is null.
   | null
   | text(Text)
   | number(Int)
   | bool(Bool)
   | group(Layout, List<Value>)  // An object has a value for each of its selections, in order.
+
+pub fn Value.is_error(self) -> Bool { self is :failed(_) | :too_long | :missing }
 
 pub spec fn value_count(value: Value) -> Int {
   claim result >= 1
@@ -80,6 +83,7 @@ pub fn Value.write(self, selections: [Selection], edit out: json.Encoder) {
     }
     :failed(source) => write_error(source.name, edit out)
     :too_long => write_error("scan", edit out)
+    :missing => write_error("missing", edit out)
     :null => out.add_null()
     :text(text) => out.add_text(text)
     :number(number) => out.add_int(number)

@@ -48,6 +48,7 @@ pub spec fn shown(value: Value, selections: [Selection]) -> Json {
     :pending => pending_mark()
     :failed(source) => :object(["$error"], [:text(source.name)])
     :too_long => :object(["$error"], [:text("scan")])
+    :missing => :object(["$error"], [:text("missing")])
     :null => :null
     :text(text) => :text(text)
     :number(number) => :number(number)
