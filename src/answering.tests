@@ -20,8 +20,7 @@ test "patches and waiting both give the model's answer, within the estimate" (se
   var rng = random.new(seed)
   shop = model.any_catalog(edit rng)
   with Sources = SimulatedSources(shop) {
-    for _ in 0..5 {
-      picks = model.any_picks(edit rng, "store", 5)
+    for picks in model.any_queries(edit rng, 5) {
       text = model.query_text(picks)
       expected = model.answer(shop, "store", "", picks)
       expect model.assemble(replies_to(:query, text).lines()).json() == expected.json()
@@ -39,8 +38,7 @@ test "the first reply has every quick field, and waits only for quick calls" (se
   var rng = random.new(seed)
   shop = model.any_catalog(edit rng)
   with Sources = SimulatedSources(shop) {
-    for _ in 0..5 {
-      picks = model.any_picks(edit rng, "store", 5)
+    for picks in model.any_queries(edit rng, 5) {
       asked = Request { command: :query, id: "q", query: model.query_text(picks) }
       (start, earlier_calls) = (Clock.monotonic(), Sources.fetch.calls.size)
       var first: (Text, Duration, Int)? = none
@@ -138,14 +136,15 @@ test "the patches fit together and end, whichever calls are lost or late"
 test "a drawn query ends whichever calls are lost, and only their sources fail" (seed: u64) {
   var rng = random.new(seed)
   shop = model.any_catalog(edit rng)
-  picks = model.any_picks(edit rng, "store", 5)
+  picks = model.any_queries(edit rng, 1)[each(0, 1)]
   with Sources = SimulatedSources(shop) {
     lines = simulate(() => replies_to(:query, model.query_text(picks)))
     lost = Sources.fetch.calls
       .filter(call => call.result is not some(:answered(_)))
       .map(call => copy call.args.batch.source.name)
     expected = model.answer(shop, "store", "", picks)
-    expect model.matches_but_for(lost, model.assemble(lines.lines()), expected)
+    page = model.assemble(lines.lines())
+    expect model.matches_but_for(lost, page, expected) and model.has_marked_values(page, picks)
   }
 }
 
@@ -289,4 +288,22 @@ test "a mark on a required field doesn't change the error for a record that lack
   Sources.fetch.answer_next(:answered([Outcome.found(Frozen.of(Record()))]))
   expect model.assemble(replies_to(:query, `{ product(id: "tent") { name! } }`).lines()).json()
     == `{"product":{"$error":"catalog"}}`
+}
+
+test "marked fields have values, and marks that are met change no answer or cost" (seed: u64) {
+  var rng = random.new(seed)
+  var shop = model.any_catalog(edit rng)
+
+  // Without `price_cents`, only the catalog's failures could hide a marked field in a spoiled
+  // object.
+  shop.sources["catalog"] = Behavior {}
+  for _ in 0..5 {
+    picks = model.with_marks(edit rng, "store", model.any_picks(edit rng, "store", 4))
+    marked = model.query_text(picks).replace(": price_cents", ": sku")
+    plain = marked.replace("!", "")
+    (page, unmarked) = (page_from(shop, marked), page_from(shop, plain))
+    expect model.has_marked_values(page, picks)
+    expect (page == unmarked) == model.has_marked_values(unmarked, picks)
+    expect cost_of(marked) == cost_of(plain)
+  }
 }

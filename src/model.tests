@@ -14,6 +14,7 @@ pub data Pick {
   filters: Map<Text, Tree> = Map(),
   order: Text? = none,
   scan: Int? = none,
+  is_marked: Bool = false,
 }
 
 fn labels_of(kind: Str) -> List<Text> {
@@ -82,6 +83,29 @@ pub fn with_search(edit rng: Rng, take pick: Pick) -> Pick {
   pick
 }
 
+// Marks about half of the fields that may have a mark.
+pub fn with_marks(edit rng: Rng, kind: Str, picks: [Pick]) -> List<Pick> {
+  var marked = List<Pick>()
+  for pick in picks {
+    is_marked = kind != "store" and not is_slow_pick(pick) and rng.below(2) == 0
+    inner = with_marks(edit rng, kind_in(pick.label), pick.inner)
+    marked.push(Pick { ..pick, is_marked, inner })
+  }
+
+  marked
+}
+
+// Returns this many drawn queries, each followed by the same one with marks.
+pub fn any_queries(edit rng: Rng, count: Int) -> List<List<Pick>> {
+  var queries = List<List<Pick>>()
+  for _ in 0..count {
+    picks = any_picks(edit rng, "store", 5)
+    queries.extend([picks, with_marks(edit rng, "store", picks)])
+  }
+
+  queries
+}
+
 pub fn query_text(picks: [Pick]) -> Text {
   var text = "\{ "
   for pick in picks {
@@ -92,6 +116,7 @@ pub fn query_text(picks: [Pick]) -> Text {
     if pick.order is some(order) { arguments.push("order: \"{order}\"") }
     if pick.scan is some(scan) { arguments.push("scan: {scan}") }
     if not arguments.is_empty() { text.add("({arguments.join(", ")})") }
+    if pick.is_marked { text.add("!") }
     text.add(if pick.inner.is_empty() { " " } else { query_text(pick.inner) })
   }
 
@@ -157,7 +182,8 @@ pub fn answer(shop: Catalog, kind: Str, id: Str, picks: [Pick]) -> Tree {
       or pick.label is "description" | "accessories" | "stars" | "review_count" | "sale_cents"
         | "stock" | "from_cents" | "on_sale" | "in_stock" | "product_count"
     member = field_of(shop, kind, if pick.id == "" { id } else { pick.id }, pick)
-    if member.get("$error") is not none and not is_optional { return member }
+    if member.get("$error") is not none and (pick.is_marked or not is_optional) { return member }
+    if member is :null and pick.is_marked { return error_of("missing") }
     members.push((pick.key, member))
   }
 
@@ -265,6 +291,10 @@ fn passes(product: Product, filter: Str, value: Tree) -> Bool {
 }
 
 pub fn is_slow(source: Str) -> Bool { source is "recommendations" | "inventory" | "reviews" }
+
+fn is_slow_pick(pick: Pick) -> Bool {
+  is_slow(source_of(pick.label)) or sources_used(pick).any(source => is_slow(source))
+}
 
 // Returns what the first reply shows of a whole answer: every quick field, and no slow one. A slow
 // search that the quick sources have settled may be there too, so that's taken from `shown`.
@@ -470,6 +500,17 @@ pub fn matches_but_for(sources: [Text], page: Tree, expected: Tree) -> Bool {
 fn all_match_but_for(sources: [Text], parts: [Tree], expected: [Tree]) -> Bool {
   parts.size == expected.size
     and every at in 0..parts.size { matches_but_for(sources, parts[at], expected[at]) }
+}
+
+// Whether each marked field of each object in the answer has a value.
+pub fn has_marked_values(page: Tree, picks: [Pick]) -> Bool {
+  if page is :list(items) { return items.all(item => has_marked_values(item, picks)) }
+  if page is not :object(_) or page.get("$error") is not none { return true }
+  picks.all(pick => {
+    member = page.at(pick.key).tree()
+    has_value = member is not :null and member.get("$error") is none
+    (has_value or not pick.is_marked) and has_marked_values(member, pick.inner)
+  })
 }
 
 pub fn value_count(tree: Tree) -> Int {
