@@ -24,9 +24,11 @@ pub fn answer<E>(asked: Request, limit: Limit, send: fn(Text) fails E) {
   if asked.command is :schema { return send(replies.schema(asked.id)) }
   if asked.command is :stats { return send(replies.stats(asked.id, Stats.totals())) }
 
+  may_wait = asked.command is not :query
+
   // A parsed query can be 30 times the size of its text. So it isn't kept during a wait that the
   // budget doesn't cover, and is parsed again once there's room.
-  estimate = cost_of(asked.query) catch e { return send(replies.bad_query(asked.id, e)) }
+  estimate = cost_of(asked.query, may_wait) catch e { return send(replies.bad_query(asked.id, e)) }
   if asked.command is :cost { return send(replies.cost(asked.id, estimate, limit)) }
   if estimate > limit { return send(replies.too_costly(asked.id, estimate, limit)) }
 
@@ -37,19 +39,19 @@ pub fn answer<E>(asked: Request, limit: Limit, send: fn(Text) fails E) {
     5s,
     max_per_tenant: max_running_cost / 2,
     () => {
-      parsed = query.parse(asked.query) catch _ { panic("it was parsed for its cost") }
+      parsed = query.parse(asked.query, may_wait) catch _ { panic("it was parsed for its cost") }
       run_query(asked, parsed, send)
     },
   )
   if ran is none { send(replies.error(asked.id, "busy")) }
 }
 
-fn cost_of(text: Str) -> i128 {
-  claim if succeeds and query.parse(text) returns parsed {
+fn cost_of(text: Str, may_wait: Bool) -> i128 {
+  claim if succeeds and query.parse(text, may_wait) returns parsed {
     result == cost.object_cost(parsed.selections)
   }
 
-  cost.estimate(query.parse(text).selections)
+  cost.estimate(query.parse(text, may_wait).selections)
 }
 
 // This task keeps the query's state, and others make its calls, so that the sources overlap. The

@@ -304,6 +304,42 @@ test "marked fields have values, and marks that are met change no answer or cost
     (page, unmarked) = (page_from(shop, marked), page_from(shop, plain))
     expect model.has_marked_values(page, picks)
     expect (page == unmarked) == model.has_marked_values(unmarked, picks)
-    expect cost_of(marked) == cost_of(plain)
+    expect replies_to(:cost, marked) == replies_to(:cost, plain)
+  }
+}
+
+test "`wait` takes a mark on any slow field, and `query` only inside another" (seed: u64) {
+  var rng = random.new(seed)
+  shop = model.any_catalog(edit rng)
+  with Sources = SimulatedSources(shop) {
+    for _ in 0..5 {
+      picks =
+        model.with_marks(edit rng, "store", model.any_picks(edit rng, "store", 5), may_wait: true)
+      text = model.query_text(picks)
+      page = model.assemble(replies_to(:wait, text).lines())
+      expect page.json() == model.answer(shop, "store", "", picks).json()
+      expect model.has_marked_values(page, picks)
+      expect replies_to(:cost, text) == replies_to(:cost, text.replace("!", ""))
+
+      earlier_calls = Sources.fetch.calls.size
+      lines = replies_to(:query, text)
+      if model.marks_outer_slow_field(picks) {
+        expect json.parse(lines).at("code").text() == "bad_query"
+        expect Sources.fetch.calls.size == earlier_calls
+      } else {
+        expect model.assemble(lines.lines()) == page
+      }
+    }
+  }
+}
+
+test "the first marked field gives the error, whichever source answers first" {
+  var shop = sample_catalog()
+  shop.sources["inventory"] = Behavior { failing: Set.of(["pegs"]), delay_ms: each(1, 1000) }
+  (fields, cause) =
+    each(("stars! in_stock!", "missing"), ("in_stock! stars! description!", "inventory"))
+  with Sources = SimulatedSources(shop) {
+    lines = replies_to(:wait, "\{ product(id: \"pegs\") \{ {fields} } }").lines()
+    expect model.assemble(lines).at("product").at("$error").text() == cause
   }
 }

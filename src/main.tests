@@ -820,3 +820,31 @@ test "a misplaced mark is a bad query, and makes no lookups" with scenarios {
     expect source_totals() == []
   })
 }
+
+test "a slow list waits for the marked slow fields inside it, and the first reply doesn't"
+    with scenarios {
+  with_slow_server(() => {
+    text = `{ product(id: "tent") { name accessories { name stars! } } }`
+    expect exchange("a", "query 1 {text}\n", 300ms).lines() == [
+      `{"id":"1","type":"data","data":{"product":{"name":"Ridge tent",`
+        + `"accessories":{"$pending":true}}}}`,
+    ]
+    expect exchange("a", "", 3s) == ""
+    expect exchange("a", "", 2s).lines() == [
+      `{"id":"1","type":"patch","path":["product","accessories"],`
+        + `"data":[{"$error":"missing"},{"name":"Ground tarp","stars":4}]}`,
+      `{"id":"1","type":"done","batches":{"catalog":[1,2],"recommendations":[1],"reviews":[2]}}`,
+    ]
+  })
+}
+
+test "a mark that would hold up the first reply is refused, unless the client waits"
+    with scenarios {
+  with_server(() => {
+    text = `{ product(id: "tent") { variants { sku stock! } } }`
+    expect json.parse(send("a", "query 1 {text}")).at("code").text() == "bad_query"
+    expect source_totals() == []
+    expect only_data("wait 1 {text}")
+      == `{"product":{"variants":[{"sku":"tent-2","stock":14},{"$error":"inventory"}]}}`
+  })
+}

@@ -83,12 +83,13 @@ pub fn with_search(edit rng: Rng, take pick: Pick) -> Pick {
   pick
 }
 
-// Marks about half of the fields that may have a mark.
-pub fn with_marks(edit rng: Rng, kind: Str, picks: [Pick]) -> List<Pick> {
+// Marks about half of the fields that may have a mark, in `wait` if `may_wait`, and else in
+// `query`.
+pub fn with_marks(edit rng: Rng, kind: Str, picks: [Pick], may_wait: Bool = false) -> List<Pick> {
   var marked = List<Pick>()
   for pick in picks {
-    is_marked = kind != "store" and not is_slow_pick(pick) and rng.below(2) == 0
-    inner = with_marks(edit rng, kind_in(pick.label), pick.inner)
+    is_marked = kind != "store" and (may_wait or not is_slow_pick(pick)) and rng.below(2) == 0
+    inner = with_marks(edit rng, kind_in(pick.label), pick.inner, may_wait or is_slow_pick(pick))
     marked.push(Pick { ..pick, is_marked, inner })
   }
 
@@ -294,6 +295,15 @@ pub fn is_slow(source: Str) -> Bool { source is "recommendations" | "inventory" 
 
 fn is_slow_pick(pick: Pick) -> Bool {
   is_slow(source_of(pick.label)) or sources_used(pick).any(source => is_slow(source))
+}
+
+// Whether a slow field that isn't inside another has a mark.
+pub fn marks_outer_slow_field(picks: [Pick]) -> Bool {
+  picks.any(pick => if is_slow_pick(pick) {
+    pick.is_marked
+  } else {
+    marks_outer_slow_field(pick.inner)
+  })
 }
 
 // Returns what the first reply shows of a whole answer: every quick field, and no slow one. A slow

@@ -26,6 +26,10 @@ pub data Selection {
 // Whether the first reply waits for it.
 pub fn Selection.is_quick(self) -> Bool { @field.source.is_quick and @search.is_quick() }
 
+// Whether its object is held back until it's known. Once an object has been sent, it's too late for
+// a marked field to spoil it.
+pub fn Selection.is_awaited(self) -> Bool { @is_quick() or @is_marked }
+
 // Whether its error spoils nothing around it. That's so of an unmarked search, even on a list
 // that's otherwise required.
 pub fn Selection.is_optional(self) -> Bool {
@@ -55,10 +59,11 @@ pub spec fn is_field_of(selection: Selection, owner: Kind) -> Bool {
 const name_letters = ascii_set_where(c => c is 'a'..='z' | 'A'..='Z' | '0'..='9' | '_')
 const number_letters = ascii_set("-0123456789")
 
-// Fails with the query's first mistake.
-pub fn parse(text: Str) -> Query fails scan.ParseError {
+// Fails with the query's first mistake. A marked slow field holds its object back, so outside
+// another slow field it's a mistake unless the first reply `may_wait` for a slow source.
+pub fn parse(text: Str, may_wait: Bool = false) -> Query fails scan.ParseError {
   var input = scan.new(text)
-  selections = parse_block(edit input, :store) catch TooDeep(_) {
+  selections = parse_block(edit input, :store, may_wait) catch TooDeep(_) {
     fail input.error("a query may nest at most {max_nesting} levels")
   }
 
@@ -66,7 +71,7 @@ pub fn parse(text: Str) -> Query fails scan.ParseError {
   Query { selections }
 }
 
-fn parse_block(edit input: Scanner, owner: Kind) -> List<Selection> {
+fn parse_block(edit input: Scanner, owner: Kind, may_wait: Bool) -> List<Selection> {
   max_depth max_nesting
   claim if succeeds { fits_schema(result, owner) }
 
@@ -74,7 +79,7 @@ fn parse_block(edit input: Scanner, owner: Kind) -> List<Selection> {
   var selections = List<Selection>()
   loop {
     start = next_token(edit input)
-    selection = parse_selection(edit input, owner)
+    selection = parse_selection(edit input, owner, may_wait)
     if selections.any(earlier => earlier.key == selection.key) {
       fail input.error_at(start, "{selection.key} is selected twice, so give one an alias")
     }
@@ -85,7 +90,7 @@ fn parse_block(edit input: Scanner, owner: Kind) -> List<Selection> {
   }
 }
 
-fn parse_selection(edit input: Scanner, owner: Kind) -> Selection {
+fn parse_selection(edit input: Scanner, owner: Kind, may_wait: Bool) -> Selection {
   claim if succeeds { is_field_of(result, owner) }
 
   start = next_token(edit input)
@@ -105,8 +110,8 @@ fn parse_selection(edit input: Scanner, owner: Kind) -> Selection {
     fail input.error_at(start, "{label} is the store's own field, so it can't be marked")
   }
 
-  if selection.is_marked and not selection.is_quick() {
-    fail input.error_at(start, "{label} is slow, so it can't be marked")
+  if selection.is_marked and not selection.is_quick() and not may_wait {
+    fail input.error_at(start, "{label} is slow, so mark it only with wait or inside a slow field")
   }
 
   has_block = input.skip_to_token() is some('{')
@@ -115,7 +120,7 @@ fn parse_selection(edit input: Scanner, owner: Kind) -> Selection {
       fail input.error_at(start, "{label} needs a selection of its fields")
     }
 
-    selection.children = parse_block(edit input, kind)
+    selection.children = parse_block(edit input, kind, may_wait or not selection.is_quick())
   } else if has_block {
     fail input.error_at(start, "{label} has no fields to select")
   }

@@ -53,7 +53,11 @@ test mistake {
   `{ products { about: description ! name!id! } }` => "none"
   `{ categories { products(order: "price")! { id } } }` => "none"
   `{ product_count! }`                     => "3: product_count is the store's own field, so it can't be marked"
-  `{ products { stars! } }`                => "14: stars is slow, so it can't be marked"
+  `{ products { stars! } }`                => "14: stars is slow, so mark it only with wait or inside a slow field"
+  `{ products { accessories! { id } } }`   => "14: accessories is slow, so mark it only with wait or inside a slow field"
+  `{ categories { product_count(min_stars: 1)! } }` => "16: product_count is slow, so mark it only with wait or inside a slow field"
+  `{ products { accessories { variants { stock! } } } }` => "none"
+  `{ products(order: "stars") { id name stars! } }` => "none"
   `{ products { name!: description } }`    => "19: expected a field"
   `{ products { !name } }`                 => "14: expected a field"
   `{ products { category { id }! } }`      => "29: expected a field"

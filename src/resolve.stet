@@ -18,8 +18,8 @@ import ./value { Value, grows_into, has_quick_fields, is_whole, value_count }
 pub type Known = Map<Lookup, Outcome>
 
 // Returns the selected fields of an object, and adds the lookups that they lack to `wanted`. The
-// object is pending until all its quick fields are known, and fails if a required or marked one
-// does.
+// object is pending until all its quick or marked fields are known, and fails if a required or
+// marked one does.
 pub fn resolve_object(
   selections: [Selection],
   id: Str,
@@ -71,7 +71,7 @@ pub fn resolve_object(
 // Whether a field's value keeps its object from being shown.
 fn holds_back(selection: Selection, member: Value) -> Bool {
   match member {
-    :pending => selection.is_quick()
+    :pending => selection.is_awaited()
     :failed(_) | :too_long | :missing => not selection.is_optional()
     :null | :text(_) | :number(_) | :bool(_) | :group(_, _) => false
   }

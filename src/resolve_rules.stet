@@ -44,7 +44,7 @@ pub spec fn object_of(selections: [Selection], members: [Value]) -> Value {
 }
 
 pub spec fn is_obstacle(selection: Selection, member: Value) -> Bool {
-  (member is :pending and selection.is_quick())
+  (member is :pending and selection.is_awaited())
     or (member.is_error() and not selection.is_optional())
 }
 
@@ -54,13 +54,13 @@ pub spec fn list_of(items: [Value]) -> Value {
   if any item in items { item is :pending } { :pending } else { :group(:list, items) }
 }
 
-// Once its quick fields are in, an object is shown unless a required or marked field has failed.
-// Each field then has its own value, whatever has become of the optional ones beside it.
+// Once its quick and marked fields are in, an object is shown unless a required or marked field has
+// failed. Each field then has its own value, whatever has become of the optional ones beside it.
 pub proof fn optional_failures_stay_in_place(selections: [Selection], id: Str, known: Known) {
   require selections.size <= Size.max_items()
   require every selection in selections {
     match field_value(selection, id, known) {
-      :pending => not selection.is_quick()
+      :pending => not selection.is_awaited()
       :failed(_) | :too_long | :missing => selection.is_optional()
       else => true
     }
