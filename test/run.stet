@@ -73,6 +73,22 @@ fn check_largest_queries(port: net.Port) {
   }
 }
 
+fn check_largest_marked_queries(port: net.Port) {
+  page = `{ products(first: 99) { variants(first: 49) { stock! } } }`
+  if ask(port, "wait 1 {page}\n").count(`{"stock":`) != 99 * 49 { panic("wrong marked stock") }
+
+  on_sale = ask(port, "query 1 {page.replace("stock", "sale_cents")}\n")
+  if on_sale.count(`{"$error":"missing"}`) != 99 * 49 { panic("wrong missing variants") }
+
+  // Only the last of these has no value.
+  aliases = List.filled_by(1700, n => "a{n}:id!").join(" ")
+  last = `category { products(order: "name")! { id } }`
+  widest = ask(port, "query 1 \{ product(id: \"p7\") \{ {aliases} {last} } }\n")
+  if not widest.contains(`{"product":{"$error":"scan"}}`) {
+    panic("the last mark didn't spoil its product")
+  }
+}
+
 fn check_many_clients(port: net.Port) {
   tasks.each_index(100, client => {
     request = "\{ product(id: \"p{client}\") \{ name variants \{ stock } } }"
@@ -111,6 +127,9 @@ fn check_largest_searches(port: net.Port) {
 
   count = ask(port, "query 1 \{ product_count(in_stock: false, scan: 99996) }\n")
   if not count.contains(`"path":["product_count"],"data":99996}`) { panic("wrong count") }
+
+  marked = `{ products(order: "price", first: 1, scan: 99996) { stars! } }`
+  if not ask(port, "wait 1 {marked}\n").contains(`[{"$error":"missing"}]`) { panic("wrong mark") }
   _ = exec.stop(server, :term, 20s)
 }
 
@@ -135,6 +154,7 @@ fn main() {
 
   server = start_server(port, large_catalog(), [])
   check_largest_queries(port)
+  check_largest_marked_queries(port)
   check_many_clients(port)
 
   // These take turns, so they need 16 s, and the shutdown has to cut one of them off.
