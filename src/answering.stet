@@ -21,6 +21,11 @@ pub fn answer<E>(asked: Request, limit: Limit, send: fn(Text) fails E) {
   claim before run_query(_, admitted, _) { cost.object_cost(admitted.selections) <= limit }
   claim never uses lookups.Sources except [run_query, send]
 
+  // Only `wait` runs a query whose marks would hold its first reply back.
+  claim before run_query(running, admitted, _) {
+    running.command is :wait or query.is_prompt(admitted.selections)
+  }
+
   if asked.command is :schema { return send(replies.schema(asked.id)) }
   if asked.command is :stats { return send(replies.stats(asked.id, Stats.totals())) }
 

@@ -5,7 +5,7 @@ import ./client { builds }
 import ./cost
 import ./execution { Execution }
 import ./lookups { Batch, Lookup, Outcome }
-import ./query { Selection, fits_schema }
+import ./query { Selection, fits_schema, is_prompt }
 import ./replies
 import ./request { Request }
 import ./schema { Source }
@@ -70,9 +70,12 @@ pub fn drive<E>(
     made.lookups.size + batch.lookups.size < cost.object_cost(selections)
   }
 
-  // The first reply goes out before any slow call starts.
+  // The first reply goes out before any slow call starts. `answer` refuses the marks that would
+  // hold it back.
   claim before start(_, batch, _) {
-    if asked.command is not :wait and not batch.source.is_quick { deliver called }
+    if asked.command is not :wait and is_prompt(selections) and not batch.source.is_quick {
+      deliver called
+    }
   }
 
   // A result is used just as it arrived.
@@ -144,6 +147,14 @@ pub fn drive<E>(
     :ok(fetched) = await_result(next_result) else return
     patches = execution.finish_call(fetched.source, fetched.outcomes)
     if asked.command is not :wait and not patches.is_empty() {
+      prove if previous.progress.answer is :pending {
+        wire.lines(asked.id, wire.replies_for(patches, execution.progress.answer, selections))
+          == wire.line(asked.id, Reply {
+            path: [],
+            data: shown(execution.progress.answer, selections),
+          })
+      }
+
       proof client.answers_have_distinct_keys(execution.progress.answer, selections, :store)
       proof client.patches_build(
         sent.text, asked.id, previous.progress.answer, patches, execution.progress.answer,

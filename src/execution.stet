@@ -4,7 +4,7 @@ import ./cost
 import ./lookups { Batch, Lookup, Outcome, store_id }
 import ./patch { Patch, applied }
 import ./progress { Progress }
-import ./query { Selection }
+import ./query { Selection, is_prompt }
 import ./resolve { reached }
 import ./schema { Source }
 
@@ -58,7 +58,7 @@ pub fn Execution.start_calls(edit self) -> List<Batch> {
   claim identical(@progress, old @progress)
   claim @calls.size == (old @calls).size + result.size
   claim @progress.is_done() or @calls.size > 0
-  claim if @progress.answer is :pending {
+  claim if @progress.answer is :pending and is_prompt(@progress.selections) {
     every batch in result { batch.source.is_quick }
   }
 

@@ -49,6 +49,13 @@ spec fn ids_in(selection: Selection, owner_id: Str, known: Known) -> [Text] {
   }
 }
 
+// Whether no slow field is marked, at any depth.
+pub spec fn marks_only_quick(selections: [Selection]) -> Bool {
+  every selection in selections {
+    (selection.is_quick() or not selection.is_marked) and marks_only_quick(selection.children)
+  }
+}
+
 // Whether each field that needs a lost lookup is optional, in this object and those inside it.
 pub spec fn loses_only_optional(
   lost: [Lookup],

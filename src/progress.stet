@@ -2,7 +2,7 @@
 import ./cost
 import ./lookups { Lookup, Outcome, store_id }
 import ./patch { Patch, applied }
-import ./query { Selection }
+import ./query { Selection, is_prompt }
 import ./resolve { Known, agrees_with, object_value, resolve_object }
 import ./value { Value, is_whole }
 
@@ -19,8 +19,8 @@ pub type Progress {
   claim applied(:pending, @sent) == some(@answer)
   claim value.value_count(@answer) <= cost.object_cost(@selections)
   claim if @wanted.is_empty() { is_whole(@answer) }
-  // The first reply is only ever held back by a quick lookup.
-  claim if @answer is :pending { resolve.has_quick(@wanted) }
+  // The first reply is only ever held back by a quick lookup, or by a mark that `query` refuses.
+  claim if @answer is :pending and is_prompt(@selections) { resolve.has_quick(@wanted) }
   // From then on, every quick field is filled in.
   claim @answer is :pending or value.has_quick_fields(@answer, @selections)
   claim resolve.knows_none(@known, @wanted)
@@ -38,7 +38,8 @@ pub proof fn patches_match_waiting(patched: Progress, waited: Progress, sources:
 }
 
 // Run a query twice, and have some lookups fail the second time. If only optional fields need them,
-// as is always so of a slow source, the two answers differ at just those fields.
+// as is so of a slow source unless a slow field is marked, the two answers differ at just those
+// fields.
 pub proof fn optional_failures_spoil_nothing(
   first: Progress,
   second: Progress,
@@ -49,14 +50,14 @@ pub proof fn optional_failures_spoil_nothing(
   require first.selections == second.selections, first.is_done(), second.is_done()
   require agrees_with(first.known, healthy), agrees_with(second.known, faulty)
   require resolve.loses_only(lost, healthy, faulty)
-  require not resolve.has_quick(lost)
+  require (not resolve.has_quick(lost) and resolve.marks_only_quick(first.selections))
     or resolve.loses_only_optional(lost, first.selections, store_id, healthy)
   claim is_whole(first.answer)
   claim resolve.differs_only_where_lost(
     first.answer, second.answer, lost, first.selections, store_id, healthy,
   )
 
-  if not resolve.has_quick(lost) {
+  if not resolve.has_quick(lost) and resolve.marks_only_quick(first.selections) {
     resolve.slow_losses_are_optional(lost, first.selections, store_id, healthy)
   }
 

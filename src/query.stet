@@ -56,12 +56,22 @@ pub spec fn is_field_of(selection: Selection, owner: Kind) -> Bool {
     }
 }
 
+// Whether an object with these fields can be shown without waiting for a slow source. It can unless
+// a slow field that isn't inside another is marked.
+pub spec fn is_prompt(selections: [Selection]) -> Bool {
+  every selection in selections {
+    if selection.is_quick() { is_prompt(selection.children) } else { not selection.is_marked }
+  }
+}
+
 const name_letters = ascii_set_where(c => c is 'a'..='z' | 'A'..='Z' | '0'..='9' | '_')
 const number_letters = ascii_set("-0123456789")
 
 // Fails with the query's first mistake. A marked slow field holds its object back, so outside
 // another slow field it's a mistake unless the first reply `may_wait` for a slow source.
 pub fn parse(text: Str, may_wait: Bool = false) -> Query fails scan.ParseError {
+  claim if succeeds { may_wait or is_prompt(result.selections) }
+
   var input = scan.new(text)
   selections = parse_block(edit input, :store, may_wait) catch TooDeep(_) {
     fail input.error("a query may nest at most {max_nesting} levels")
@@ -74,6 +84,7 @@ pub fn parse(text: Str, may_wait: Bool = false) -> Query fails scan.ParseError {
 fn parse_block(edit input: Scanner, owner: Kind, may_wait: Bool) -> List<Selection> {
   max_depth max_nesting
   claim if succeeds { fits_schema(result, owner) }
+  claim if succeeds { may_wait or is_prompt(result) }
 
   input.expect_token("\{")
   var selections = List<Selection>()
@@ -92,6 +103,9 @@ fn parse_block(edit input: Scanner, owner: Kind, may_wait: Bool) -> List<Selecti
 
 fn parse_selection(edit input: Scanner, owner: Kind, may_wait: Bool) -> Selection {
   claim if succeeds { is_field_of(result, owner) }
+  claim if succeeds and not may_wait {
+    if result.is_quick() { is_prompt(result.children) } else { not result.is_marked }
+  }
 
   start = next_token(edit input)
   key = parse_name(edit input, "a field")

@@ -10,7 +10,7 @@ part proofs/ending
 
 import ./cost { field_cost, object_cost }
 import ./lookups { Datum, Lookup, Outcome }
-import ./query { Selection }
+import ./query { Selection, is_prompt }
 import ./schema { Field, Source }
 import ./search { Order, Search, SortKey }
 import ./value { Value, grows_into, has_quick_fields, is_whole, value_count }
@@ -30,7 +30,8 @@ pub fn resolve_object(
   claim value_count(result) <= object_cost(selections)
   claim (old wanted).is_prefix_of(wanted)
   claim is_whole(result) or wanted.size > (old wanted).size
-  claim if result is :pending { has_quick(wanted) } else { has_quick_fields(result, selections) }
+  claim if result is :pending and is_prompt(selections) { has_quick(wanted) }
+  claim result is :pending or has_quick_fields(result, selections)
   claim if knows_none(known, old wanted) { knows_none(known, wanted) }
   claim adds_only(wanted, old wanted, reached(selections, id, known))
   claim if known.is_empty() and selections.first() is some(first) and first.field.source.is_quick {
@@ -87,7 +88,10 @@ fn resolve_field(
   claim value_count(result) <= field_cost(selection)
   claim (old wanted).is_prefix_of(wanted)
   claim is_whole(result) or wanted.size > (old wanted).size
-  claim if result is :pending and selection.is_quick() { has_quick(wanted) }
+  claim if result is :pending and selection.is_quick() and is_prompt(selection.children) {
+    has_quick(wanted)
+  }
+
   claim if known.is_empty() and selection.field.source.is_quick { has_quick(wanted) }
   claim result is :pending or has_quick_fields(result, selection.children)
   claim if knows_none(known, old wanted) { knows_none(known, wanted) }
@@ -123,12 +127,8 @@ fn resolve_matches(
   claim value_count(result) <= field_cost(selection)
   claim (old wanted).is_prefix_of(wanted)
   claim is_whole(result) or wanted.size > (old wanted).size
-  claim if result is :pending {
-    has_quick(wanted)
-  } else {
-    has_quick_fields(result, selection.children)
-  }
-
+  claim if result is :pending and is_prompt(selection.children) { has_quick(wanted) }
+  claim result is :pending or has_quick_fields(result, selection.children)
   claim if knows_none(known, old wanted) { knows_none(known, wanted) }
   claim adds_only(
     wanted,
@@ -152,7 +152,8 @@ fn resolve_list(
   claim value_count(result) <= 1 + ids.size * object_cost(selections)
   claim (old wanted).is_prefix_of(wanted)
   claim is_whole(result) or wanted.size > (old wanted).size
-  claim if result is :pending { has_quick(wanted) } else { has_quick_fields(result, selections) }
+  claim if result is :pending and is_prompt(selections) { has_quick(wanted) }
+  claim result is :pending or has_quick_fields(result, selections)
   claim if knows_none(known, old wanted) { knows_none(known, wanted) }
   claim adds_only(wanted, old wanted, items_reached(selections, ids, known))
 

@@ -149,14 +149,14 @@ proof fn item_is_object(selections: [Selection], ids: [Text], known: Known, at: 
   if at < ids.size - 1 { item_is_object(selections, ids[..ids.size - 1], known, at) }
 }
 
-// Every slow field is optional, so the rule covers any failures of the slow sources.
+// Every unmarked slow field is optional, so the rule covers any failures of the slow sources.
 pub proof fn slow_losses_are_optional(
   lost: [Lookup],
   selections: [Selection],
   id: Str,
   healthy: Known,
 ) {
-  require not has_quick(lost)
+  require not has_quick(lost), marks_only_quick(selections)
   claim loses_only_optional(lost, selections, id, healthy)
 
   prove every selection in selections {
