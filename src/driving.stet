@@ -9,7 +9,7 @@ import ./query { Selection, fits_schema, is_prompt }
 import ./replies
 import ./request { Request }
 import ./schema { Source }
-import ./value { Value, has_quick_fields }
+import ./value { Value, has_marked_values, has_quick_fields }
 import ./wire { Json, Reply, shown }
 
 pub data Fetched { source: Source, outcomes: List<Outcome> }
@@ -34,6 +34,14 @@ pub fn drive<E>(
   // overwrites anything.
   claim before deliver(sent, lines, _) {
     replies.done called or any page: Json { builds(sent.text + lines, asked.id, page) }
+  }
+
+  // No object that the client then has lacks a value in a marked field.
+  claim before deliver(sent, lines, _) {
+    replies.done called or any answer: Value {
+      builds(sent.text + lines, asked.id, shown(answer, selections))
+        and has_marked_values(answer, selections)
+    }
   }
 
   // What comes before `done` adds up to the finished answer, whether or not the client waited.

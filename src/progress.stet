@@ -23,6 +23,7 @@ pub type Progress {
   claim if @answer is :pending and is_prompt(@selections) { resolve.has_quick(@wanted) }
   // From then on, every quick field is filled in.
   claim @answer is :pending or value.has_quick_fields(@answer, @selections)
+  claim value.has_marked_values(@answer, @selections)
   claim resolve.knows_none(@known, @wanted)
   claim every lookup in @wanted { resolve.reached(@selections, store_id, @known).has(lookup) }
 
@@ -128,6 +129,7 @@ pub fn Progress.learn(edit self, lookups: [Lookup], outcomes: [Outcome]) -> List
   answer = resolve_object(@selections, store_id, @known, edit @wanted)
   patches = patch.between(@answer, answer)
   proof resolve.object_only_grows(@selections, store_id, old @known, @known)
+  proof resolve.marked_fields_have_values(@selections, store_id, @known)
   proof patch.applies_in_turn(:pending, @sent, patches)
   @answer = answer
   @sent = proof_only(@sent + patches)

@@ -3,9 +3,11 @@ part matching
 part matching_rules
 part resolve_rules
 part failure_rules
+part mark_rules
 part proofs/matching
 part proofs/resolve
 part proofs/failures
+part proofs/marks
 part proofs/ending
 
 import ./cost { field_cost, object_cost }
@@ -13,7 +15,7 @@ import ./lookups { Datum, Lookup, Outcome }
 import ./query { Selection, is_prompt }
 import ./schema { Field, Source }
 import ./search { Order, Search, SortKey }
-import ./value { Value, grows_into, has_quick_fields, is_whole, value_count }
+import ./value { Value, grows_into, has_marked_values, has_quick_fields, is_whole, value_count }
 
 pub type Known = Map<Lookup, Outcome>
 

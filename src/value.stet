@@ -46,6 +46,23 @@ pub spec fn has_quick_fields(value: Value, selections: [Selection]) -> Bool {
   }
 }
 
+// Whether it's neither pending, null nor an error.
+pub spec fn is_present(value: Value) -> Bool {
+  value is :text(_) | :number(_) | :bool(_) | :group(_, _)
+}
+
+// Whether each object in the value, at any depth, has a value in each of its marked fields.
+pub spec fn has_marked_values(value: Value, selections: [Selection]) -> Bool {
+  match value {
+    :group(:list, items) => every item in items { has_marked_values(item, selections) }
+    :group(:object, members) => members.size == selections.size and every at in 0..members.size {
+      (is_present(members[at]) or not selections[at].is_marked)
+        and has_marked_values(members[at], selections[at].children)
+    }
+    else => true
+  }
+}
+
 // Whether `after` is `before` with some of its pending places filled in, and no other change.
 pub spec fn grows_into(before: Value, after: Value) -> Bool {
   match before {
