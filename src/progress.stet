@@ -68,6 +68,19 @@ pub proof fn optional_failures_spoil_nothing(
   resolve.object_keeps_the_rest(lost, first.selections, store_id, healthy, faulty)
 }
 
+// Run a query with its marks and without them. If every marked field that isn't required anyway has
+// a value, the two runs end with the same answer.
+pub proof fn met_marks_change_nothing(plain: Progress, marked: Progress, sources: Known) {
+  require resolve.unmarks(plain.selections, marked.selections), plain.is_done(), marked.is_done()
+  require agrees_with(plain.known, sources), agrees_with(marked.known, sources)
+  require resolve.meets_marks(plain.selections, marked.selections, store_id, sources)
+  claim marked.answer == plain.answer
+
+  finished_answer_is_final(plain, sources)
+  finished_answer_is_final(marked, sources)
+  resolve.object_ignores_met_marks(plain.selections, marked.selections, store_id, sources)
+}
+
 // An answer grows into the one that knows everything, and a whole answer has no room to grow.
 proof fn finished_answer_is_final(finished: Progress, sources: Known) {
   require finished.is_done(), agrees_with(finished.known, sources)

@@ -15,7 +15,9 @@ import ./lookups { Datum, Lookup, Outcome }
 import ./query { Selection, is_prompt }
 import ./schema { Field, Source }
 import ./search { Order, Search, SortKey }
-import ./value { Value, grows_into, has_marked_values, has_quick_fields, is_whole, value_count }
+import ./value {
+  Value, grows_into, has_marked_values, has_quick_fields, is_present, is_whole, value_count,
+}
 
 pub type Known = Map<Lookup, Outcome>
 
