@@ -45,16 +45,6 @@ pub proof fn object_ignores_met_marks(
 
   members = plain.map(each => field_value(each, id, known))
   prove members == marked.map(each => field_value(each, id, known))
-  object_follows_obstacles(plain, marked, members)
-}
-
-proof fn object_follows_obstacles(plain: [Selection], marked: [Selection], members: [Value]) {
-  require plain.size == marked.size == members.size, plain.size <= Size.max_items()
-  require every at in 0..plain.size {
-    is_obstacle(plain[at], members[at]) == is_obstacle(marked[at], members[at])
-  }
-
-  claim object_of(plain, members) == object_of(marked, members)
 }
 
 proof fn field_ignores_met_marks(plain: Selection, marked: Selection, owner_id: Str, known: Known) {
