@@ -32,7 +32,7 @@ A request is one line of up to 16 KB, and each reply is one line of JSON. The la
 | `schema ID` | `schema`, with each field's type, arguments, source and weight |
 | `stats ID` | `stats`, with each source's calls and lookups so far |
 
-To apply a patch, replace the `{"$pending":true}` at its `path` with its `data`, which may have pending fields of its own. A field that failed is `{"$error":SOURCE}`, and one that has no value is `null`. If a required field fails, the error takes the place of its object.
+To apply a patch, replace the `{"$pending":true}` at its `path` with its `data`, which may have pending fields of its own. A field that failed is `{"$error":SOURCE}`, and one that has no value is `null`. If a required or marked field fails, the error takes the place of its object.
 
 A request can end with an `error` instead, whose `code` is `bad_query` (with a `message`, and a `column` in the selection), `too_costly`, `busy` or `internal`. Before the server closes a connection, it sends a `goodbye` whose `code` is `bad_request`, `line_too_long`, `idle`, `full` or `shutting_down`. It sends none to a client that has stopped reading or speaks HTTP or TLS, or once it has answered all the requests of one that has closed its own side.
 
@@ -72,7 +72,22 @@ A product must pass every filter. Bounds are inclusive, and null never passes. A
 A list or count with a filter or an order is a *search*. Any other ignores `scan`.
 - **Cost.** A search costs `scan` more for each different source that it uses, and the lists around it multiply that. If the unfiltered list is longer than `scan`, the field is `{"$error":"scan"}`, and examines nothing.
 - **Quick and slow.** Its quick sources are asked about every product in the list, and then its slow ones, side by side, about those that passed the quick filters. If it uses a slow source, it's a slow field, and is pending until it's settled.
-- **Failures.** If one of those lookups fails, the field is an error that names the first to have failed of catalog, pricing, inventory and reviews. After a quick failure it asks no slow source. A search is optional, even on a category's `products`.
+- **Failures.** If one of those lookups fails, the field is an error that names the first to have failed of catalog, pricing, inventory and reviews. After a quick failure it asks no slow source. An unmarked search is optional, even on a category's `products`.
+
+## Marks
+A `!` after a field's name and any arguments says that its object is no use without it, as in `price: from_cents!` or `products(order: "price")! { id }`. Spaces may come before it. It isn't part of the key, and adds nothing to the cost.
+
+    query 3 { products { name price: from_cents! } }
+
+If a marked field is an error, that error takes the place of its object, and if it's null, `{"$error":"missing"}` does. `false`, 0, an empty text and an empty list are values. The error spreads as a required field's does, up to the nearest list item or unmarked optional field. A list item keeps its place, so paging and `product_count` are unchanged. If several marked or required fields spoil one object, the first in the selection gives the error.
+
+| Field | Where it may be marked |
+|-|-|
+| One of the store's own | nowhere |
+| Any other quick field or quick search | anywhere, though a mark on a required field changes nothing |
+| Any other slow field or slow search | anywhere in `wait` and `cost`, but in `query` only inside another slow field |
+
+A mark anywhere else is `bad_query`. A patch can't take an object back, so an object isn't sent until its marked fields are known, and the first reply to `query` never waits for a slow source. So `query` refuses `{ products { stars! } }`. It accepts `{ products { accessories { stars! } } }`, where `accessories` stays pending until those stars are in.
 
 ## The catalog file
 It's read once, at the start. sample/catalog.json shows its form. Ids and names may have 200 bytes, and descriptions 2,000. Under `sources`, each source may have `delay_ms`, `is_down`, and `failing`, a list of the ids and SKUs whose lookups fail.
@@ -85,8 +100,13 @@ The proofs about replies go as far as the bytes of the lines that a query's loop
 - Each patch lands on a pending place that the lines before it have delivered. So none precedes its parent, and none overwrites anything.
 
 **Failures**
-- If some lookups fail, and only optional fields need them, the answer is the healthy one with an error in just those fields. That covers every failure of a slow source, and of a lookup that only searches need. A search's error names one of the sources that it uses.
-- Once its quick fields are in, an object is shown unless a required field has failed, and each field keeps its own value when an optional one beside it fails. A slow source's failure never takes the place of a whole object that was found.
+- If some lookups fail, and only unmarked optional fields need them, the answer is the healthy one with an error in just those fields. That covers every failure of a slow source if no slow field is marked, and of a lookup that only unmarked searches need. A search's error names one of the sources that it uses.
+- Once its quick and marked fields are in, an object is shown unless a required field has failed or a marked one has no value. Each field keeps its own value when an unmarked optional one beside it fails. A slow source's failure never takes the place of a whole object that was found, unless the object waits for a marked slow field.
+
+**Marks**
+- After each `data` line and each group of patches, every object that the client has holds a value in each marked field, and not null, an error or a pending place.
+- If every marked field would have a value without the marks, and the sources give the same outcomes, the finished answer is the one without them. Marked fields that are required anyway needn't have one, so their marks change nothing.
+- Marks add nothing to the cost.
 
 **The first reply**
 - It's one `data` line in which every quick field is filled in, apart from those inside a pending slow field. Nothing else is pending.
@@ -110,11 +130,11 @@ The proofs about replies go as far as the bytes of the lines that a query's loop
 A result has to belong to a call that's under way, and have an outcome for each of its lookups. If that or any other guard fails, the request ends with `internal`. Nothing proves that no request panics.
 
 ## What's only tested
-- That the answers have the right contents, and that a failed required field spoils no more than it should. Random queries, catalogs, delays and failures are compared with a plain model.
+- That the answers have the right contents, and that a failed required or marked field spoils no more than it should, and with the right error. Random queries, marks, catalogs, delays and failures are compared with a plain model.
 - That the worker tasks make each call once, side by side, and pass its result back unchanged, even if the call is lost. Getting to `done` depends on that.
 - That the connection writes all of a query's lines, whole, in order and with no others under its ID, and that a JSON parser reads them as they were meant.
 - What the other replies say, including the `batches` in `done`.
-- That a selection is read as it was written, that a valid one within the limit is accepted, and that `--max-cost` sets that limit.
+- That a selection and its marks are read as they were written, that a mark on one of the store's own fields is refused, that a valid selection within the limit is accepted, and that `--max-cost` sets that limit.
 - The fields' weights, what a search costs, and which fields and searches are quick or optional. The proofs take those from schema.stet, query.stet and search.stet.
 - That `from_cents`, `on_sale` and `in_stock` are worked out rightly, which of several failed sources a search names, and that it asks slow sources about no more products than it should.
 - That lookups are grouped into few calls.
@@ -126,4 +146,4 @@ A result has to belong to a call that's under way, and have an outcome for each 
 ## The code
 talk.stet and outbox.stet handle a connection, and answering.stet carries out a request. query.stet checks it against schema.stet, and cost.stet estimates it. driving.stet is a query's loop, and execution.stet keeps its calls that are under way. progress.stet keeps its answer, using resolve.stet for the answer so far and patch.stet for what's new in it. search.stet says what a search asks for, and matching.stet finds its matches. batching.stet chooses the next calls, which simulated.stet answers from catalog.stet.
 
-wire.stet, client.stet, resolve_rules.stet, matching_rules.stet and failure_rules.stet define the terms that the claims use, and src/proofs/ has their lemmas.
+wire.stet, client.stet, resolve_rules.stet, matching_rules.stet, failure_rules.stet and mark_rules.stet define the terms that the claims use, and src/proofs/ has their lemmas.
