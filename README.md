@@ -93,24 +93,24 @@ A mark anywhere else is `bad_query`. A patch can't take an object back, so an ob
 It's read once, at the start. sample/catalog.json shows its form. Ids and names may have 200 bytes, and descriptions 2,000. Under `sources`, each source may have `delay_ms`, `is_down`, and `failing`, a list of the ids and SKUs whose lookups fail.
 
 ## What's proved
-The proofs about replies go as far as the bytes of the lines that a query's loop makes. src/wire.stet says what those bytes are, and src/client.stet how a client applies them by their keys and indexes. The proofs about calls go as far as the batches that the loop makes. Handing either on is only tested.
+The proofs cover the reply lines that a query makes, byte for byte, and the calls that it asks for. Writing those lines to the connection, and passing those calls to the sources, are only tested. Nothing is proved about time or memory. src/wire.stet says what the bytes are, and src/client.stet how a client applies them.
 
 **Patches**
-- The lines before `done` add up to the finished answer, with nothing left pending, and the loop makes no line after `done`. If the sources give the same outcomes, that's exactly the answer of a query that waited, in whatever order and batches the outcomes arrive.
+- The lines before `done` add up to the finished answer, with nothing left pending, and no line follows `done`. If the sources give the same outcomes, that's exactly the answer of a query that waited, in whatever order and batches the outcomes arrive.
 - Each patch lands on a pending place that the lines before it have delivered. So none precedes its parent, and none overwrites anything.
 
 **Failures**
-- If some lookups fail, and only unmarked optional fields need them, the answer is the healthy one with an error in just those fields. That covers every failure of a slow source if no slow field is marked, and of a lookup that only unmarked searches need. A search's error names one of the sources that it uses.
+- If only unmarked optional fields need the lookups that fail, those fields are errors, and the rest of the answer is unchanged. Unmarked searches are such fields, and a search's error names one of the sources that it uses. If no slow field is marked, this covers every failure of a slow source.
 - Once its quick and marked fields are in, an object is shown unless a required field has failed or a marked one has no value. Each field keeps its own value when an unmarked optional one beside it fails. A slow source's failure never takes the place of a whole object that was found, unless the object waits for a marked slow field.
 
 **Marks**
-- After each `data` line and each group of patches, every object that the client has holds a value in each marked field, and not null, an error or a pending place.
-- If every marked field would have a value without the marks, and the sources give the same outcomes, the finished answer is the one without them. Marked fields that are required anyway needn't have one, so their marks change nothing.
+- No object that the client is given has null or an error in a marked field. Nor is a marked field pending, once the lines that were sent together have been applied.
+- If every marked field has a value, the finished answer is the same as without the marks, as long as the sources give the same outcomes. A mark on a required field doesn't change the answer, even if that field fails.
 - Marks add nothing to the cost.
 
 **The first reply**
-- It's one `data` line in which every quick field is filled in, apart from those inside a pending slow field. Nothing else is pending.
-- For `query`, none of its slow calls starts before it. A query may still have to wait behind others before it begins.
+- It's one `data` line, in which only slow fields can be pending. Every quick field outside those has its value, null or an error.
+- For `query`, no call to a slow source starts before it. That isn't a proof that it comes as soon as it could: nothing limits which quick calls it waits for, and a query may wait behind others before it begins.
 
 **Searches**
 - A search's matches are the products that pass all its filters, each as often as its list has it, sorted by its order, with ties in the list's own order. What one filter lets through, and how two products compare, are only tested.
@@ -121,13 +121,13 @@ The proofs about replies go as far as the bytes of the lines that a query's loop
 - A query's calls have fewer lookups in all than its cost.
 - A query looks nothing up twice, and a call only has lookups for its own source.
 - Each lookup gets the outcome that its source gave for it, and keeps it. If a call has no proper answer, all its lookups fail.
-- A query only waits for a result while it has a call under way, and no more times than its cost. Then it sends `done`, unless it was canceled or has panicked.
+- A query only waits for a source while it has a call under way, and no more times than its cost. Then it sends `done`, unless its connection has ended, or it has panicked or run out of memory.
 - A query over the cost limit makes no lookups, and no other code reaches the sources.
 - No answer holds more values than its estimate. Here a description counts as one value, and nothing is proved about an answer's bytes.
 - A selection that's accepted has only its types' fields, and no object in it repeats a key.
 
 ## What's checked at run time
-A result has to belong to a call that's under way, and have an outcome for each of its lookups. If that or any other guard fails, the request ends with `internal`. Nothing proves that no request panics.
+A result has to belong to a call that's under way, and have an outcome for each of its lookups. If that or any other guard fails, the request panics, and ends with `internal` in place of `done`. So does one that runs out of memory. Either can happen after the first reply, whose pending fields are then never filled in. Nothing proves that they don't happen.
 
 ## What's only tested
 - That the answers have the right contents, and that a failed required or marked field spoils no more than it should, and with the right error. Random queries, marks, catalogs, delays and failures are compared with a plain model.
