@@ -1,7 +1,7 @@
 # Notes
 
 ## Open questions about the spec
-- What should `query` do with a mark on a slow field, as in `{ products { name stars! } }`? The first reply would have to wait for `stars` or leave out `name`, against rule 6, or else a patch might have to take the product back, against rule 2. For now it's `bad_query`. Such a mark is allowed wherever those rules aren't at stake: in `wait`, and inside another slow field.
+There are none.
 
 ## Rules that must always hold
 1. Applying all the patches to the first reply gives exactly the answer that I'd have got by waiting.
@@ -45,6 +45,7 @@
 - One address's queries get room in the order that they came. So while a large one waits for room, a small one behind it waits too, even if it would fit.
 - A client that doesn't read keeps its share of the budget until it has read nothing for a minute.
 - When a client closes its side, whatever follows its last line break is treated exactly as if a line break had ended it. An unfinished line is never run when the connection ends in any other way: idle, reset or shutdown.
+- A blank line is `bad_request`.
 - A first line is only taken for HTTP if its line ending arrives. Without one, it's refused like any other bad line.
 - A connection is closed after a minute without input. Then, or after a bad line or a half-close, its running requests finish first. A shutdown gives those, and the requests that have already arrived, 9 s.
 - The server exits with 2 if the catalog repeats an id, names a category, accessory or source that isn't there, or has a character below U+0020 other than a tab or a line break in an id, a name or a description.

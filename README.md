@@ -19,7 +19,7 @@ The replies come after about 5, 45 and 125 ms. The sample's inventory is set to 
 
 The server allows about 20 MB for each connection, out of half of its memory, so each GB admits 26. `STET_MEMORY=2G` sets its memory, which is otherwise the container's or the machine's. The other half is for running queries, whose budget doesn't shrink with it, so give the server at least 512 MB.
 
-There's no sign-in or TLS, so anyone who can reach the port can read the catalog.
+There's no sign-in or TLS, so anyone who can reach the port can read the catalog. The server is for page builders that you trust. Two addresses that don't read their replies can use up the budget for running queries for a minute, and one that floods it with long requests can delay others by seconds.
 
 ## The protocol
 A request is one line of up to 16 KB, and each reply is one line of JSON. The last line needs no line break if the client then closes its sending side. The client chooses the ID, from 1 to 64 letters, digits, `-`, `_` and `.`. A connection runs up to 100 requests side by side, so replies with different IDs may be interleaved.
@@ -49,7 +49,7 @@ A selection is a list of fields in braces, up to 12 levels deep, and begins at S
 
 `from_cents` is the least that a variant sells for, using its `sale_cents` if it has one, and is null with no variants. `on_sale` says whether any variant has `sale_cents`, and `in_stock` whether any has stock above 0. Each is one lookup of the product, so a failing SKU doesn't affect it.
 
-A query's cost is the most values that its answer could hold, if every list were full, plus what its searches may examine. Each object, list, text, number and boolean counts as 1, and a description as 10. The limit is 10,000, and `--max-cost` sets it, up to 100,000.
+A query's cost is the most values that its answer could hold, if every list were full, plus what its searches may examine. Each object, list, text, number and boolean counts as 1, and a description as 10. Keys and paths don't count. The limit is 10,000, and `--max-cost` sets it, up to 100,000.
 
 ## Filters, order and counts
 Both `products` lists and `accessories` take the arguments below. `product_count` takes all but `order`, and says how many of its owner's products match.
