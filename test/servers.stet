@@ -11,8 +11,14 @@ pub data Shop {
   products: Size,
   categories: Size = 1,
   variants: Size = 4,
+  accessories: Size = 0,
+  id_size: Size = 0,  // Ids and SKUs are padded to this.
+  name: Text = "n",
   description: Text = "d".repeat(500),
+  failing: Size = 0,  // how many ids, of no product, the reviews are set to fail for
 }
+
+fn Shop.product_id(self, n: Int) -> Text { "p{n % @products}".pad_end(@id_size) }
 
 pub fn Shop.save(self) {
   categories = List.filled_by(@categories, n => {
@@ -21,20 +27,26 @@ pub fn Shop.save(self) {
 
   products = List.filled_by(@products, n => {
     variants = List.filled_by(@variants, v => {
-      json.object().put("sku", "s{n}-{v}").put("name", "v").put("price_cents", 1).finish()
+      sku = "s{n}-{v}".pad_end(@id_size)
+      json.object().put("sku", sku).put("name", @name).put("price_cents", 1).finish()
     })
 
     json.object()
-      .put("id", "p{n}")
-      .put("name", "p")
+      .put("id", @product_id(n))
+      .put("name", @name)
       .put("description", @description)
       .put("category", "c{n % @categories}")
+      .put("accessories", List.filled_by(@accessories, a => @product_id(n + a)))
       .put("stars", 3)
       .raw_list("variants", variants)
       .finish()
   })
 
-  catalog = json.object().raw_list("categories", categories).raw_list("products", products)
+  reviews = json.object().put("failing", List.filled_by(@failing, n => "gone{n}")).finish()
+  catalog = json.object()
+    .raw("sources", json.object().raw("reviews", reviews).finish())
+    .raw_list("categories", categories)
+    .raw_list("products", products)
   io.save("catalog.json", catalog.finish())
 }
 
@@ -43,9 +55,9 @@ fn server_port() -> net.Port { settings.port("PORT") else panic("PORT isn't set"
 // A server that's refused says how many megabytes to give it.
 pub type Start = listening(exec.Child) | refused(Int)
 
-pub fn start(megabytes: Int) -> Start {
+pub fn start(megabytes: Int, max_cost: Int = 10_000) -> Start {
   program = Env.get("PROGRAM") else panic("PROGRAM isn't set")
-  arguments: List<Text> = ["--listen", "127.0.0.1:{server_port()}", "--catalog", "catalog.json"]
+  arguments: List<Text> = ["--listen", "127.0.0.1:{server_port()}", "--catalog", "catalog.json", "--max-cost", "{max_cost}"]
   :started(server) = exec.start(exec.any_program(program, arguments), exec.Start {
     output: :pipe,
     error: :file("errors.txt", :truncate),
@@ -59,8 +71,8 @@ pub fn start(megabytes: Int) -> Start {
   :refused(message.cut_text("STET_MEMORY=").1?.cut('M').0.to_int() else panic("it gave no advice"))
 }
 
-pub fn start_with_enough(megabytes: Int) -> exec.Child {
-  :listening(server) = start(megabytes) else panic("the server asked for too much memory")
+pub fn start_with_enough(megabytes: Int, max_cost: Int = 10_000) -> exec.Child {
+  :listening(server) = start(megabytes, max_cost) else panic("the server asked for too much memory")
   server
 }
 
