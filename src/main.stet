@@ -1,10 +1,12 @@
 // catalog --listen HOST:PORT --catalog FILE [--max-cost N]
 import cli
 import net
+import runtime
 import settings
 import tasks
 import server/listener
 import ./answering
+import ./capacity
 import ./catalog { Catalog }
 import ./cost
 import ./lookups { Sources }
@@ -21,11 +23,11 @@ data Options is cli.Cli {
   max_cost: cost.Limit = cost.default_limit,  // the most that one query may cost
 }
 
-// The exit code is 2 for a bad option or catalog, and 1 for any other failure.
+// The exit code is 2 for a bad option or catalog or too little memory, and 1 for any other failure.
 fn main() {
   options = cli.read<Options>("catalog")
-  contents = settings.json_file<Catalog>(options.catalog.path())
-  sources = SimulatedSources(contents) catch e { fail settings.invalid("--catalog", "{e}") }
+  sources = load(options.catalog)
+  check_memory(options.max_cost)
 
   with Sources = take sources {
     has_listened = listener.serve(
@@ -37,5 +39,26 @@ fn main() {
       talk.send_goodbye,
     )
     if not has_listened { tasks.quit(1) }
+  }
+}
+
+// The file's contents are freed when this returns, so only the sources' records are measured.
+fn load(file: cli.File) -> SimulatedSources {
+  contents = settings.json_file<Catalog>(file.path())
+  SimulatedSources(contents) catch e { fail settings.invalid("--catalog", "{e}") }
+}
+
+// All that's in use by now counts as the catalog. A simulation has no memory to measure.
+fn check_memory(limit: cost.Limit) {
+  memory = Size(runtime.read(:memory_limit) else Size.max_items())
+  catalog_size = Size(runtime.read(:memory) else 0)
+  needed = capacity.least_memory(catalog_size, limit)
+  if memory < needed {
+    // The advice has a tenth to spare, since the catalog's size differs a little between starts.
+    advised = (needed + needed / 10).ceil_div(1 << 20)
+    var reason: LogLine = "the server needs more memory than {memory >> 20} MB for its catalog of "
+    reason.add("{catalog_size >> 20} MB, one connection and one query at the cost limit. ")
+    reason.add("Start it with STET_MEMORY={advised}M or more")
+    fail settings.invalid("STET_MEMORY", reason)
   }
 }

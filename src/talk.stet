@@ -5,20 +5,16 @@ import runtime
 import tasks
 import server/listener { Connection, EndReason }
 import ./answering
+import ./capacity
 import ./cost { Limit }
 import ./outbox { Outbox }
 import ./replies
 import ./request { Request, max_line_size }
 
-// What a request may hold that its cost doesn't show: its tasks, its line, and several copies of
-// the ids in that line. A cheap query whose line is full of ids was measured at up to 182 KB.
-const memory_per_request = 192 << 10
-
 pub const options: listener.Options = listener.Options {
   shutdown_timeout: 10s,
   files_per_connection: 0,
-  // Its buffers and its requests. Their answers have a budget of their own, in answering.stet.
-  memory_per_connection: (512 << 10) + outbox.max_running * memory_per_request,
+  memory_per_connection: capacity.memory_per_connection,
 }
 
 // The listener cancels a connection 0.6 s before `shutdown_timeout`, and resets it if that

@@ -21,9 +21,8 @@ pub data Shop {
 fn Shop.product_id(self, n: Int) -> Text { "p{n % @products}".pad_end(@id_size) }
 
 pub fn Shop.save(self) {
-  categories = List.filled_by(@categories, n => {
-    json.object().put("id", "c{n}").put("name", "c").finish()
-  })
+  categories =
+    List.filled_by(@categories, n => { json.object().put("id", "c{n}").put("name", "c").finish() })
 
   products = List.filled_by(@products, n => {
     variants = List.filled_by(@variants, v => {
@@ -57,14 +56,21 @@ pub type Start = listening(exec.Child) | refused(Int)
 
 pub fn start(megabytes: Int, max_cost: Int = 10_000) -> Start {
   program = Env.get("PROGRAM") else panic("PROGRAM isn't set")
-  arguments: List<Text> = ["--listen", "127.0.0.1:{server_port()}", "--catalog", "catalog.json", "--max-cost", "{max_cost}"]
+  arguments: List<Text> = [
+    "--listen",
+    "127.0.0.1:{server_port()}",
+    "--catalog",
+    "catalog.json",
+    "--max-cost",
+    "{max_cost}",
+  ]
   :started(server) = exec.start(exec.any_program(program, arguments), exec.Start {
     output: :pipe,
     error: :file("errors.txt", :truncate),
     env: [exec.Variable { name: "STET_MEMORY", value: "{megabytes}M" }],
   }) else panic("the server didn't start")
 
-  if Exec.stream(server, :output)?.next() is some(_) { return :listening(server) }
+  if Exec.stream(server, :output)?.next() is not none { return :listening(server) }
   if Exec.wait(server) is not :exited(2) { panic("a server that didn't listen didn't exit with 2") }
   message = io.read("errors.txt").utf8_lossy()
   if not message.contains("needs more memory") { panic("the server didn't say what it needs") }
