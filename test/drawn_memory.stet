@@ -2,7 +2,7 @@
 // listening has to serve, and one that won't listen has to name an amount with which it does.
 import exec
 import random { Rng }
-import ./servers { Shop, ask, start, start_with_enough, stop }
+import ./servers { Shop, alias, ask, start, start_with_enough, stop }
 
 // Each part of a catalog that takes memory is sometimes most of it.
 fn any_shop(edit rng: Rng) -> Shop {
@@ -18,8 +18,6 @@ fn any_shop(edit rng: Rng) -> Shop {
     failing: [0, 200_000][rng.below(2)],
   }
 }
-
-fn alias(n: Int) -> Text { "{n}".pad_start(32, 'a') }
 
 // These cost nearly `limit`, and take the most memory that they can for that: in the paths of
 // patches, in texts, or in lookups.

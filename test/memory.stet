@@ -1,6 +1,9 @@
 // Tries the built server on catalogs and queries that are large for its memory.
 import exec
-import ./servers { Shop, ask, start, start_with_enough, stop }
+import io
+import ./servers { Shop, alias, ask, crowd, start, start_with_enough, stop }
+
+const sample: [u8] = embed "../sample/catalog.json"
 
 fn check_count(server: exec.Child, products: Int) {
   if not ask("query 1 \{ product_count }\n").contains("\"product_count\":{products}}") {
@@ -19,4 +22,47 @@ fn check_large_catalog() {
   check_count(start_with_enough(512), 20_000)
 }
 
-fn main() { check_large_catalog() }
+fn check_large_pages() {
+  Shop { products: 20_000, categories: 8, description: "d".repeat(2000) }.save()
+  page: Text = `{ categories(first: 7) { products(first: 100) { id name description } } }`
+  small = start_with_enough(512)
+  if ask("query 1 {page}\n").count(`"description"`) != 700 { panic("wrong page") }
+  _ = crowd(2, List.filled(27, page))
+  stop(small)
+
+  large = start_with_enough(2048)
+  if crowd(2, List.filled(27, page)).done != 54 { panic("a page was refused at 2 GB") }
+  stop(large)
+}
+
+fn check_long_paths() {
+  io.save("catalog.json", sample)
+  var query = List.filled_by(38, n => "{alias(n)}: stars").join(" ")
+  for owner in ["category", "category", "category", "category", `category(id: "shelter")`] {
+    query = "{alias(0)}: {owner} \{ {alias(0)}: products(first: 3) \{ {query} } }"
+  }
+
+  for megabytes in [512, 2048] {
+    server = start_with_enough(megabytes)
+    if crowd(1, ["\{ {query} }"]).patches != 9234 { panic("wrong number of patches") }
+    tally = crowd(2, List.filled(25, "\{ {query} }"))
+    if tally.patches != tally.done * 9234 { panic("a query left something pending") }
+    if megabytes == 2048 and tally.done != 50 { panic("a query was refused at 2 GB") }
+    stop(server)
+  }
+}
+
+fn check_late_readers() {
+  Shop { products: 100, description: "\"".repeat(2000) }.save()
+  descriptions = List.filled_by(10, n => "d{n}: description").join(" ")
+  server = start_with_enough(512)
+  _ = crowd(12, List.filled(25, "\{ products(first: 98) \{ {descriptions} } }"), 3s)
+  stop(server)
+}
+
+fn main() {
+  check_large_catalog()
+  check_large_pages()
+  check_long_paths()
+  check_late_readers()
+}

@@ -4,6 +4,7 @@ import io
 import json
 import net
 import settings
+import sockets { Sockets }
 import tasks
 
 // A catalog whose products are all alike, and are spread evenly over its categories.
@@ -86,14 +87,63 @@ pub fn stop(server: exec.Child) {
   if exec.stop(server, :term, 20s) is not :exited(0) { panic("the server didn't stop cleanly") }
 }
 
-// Sends the requests and closes the sending side. Returns all the replies.
-pub fn ask(requests: Str) -> Text {
-  client = net.connect("127.0.0.1", server_port())
-  tasks.limit_waits(30s, () => {
-    client.add(requests.bytes)
-    Net.shutdown(client)
+// Each client has an address of its own, and so its own share of the budget.
+fn connect(client: Int) -> net.Conn {
+  :ok(socket) = Sockets.open(:ipv4) else panic("there's no socket")
+  address = net.any_host("127.0.0.{client + 2}")
+  if Sockets.bind(socket, address, 0) is not :done { panic("a client has no address") }
+  if Sockets.connect(socket, "127.0.0.1", server_port()) is not :connected {
+    panic("a client couldn't connect")
+  }
+
+  socket
+}
+
+// Sends the requests and closes the sending side. Returns all the replies, which it only begins to
+// read after the pause. Fails if the connection is reset.
+pub fn ask(requests: Str, client: Int = 0, pause: Duration = 0s) -> Text {
+  socket = connect(client)
+  tasks.limit_waits(60s, () => {
+    socket.add(requests.bytes)
+    Net.shutdown(socket)
+    _ = tasks.sleep(pause)
     var replies = List<u8>()
-    while client.next() is some(bytes) { replies.extend(bytes) }
+    while socket.next() is some(bytes) { replies.extend(bytes) }
     replies.utf8_lossy()
   })
 }
+
+// What the clients of a crowd were told, in all.
+pub data Tally { admitted: Int, done: Int, patches: Int }
+
+// Has the clients each send all the queries at once. Each client has to be told `full`, or else get
+// `done` for each query, or `busy` and no data.
+pub fn crowd(clients: Size, queries: [Text], pause: Duration = 0s) -> Tally {
+  requests = List.filled_by(queries.size, n => "query {n.zero_pad(64)} {queries[n]}\n").join("")
+  tallies = tasks.map_index(clients, client => {
+    replies = ask(requests, client, pause)
+    if replies == `{"type":"goodbye","code":"full"}` + "\n" {
+      return Tally { admitted: 0, done: 0, patches: 0 }
+    }
+
+    done = replies.count(`"type":"done"`)
+    if done + replies.count(`"code":"busy"`) != queries.size
+        or replies.count(`"type":"data"`) != done {
+      panic("a query ended with neither `done` nor `busy`")
+    }
+
+    Tally { admitted: 1, done, patches: replies.count(`"type":"patch"`) }
+  })
+
+  total = Tally {
+    admitted: tallies.sum(each => each.admitted),
+    done: tallies.sum(each => each.done),
+    patches: tallies.sum(each => each.patches),
+  }
+
+  if total.done == 0 { panic("the server finished no query") }
+  total
+}
+
+// The longest name that a field can be given.
+pub fn alias(n: Int) -> Text { "{n}".pad_start(32, 'a') }
