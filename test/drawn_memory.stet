@@ -2,7 +2,7 @@
 // listening has to serve, and one that won't listen has to name an amount with which it does.
 import exec
 import random { Rng }
-import ./servers { Shop, alias, ask, start, start_with_enough, stop }
+import ./servers { Shop, alias, ask, crowd, start, start_with_enough, stop }
 
 // Each part of a catalog that takes memory is sometimes most of it.
 fn any_shop(edit rng: Rng) -> Shop {
@@ -55,11 +55,16 @@ fn check_each_alone(queries: [Text]) {
 
 fn main() {
   var rng = random.new(1)
-  for _ in 0..6 {
+  for draw in 0..6 {
     any_shop(edit rng).save()
     limit = [10_000, 10_000, 30_000, 100_000][rng.below(4)]
     server = start_with_at_least(32 << rng.below(5), limit)
-    check_each_alone(heavy_queries(limit))
+    queries = heavy_queries(limit)
+    check_each_alone(queries)
+
+    // Each client asks for the most that an address may ever run, and is slow to read.
+    heavy = List.filled(250_000 / limit, queries[draw % queries.size])
+    _ = crowd(4, heavy, 1s)
     stop(server)
   }
 }
