@@ -17,6 +17,7 @@ pub data Shop {
   name: Text = "n",
   description: Text = "d".repeat(500),
   failing: Size = 0,  // how many ids, of no product, the reviews are set to fail for
+  delay_ms: Int = 2,  // of the source that's called catalog
 }
 
 fn Shop.product_id(self, n: Int) -> Text { "p{n % @products}".pad_end(@id_size) }
@@ -42,9 +43,11 @@ pub fn Shop.save(self) {
       .finish()
   })
 
-  reviews = json.object().put("failing", List.filled_by(@failing, n => "gone{n}")).finish()
+  sources = json.object()
+    .raw("catalog", json.object().put("delay_ms", @delay_ms).finish())
+    .raw("reviews", json.object().put("failing", List.filled_by(@failing, n => "x{n}")).finish())
   catalog = json.object()
-    .raw("sources", json.object().raw("reviews", reviews).finish())
+    .raw("sources", sources.finish())
     .raw_list("categories", categories)
     .raw_list("products", products)
   io.save("catalog.json", catalog.finish())
@@ -99,16 +102,19 @@ fn connect(client: Int) -> net.Conn {
   socket
 }
 
+const full = `{"type":"goodbye","code":"full"}` + "\n"
+
 // Sends the requests and closes the sending side. Returns all the replies, which it only begins to
 // read after the pause. Fails if the connection is reset.
 pub fn ask(requests: Str, client: Int = 0, pause: Duration = 0s) -> Text {
   socket = connect(client)
   tasks.limit_waits(60s, () => {
-    socket.add(requests.bytes)
+    // The server doesn't wait long for the requests of a client that it has told `full`.
+    socket.add(requests.bytes) catch _ {}
     Net.shutdown(socket)
     _ = tasks.sleep(pause)
     var replies = List<u8>()
-    while socket.next() is some(bytes) { replies.extend(bytes) }
+    while replies != full and socket.next() is some(bytes) { replies.extend(bytes) }
     replies.utf8_lossy()
   })
 }
@@ -122,9 +128,7 @@ pub fn crowd(clients: Size, queries: [Text], pause: Duration = 0s) -> Tally {
   requests = List.filled_by(queries.size, n => "query {n.zero_pad(64)} {queries[n]}\n").join("")
   tallies = tasks.map_index(clients, client => {
     replies = ask(requests, client, pause)
-    if replies == `{"type":"goodbye","code":"full"}` + "\n" {
-      return Tally { admitted: 0, done: 0, patches: 0 }
-    }
+    if replies == full { return Tally { admitted: 0, done: 0, patches: 0 } }
 
     done = replies.count(`"type":"done"`)
     if done + replies.count(`"code":"busy"`) != queries.size
@@ -147,3 +151,8 @@ pub fn crowd(clients: Size, queries: [Text], pause: Duration = 0s) -> Tally {
 
 // The longest name that a field can be given.
 pub fn alias(n: Int) -> Text { "{n}".pad_start(32, 'a') }
+
+// It takes much memory for almost no cost, since a query has several copies of each id.
+pub fn cheap_query() -> Text {
+  `{ a: product(id: "p1") { stars } b: product(id: "` + "x".repeat(16_000) + `") { id } }`
+}
