@@ -2,7 +2,7 @@
 // listening has to serve, and one that won't listen has to name an amount with which it does.
 import exec
 import random { Rng }
-import ./servers { Shop, alias, ask, crowd, start, start_with_enough, stop }
+import ./servers { Shop, alias, ask, cheap_query, crowd, start, start_with_enough, stop }
 
 // Each part of a catalog that takes memory is sometimes most of it.
 fn any_shop(edit rng: Rng) -> Shop {
@@ -62,9 +62,10 @@ fn main() {
     queries = heavy_queries(limit)
     check_each_alone(queries)
 
-    // Each client asks for the most that an address may ever run, and is slow to read.
+    // More clients come than any of these servers admits. Each asks for the most that an address
+    // may ever run, fills its connection with cheap queries, and is slow to read.
     heavy = List.filled(250_000 / limit, queries[draw % queries.size])
-    _ = crowd(4, heavy, 1s)
+    _ = crowd(30, List.filled(100 - heavy.size, cheap_query()) + heavy, 1s)
     stop(server)
   }
 }
