@@ -11,12 +11,12 @@ import ./request { Request }
 import ./schema { Source }
 import ./stats { Stats }
 
-// The total cost of the queries that may run at once, which bounds their memory. One address gets
-// only half, since a client that doesn't read its replies keeps its queries running.
-const max_running_cost = 500_000
-
 // Passes the request's replies to `send`, in order.
-pub fn answer<E>(asked: Request, limit: Limit, send: fn(Text) fails E) {
+//
+// The queries that run at once may cost `budget` in all, which bounds their memory. One address
+// gets only half, since a client that doesn't read its replies keeps its queries running. A query
+// that costs more than half runs as its address's only one.
+pub fn answer<E>(asked: Request, limit: Limit, budget: Size, send: fn(Text) fails E) {
   // Lookups are only made for a query that fits the schema and the limit.
   claim before run_query(_, admitted, _) { cost.object_cost(admitted.selections) <= limit }
   claim never uses lookups.Sources except [run_query, send]
@@ -40,9 +40,9 @@ pub fn answer<E>(asked: Request, limit: Limit, send: fn(Text) fails E) {
   ran = slots.run_when_free_by_size(
     "queries",
     Size(estimate),
-    max_running_cost,
+    budget,
     5s,
-    max_per_tenant: max_running_cost / 2,
+    max_per_tenant: budget / 2,
     () => {
       parsed = query.parse(asked.query, may_wait) catch _ { panic("it was parsed for its cost") }
       run_query(asked, parsed, send)

@@ -3,6 +3,7 @@ import random
 import runtime
 import sim
 import tasks
+import ./capacity { max_budget }
 import ./catalog { Behavior, Catalog }
 import ./helpers { sample_catalog }
 import ./lookups { Outcome, Record, Sources }
@@ -10,9 +11,14 @@ import ./model
 import ./request { Command }
 import ./simulated { SimulatedSources }
 
-fn replies_to(command: Command, text: Str, limit: Limit = 100_000) -> Text {
+fn replies_to(
+  command: Command,
+  text: Str,
+  limit: Limit = 100_000,
+  budget: Size = max_budget,
+) -> Text {
   var lines = ""
-  answer(Request { command, id: "q", query: text }, limit, line => lines.add(line))
+  answer(Request { command, id: "q", query: text }, limit, budget, line => lines.add(line))
   lines
 }
 
@@ -42,7 +48,7 @@ test "the first reply has every quick field, and waits only for quick calls" (se
       asked = Request { command: :query, id: "q", query: model.query_text(picks) }
       (start, earlier_calls) = (Clock.monotonic(), Sources.fetch.calls.size)
       var first: (Text, Duration, Int)? = none
-      answer(asked, 100_000, lines => if first is none {
+      answer(asked, 100_000, max_budget, lines => if first is none {
         first = (copy lines, Clock.monotonic() - start, Sources.fetch.calls.size)
       })
 
@@ -109,7 +115,7 @@ const everything =
 test "nothing is looked up twice, and the first reply comes before any slow call"
     with Sources = SimulatedSources(sample_catalog()) {
   var calls_before_reply: Int? = none
-  answer(Request { command: :query, id: "q", query: everything }, 100_000, _ => {
+  answer(Request { command: :query, id: "q", query: everything }, 100_000, max_budget, _ => {
     if calls_before_reply is none { calls_before_reply = Sources.fetch.calls.size }
   })
 
@@ -173,6 +179,22 @@ test "running queries may cost 500,000 in all, however many addresses they come 
   }
 }
 
+test "a budget with room for just one query at the limit runs them one at a time" {
+  sim.set_max_delay(0ms)
+  var shop = sample_catalog()
+  shop.sources["reviews"] = Behavior { delay_ms: 2000 }
+  address_count = each(1, 4)
+  with Sources = SimulatedSources(shop) {
+    ends = tasks.map_index(4, n => {
+      runtime.set_tenant(1 + n % address_count)
+      replies_to(:wait, `{ products { stars } }`, limit: 22, budget: 22)
+    })
+
+    expect ends.count(lines => lines.contains(`"type":"done"`)) == 3
+    expect ends.has(`{"id":"q","type":"error","code":"busy"}` + "\n")
+  }
+}
+
 fn wide_query(fields: Int) -> Text {
   "\{ products(first: 3) \{ {List.filled_by(fields, n => "{n}:id").join(" ")} } }"
 }
@@ -184,7 +206,7 @@ fn memory_left() -> Int {
 // Returns the bytes that a request holds while the budget is used up and its client isn't reading.
 fn memory_while_waiting(command: Command, text: Str, limit: Limit) -> Int {
   asked = Request { command, id: "q", query: text }
-  slots.run_when_free_by_size("queries", max_running_cost, max_running_cost, 1s, () => {
+  slots.run_when_free_by_size("queries", max_budget, max_budget, 1s, () => {
     tasks.isolated(limits: tasks.Limits { memory: 64 << 20 }, () => {
       start = memory_left()
       tasks.cancel_when(
@@ -192,7 +214,7 @@ fn memory_while_waiting(command: Command, text: Str, limit: Limit) -> Int {
           _ = tasks.sleep(1s)
           start - memory_left()
         },
-        () => answer(asked, limit, _ => { _ = tasks.sleep(1m) }),
+        () => answer(asked, limit, max_budget, _ => { _ = tasks.sleep(1m) }),
       )
     })
   }) else panic("nothing else is running")

@@ -8,11 +8,14 @@ import ./outbox
 const memory_per_request = 192 << 10
 
 // Its buffers and its requests, apart from what those cost.
-pub const memory_per_connection = (512 << 10) + outbox.max_running * memory_per_request
+const memory_per_connection = (512 << 10) + outbox.max_running * memory_per_request
 
 // What a running query may hold for each unit of its cost, with its replies. The most that was
 // measured is 1.8 KB, for patches with the longest paths, about products with the longest ids.
 const memory_per_cost = 2 << 10
+
+// The most that running queries may cost in all, however much memory there is.
+pub const max_budget = 500_000
 
 // The runtime begins to stop tasks once three quarters of the memory is in use, so this leaves a
 // margin for errors in the sizes above.
@@ -26,4 +29,22 @@ pub fn least_memory(catalog_size: Size, limit: Limit) -> Int {
   }
 
   ((catalog_size + memory_per_connection + limit * memory_per_cost) * 5).ceil_div(3)
+}
+
+pub data Capacity {
+  budget: Size,  // the total cost of the queries that may run at once
+  connections: Int,
+}
+
+// Queries get half of the room that the catalog leaves, and connections get the rest. Either gets
+// more if it needs that for one of its own.
+pub fn Capacity.new(memory: Size, catalog_size: Size, limit: Limit) -> Capacity {
+  require memory >= least_memory(catalog_size, limit)
+  claim limit <= result.budget <= max_budget and result.connections >= 1
+  claim catalog_size + result.connections * memory_per_connection + result.budget * memory_per_cost
+    <= usable(memory)
+
+  room = usable(memory) - catalog_size
+  budget = (min(room / 2, room - memory_per_connection) / memory_per_cost).clamp(limit, max_budget)
+  Capacity { budget, connections: (room - budget * memory_per_cost) / memory_per_connection }
 }

@@ -6,7 +6,7 @@ import settings
 import tasks
 import server/listener
 import ./answering
-import ./capacity
+import ./capacity { Capacity }
 import ./catalog { Catalog }
 import ./cost
 import ./lookups { Sources }
@@ -27,15 +27,15 @@ data Options is cli.Cli {
 fn main() {
   options = cli.read<Options>("catalog")
   sources = load(options.catalog)
-  check_memory(options.max_cost)
+  room = measure_capacity(options.max_cost)
 
   with Sources = take sources {
     has_listened = listener.serve(
       options.listen.host,
       options.listen.port,
-      talk.options,
+      talk.options(room.connections),
       port => Console.line("listening on {options.listen.line_with_port(port)}"),
-      connection => talk.handle_connection(edit connection, options.max_cost),
+      connection => talk.handle_connection(edit connection, options.max_cost, room.budget),
       talk.send_goodbye,
     )
     if not has_listened { tasks.quit(1) }
@@ -49,7 +49,7 @@ fn load(file: cli.File) -> SimulatedSources {
 }
 
 // All that's in use by now counts as the catalog. A simulation has no memory to measure.
-fn check_memory(limit: cost.Limit) {
+fn measure_capacity(limit: cost.Limit) -> Capacity {
   memory = Size(runtime.read(:memory_limit) else Size.max_items())
   catalog_size = Size(runtime.read(:memory) else 0)
   needed = capacity.least_memory(catalog_size, limit)
@@ -61,4 +61,10 @@ fn check_memory(limit: cost.Limit) {
     reason.add("Start it with STET_MEMORY={advised}M or more")
     fail settings.invalid("STET_MEMORY", reason)
   }
+
+  room = Capacity(memory, catalog_size, limit)
+  Log.line(
+    "catalog: {catalog_size >> 20} MB, connections: {room.connections}, budget: {room.budget}"
+  )
+  room
 }

@@ -5,28 +5,25 @@ import runtime
 import tasks
 import server/listener { Connection, EndReason }
 import ./answering
-import ./capacity
 import ./cost { Limit }
 import ./outbox { Outbox }
 import ./replies
 import ./request { Request, max_line_size }
 
-pub const options: listener.Options = listener.Options {
-  shutdown_timeout: 10s,
-  files_per_connection: 0,
-  memory_per_connection: capacity.memory_per_connection,
+pub fn options(max_connections: Int) -> listener.Options {
+  listener.Options { max_connections, shutdown_timeout: 10s, files_per_connection: 0 }
 }
 
 // The listener cancels a connection 0.6 s before `shutdown_timeout`, and resets it if that
 // interrupts a write. So no reply is begun once a shutdown has gone on for this long.
 const time_for_replies = 9s
 
-pub fn handle_connection(edit connection: Connection, limit: Limit) {
+pub fn handle_connection(edit connection: Connection, limit: Limit, budget: Size) {
   with Outbox = outbox.new() {
     queue.Queue<Request>.new(1).feed_workers(
       max_tasks: tasks.unlimited,  // The outbox counts them.
       start => read_requests(edit connection, start),
-      asked => serve(asked, limit),
+      asked => serve(asked, limit, budget),
     ) catch queue.Unfinished(_) {
       fail EndReason.aborted
     }
@@ -124,8 +121,10 @@ fn cut_off(edit connection: Connection) -> never {
 }
 
 // If a request panics or runs out of memory, its client is told, and the others carry on.
-fn serve(asked: Request, limit: Limit) {
-  tasks.isolated(() => answering.answer(asked, limit, lines => outbox.post(lines))) catch _ {
+fn serve(asked: Request, limit: Limit, budget: Size) {
+  tasks.isolated(
+    () => answering.answer(asked, limit, budget, lines => outbox.post(lines))
+  ) catch _ {
     outbox.post(replies.error(asked.id, "internal"))
   }
 

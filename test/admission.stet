@@ -103,8 +103,8 @@ fn check_memory_limit(port: net.Port) {
   if not fill_server(port, large).contains("busy") { panic("no query had to wait for room") }
 }
 
-// A search makes a lookup for each unit of its cost, which is more than any other field does. One
-// address has half of the budget, so it gets half of the 512 MB that the server asks for.
+// A search makes a lookup for each unit of its cost, which is more than any other field does. These
+// fill an address's share of the largest budget, and a small server runs only some of them.
 fn check_memory_of_searches(port: net.Port) {
   products = List.filled_by(2490, n => {
     json.object().put("id", n.zero_pad(200)).put("name", "p").put("category", "all").finish()
@@ -116,14 +116,22 @@ fn check_memory_of_searches(port: net.Port) {
     .raw_list("products", products)
   io.save("catalog.json", catalog.finish())
 
-  memory = exec.EnvVar { name: "STET_MEMORY", value: "256M" }
+  if count_searches(port, "4G") != 100 { panic("searches in the budget were refused") }
+  if count_searches(port, "256M") == 0 { panic("a small server ran no search") }
+}
+
+// Sends 100 searches at once, and returns how many finished. The others have to get `busy`.
+fn count_searches(port: net.Port, size: Literal) -> Int {
+  memory = exec.EnvVar { name: "STET_MEMORY", value: "{size}" }
   server = start_server(port, exec.Start { settings: [memory] })
   replies = ask(
     net.connect("127.0.0.1", port),
     List.filled_by(100, n => "wait {n} \{ product_count(min_stars: 1, scan: 2490) }\n").join(""),
   )
-  if replies.count(`"reviews":[2490]`) != 100 { panic("searches in the budget ran out of memory") }
   stop_server(server)
+  done = replies.count(`"reviews":[2490]`)
+  if done + replies.count(`"code":"busy"`) != 100 { panic("searches ran out of memory") }
+  done
 }
 
 fn check_port_in_use(port: net.Port) {

@@ -56,7 +56,8 @@ fn check_late_readers() {
   Shop { products: 100, description: "\"".repeat(2000) }.save()
   descriptions = List.filled_by(10, n => "d{n}: description").join(" ")
   server = start_with_enough(512)
-  _ = crowd(12, List.filled(25, "\{ products(first: 98) \{ {descriptions} } }"), 3s)
+  tally = crowd(12, List.filled(25, "\{ products(first: 98) \{ {descriptions} } }"), 3s)
+  if tally.admitted != 7 { panic("512 MB didn't admit as many as README.md says") }
   stop(server)
 }
 
@@ -81,7 +82,7 @@ fn check_admission() {
   Shop { products: 110_000, delay_ms: 2000 }.save()
   ids = List.filled_by(56, n => "a{n}:product(id:\"{n.zero_pad(258)}\")\{id}").join(" ")
   server = start_with_enough(960)
-  _ = crowd(24, List.filled(100, "\{ {ids} }"))
+  if crowd(24, List.filled(100, "\{ {ids} }")).admitted > 2 { panic("too many were admitted") }
   stop(server)
 }
 
