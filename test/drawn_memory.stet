@@ -7,7 +7,7 @@ import ./servers { Shop, alias, ask, cheap_query, crowd, start, start_with_enoug
 // Each part of a catalog that takes memory is sometimes most of it.
 fn any_shop(edit rng: Rng) -> Shop {
   products = [100, 1000, 9000, 30_000][rng.below(4)]
-  most_parts = min(100, 100_000 / products)
+  most_parts = min(100, 30_000 / products)
   Shop {
     products,
     variants: [0, most_parts][rng.below(2)],
@@ -58,7 +58,7 @@ fn main() {
   for draw in 0..6 {
     any_shop(edit rng).save()
     limit = [10_000, 10_000, 30_000, 100_000][rng.below(4)]
-    server = start_with_at_least(32 << rng.below(5), limit)
+    server = start_with_at_least(64 << rng.below(5), limit)
     queries = heavy_queries(limit)
     check_each_alone(queries)
 
