@@ -848,3 +848,29 @@ test "a mark that would hold up the first reply is refused, unless the client wa
       == `{"product":{"variants":[{"sku":"tent-2","stock":14},{"$error":"inventory"}]}}`
   })
 }
+
+test "a slow count or list doesn't delay the first reply" with scenarios {
+  var contents = helpers.sample_catalog()
+  contents.sources["pricing"].delay_ms = 1000
+  (key, search, value) = each(
+    ("product_count", `(min_cents: 1, in_stock: true)`, "3"),
+    (
+      "products",
+      `(min_cents: 1, order: "stars") { id }`,
+      `[{"id":"tarp"},{"id":"stove"},{"id":"tent"},{"id":"pegs"}]`,
+    ),
+  )
+  page = `product(id: "stove") { category { products { variants { price_cents } } } }`
+  with_server_for(contents, () => {
+    expect exchange("a", "query 1 \{ {page} {key}{search} }\n", 1400ms).lines() == [
+      `{"id":"1","type":"data","data":{"product":{"category":{"products":[{"variants":`
+        + `[{"price_cents":4500},{"$error":"pricing"}]}]}},"`
+        + key
+        + `":{"$pending":true}}}`,
+    ]
+
+    rest = exchange("a", "", 2s)
+    expect outline(rest) == ["1 patch", "1 done"]
+    expect rest.contains("\"path\":[\"{key}\"],\"data\":{value}}")
+  })
+}
