@@ -64,6 +64,45 @@ test "the first reply has every quick field, and waits only for quick calls" (se
   }
 }
 
+// Returns how long a query's first reply took, and the calls that were made before it.
+fn before_first_reply(shop: Catalog, text: Str) -> (Duration, List<Text>) {
+  sim.set_max_delay(0ms)
+  with Sources = SimulatedSources(shop) {
+    (start, earlier_calls) = (Clock.monotonic(), Sources.fetch.calls.size)
+    var first: (Duration, Int)? = none
+    answer(Request { command: :query, id: "q", query: text }, 100_000, max_budget, _ => {
+      if first is none {
+        first = (Clock.monotonic() - start, Sources.fetch.calls.size)
+      }
+    })
+
+    (time, calls) = first else panic("there was no reply")
+    batches = Sources.fetch.calls[earlier_calls..calls].map(call => call.args.batch)
+    (time, batches.map(batch => "{batch.lookups.value}"))
+  }
+}
+
+test "slow fields add no time and no lookups before the first reply" (seed: u64) {
+  var rng = random.new(seed)
+  shop = model.any_catalog(edit rng)
+
+  // The ids and this count leave each object something to select.
+  count = model.Pick { key: "count", label: "product_count", id: "", first: 1, skip: 0, inner: [] }
+  for drawn in model.any_queries(edit rng, 5) {
+    picks = model.with_ids(drawn) + [count]
+    expect before_first_reply(shop, model.query_text(picks))
+      == before_first_reply(shop, model.query_text(model.without_slow_fields(picks)))
+  }
+}
+
+test "the first reply doesn't wait for a list that only a slow count needs" {
+  var shop = sample_catalog()
+  shop.sources["catalog"] = Behavior { delay_ms: 1000 }
+  text = `{ product(id: "stove") { category { product_count(in_stock: true) } } `
+    + `products(order: "price", first: 1) { name } }`
+  expect before_first_reply(shop, text).0 == 2005ms
+}
+
 test "no query looks anything up twice, and `done` lists the calls that it made" (seed: u64) {
   var rng = random.new(seed)
   with Sources = SimulatedSources(model.any_catalog(edit rng)) {

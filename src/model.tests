@@ -297,6 +297,12 @@ fn is_slow_pick(pick: Pick) -> Bool {
   is_slow(source_of(pick.label)) or sources_used(pick).any(source => is_slow(source))
 }
 
+pub fn without_slow_fields(picks: [Pick]) -> List<Pick> {
+  picks
+    .filter(pick => not is_slow_pick(pick))
+    .map(pick => Pick { ..pick, inner: without_slow_fields(pick.inner) })
+}
+
 // Whether a slow field that isn't inside another has a mark.
 pub fn marks_outer_slow_field(picks: [Pick]) -> Bool {
   picks.any(pick => if is_slow_pick(pick) {
