@@ -86,10 +86,11 @@ test "slow fields add no time and no lookups before the first reply" (seed: u64)
   var rng = random.new(seed)
   shop = model.any_catalog(edit rng)
 
-  // The ids and this count leave each object something to select.
+  // The ids and this count leave each object something to select. The count goes first, so that the
+  // first call has the store in the same place either way.
   count = model.Pick { key: "count", label: "product_count", id: "", first: 1, skip: 0, inner: [] }
   for drawn in model.any_queries(edit rng, 5) {
-    picks = model.with_ids(drawn) + [count]
+    picks = [count] + model.with_ids(drawn)
     expect before_first_reply(shop, model.query_text(picks))
       == before_first_reply(shop, model.query_text(model.without_slow_fields(picks)))
   }
@@ -101,6 +102,13 @@ test "the first reply doesn't wait for a list that only a slow count needs" {
   text = `{ product(id: "stove") { category { product_count(in_stock: true) } } `
     + `products(order: "price", first: 1) { name } }`
   expect before_first_reply(shop, text).0 == 2005ms
+}
+
+test "`wait` has no first reply to hurry, so a slow count shares the page's calls"
+    with Sources = SimulatedSources(sample_catalog()) {
+  text = `{ product(id: "stove") { from_cents } product_count(min_cents: 1, in_stock: true) }`
+  expect replies_to(:wait, text).contains(`"pricing":[4]`)
+  expect replies_to(:query, text).contains(`"pricing":[1,3]`)
 }
 
 test "no query looks anything up twice, and `done` lists the calls that it made" (seed: u64) {

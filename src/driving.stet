@@ -106,8 +106,8 @@ pub fn drive<E>(
       }
   }
 
-  var execution = Execution(selections), sizes = Map<Text, List<Int>>(), sent = Sent {}
-  var made = Made {}
+  var execution = Execution(selections, may_wait: asked.command is :wait)
+  var sizes = Map<Text, List<Int>>(), sent = Sent {}, made = Made {}
   proof client.nothing_builds_pending(asked.id)
   while not execution.progress.is_done() {
     invariant start.calls.size == await_result.calls.size + execution.calls.size

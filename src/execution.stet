@@ -40,12 +40,12 @@ pub proof fn Execution.asks_less_than_its_cost(self, lookups: [Lookup]) {
   pigeonhole(lookups, lookup => lookup, reached(progress.selections, store_id, progress.known))
 }
 
-pub fn Execution.new(take selections: List<Selection>) -> Execution {
+pub fn Execution.new(take selections: List<Selection>, may_wait: Bool) -> Execution {
   require selections.size > 0 and selections[0].field.owner is :store
   claim result.progress.answer is :pending and result.calls.is_empty()
   claim result.progress.selections == selections
 
-  Execution { progress: Progress(selections) }
+  Execution { progress: Progress(selections, may_wait) }
 }
 
 // Whether this lookup has been answered, or is in a call that's under way.

@@ -11,6 +11,7 @@ pub type Progress {
   pub readonly known: Known,
   pub readonly answer: Value,
   pub readonly wanted: List<Lookup>,  // It has a lookup once for each field that needs it.
+  puts_off_searches: Bool,  // The slow ones ask for nothing until the first reply is ready.
   sent: ProofOnly<List<Patch>> = proof_only([]),  // all that `learn` has returned
 }
   claim @answer == object_value(@selections, store_id, @known)
@@ -90,16 +91,18 @@ proof fn finished_answer_is_final(finished: Progress, sources: Known) {
   value.whole_is_final(finished.answer, object_value(finished.selections, store_id, sources))
 }
 
-pub fn Progress.new(take selections: List<Selection>) -> Progress {
+pub fn Progress.new(take selections: List<Selection>, may_wait: Bool) -> Progress {
   require selections.size > 0 and selections[0].field.owner is :store
 
   known = Known()
   var wanted = List<Lookup>()
-  _ = resolve_object(selections, store_id, known, edit wanted)
+  _ = resolve_object(selections, store_id, known, :all, edit wanted)
+
+  puts_off_searches = not may_wait and query.has_slow_search(selections)
 
   // Every field of the store begins with a lookup in the catalog. Nothing is shown before that,
   // even if all those fields are slow, so that the first reply comes from `learn` like the rest.
-  Progress { selections, known, answer: :pending, wanted }
+  Progress { selections, known, answer: :pending, wanted, puts_off_searches }
 }
 
 pub fn Progress.is_done(self) -> Bool { @wanted.is_empty() }
@@ -139,7 +142,15 @@ pub fn Progress.learn(edit self, lookups: [Lookup], outcomes: [Outcome]) -> List
   }
 
   @wanted.clear()
-  answer = resolve_object(@selections, store_id, @known, edit @wanted)
+  answer = resolve_object(@selections, store_id, @known, :all, edit @wanted)
+
+  // A slow search begins with quick lookups, and the first reply's own would have to wait for
+  // those.
+  if answer is :pending and @puts_off_searches {
+    @wanted.clear()
+    _ = resolve_object(@selections, store_id, @known, :awaited, edit @wanted)
+  }
+
   patches = patch.between(@answer, answer)
   proof resolve.object_only_grows(@selections, store_id, old @known, @known)
   proof resolve.marked_fields_have_values(@selections, store_id, @known)

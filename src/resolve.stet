@@ -21,6 +21,14 @@ import ./value {
 
 pub type Known = Map<Lookup, Outcome>
 
+// Whose lookups are wanted: every field's, or only those of the fields that their objects wait for.
+pub type Scope = all | awaited
+
+// Whether a value lacks nothing in this scope.
+spec fn Scope.is_met_by(self, value: Value) -> Bool {
+  if self is :all { is_whole(value) } else { value is not :pending }
+}
+
 // Returns the selected fields of an object, and adds the lookups that they lack to `wanted`. The
 // object is pending until all its quick or marked fields are known, and fails if a required or
 // marked one does.
@@ -28,17 +36,21 @@ pub fn resolve_object(
   selections: [Selection],
   id: Str,
   known: Known,
+  scope: Scope,
   edit wanted: List<Lookup>,
 ) -> Value {
   claim result == object_value(selections, id, known)
   claim value_count(result) <= object_cost(selections)
   claim (old wanted).is_prefix_of(wanted)
-  claim is_whole(result) or wanted.size > (old wanted).size
+  claim scope.is_met_by(result) or wanted.size > (old wanted).size
   claim if result is :pending and is_prompt(selections) { has_quick(wanted) }
   claim result is :pending or has_quick_fields(result, selections)
   claim if knows_none(known, old wanted) { knows_none(known, wanted) }
   claim adds_only(wanted, old wanted, reached(selections, id, known))
-  claim if known.is_empty() and selections.first() is some(first) and first.field.source.is_quick {
+  claim if scope is :all
+      and known.is_empty()
+      and selections.first() is some(first)
+      and first.field.source.is_quick {
     has_quick(wanted)
   }
 
@@ -47,7 +59,10 @@ pub fn resolve_object(
   for at, selection in selections {
     invariant members == selections[..at].map(each => field_value(each, id, known))
     invariant adds_only(wanted, old wanted, reached(selections[..at], id, known))
-    invariant if known.is_empty() and at > 0 and selections[0].field.source.is_quick {
+    invariant if scope is :all
+        and known.is_empty()
+        and at > 0
+        and selections[0].field.source.is_quick {
       has_quick(wanted) and obstacle is some(:pending) | none
     }
 
@@ -63,7 +78,9 @@ pub fn resolve_object(
       every n in 0..at { not is_obstacle(selections[n], members[n]) }
     }
 
-    member = resolve_field(selection, id, known, edit wanted)
+    earlier = wanted.size
+    member = resolve_field(selection, id, known, scope, edit wanted)
+    if scope is :awaited and not selection.is_awaited() { wanted.truncate(earlier) }
     if obstacle is none and holds_back(selection, member) { obstacle = member }
     members.push(member)
   }
@@ -86,12 +103,13 @@ fn resolve_field(
   selection: Selection,
   owner_id: Str,
   known: Known,
+  scope: Scope,
   edit wanted: List<Lookup>,
 ) -> Value {
   claim result == field_value(selection, owner_id, known)
   claim value_count(result) <= field_cost(selection)
   claim (old wanted).is_prefix_of(wanted)
-  claim is_whole(result) or wanted.size > (old wanted).size
+  claim scope.is_met_by(result) or wanted.size > (old wanted).size
   claim if result is :pending and selection.is_quick() and is_prompt(selection.children) {
     has_quick(wanted)
   }
@@ -110,10 +128,11 @@ fn resolve_field(
   match read_field(selection.field, selection.id, outcome) {
     :leaf(:null) if selection.is_marked => :missing
     :leaf(value) => value
-    :one(id) => resolve_object(selection.children, id, known, edit wanted)
-    :many(ids) if selection.search.is_empty() => resolve_matches(selection, ids, known, edit wanted)
+    :one(id) => resolve_object(selection.children, id, known, scope, edit wanted)
+    :many(ids) if selection.search.is_empty() =>
+      resolve_matches(selection, ids, known, scope, edit wanted)
     :many(ids) => match find_matches(selection.search, ids, known, edit wanted) {
-      :all(matches) => resolve_matches(selection, matches, known, edit wanted)
+      :all(matches) => resolve_matches(selection, matches, known, scope, edit wanted)
       :instead(value) => value
     }
   }
@@ -124,13 +143,14 @@ fn resolve_matches(
   selection: Selection,
   matches: [Text],
   known: Known,
+  scope: Scope,
   edit wanted: List<Lookup>,
 ) -> Value {
   require selection.field.shape is :many(_) | :count
   claim result == matches_value(selection, matches, known)
   claim value_count(result) <= field_cost(selection)
   claim (old wanted).is_prefix_of(wanted)
-  claim is_whole(result) or wanted.size > (old wanted).size
+  claim scope.is_met_by(result) or wanted.size > (old wanted).size
   claim if result is :pending and is_prompt(selection.children) { has_quick(wanted) }
   claim result is :pending or has_quick_fields(result, selection.children)
   claim if knows_none(known, old wanted) { knows_none(known, wanted) }
@@ -142,7 +162,7 @@ fn resolve_matches(
 
   if selection.field.shape is :count { return :number(matches.size) }
   page = matches[min(selection.skip, matches.size)..].first_items(selection.first)
-  resolve_list(selection.children, page, known, edit wanted)
+  resolve_list(selection.children, page, known, scope, edit wanted)
 }
 
 // A list is pending while any item is. An item that fails stays in its place.
@@ -150,12 +170,13 @@ fn resolve_list(
   selections: [Selection],
   ids: [Text],
   known: Known,
+  scope: Scope,
   edit wanted: List<Lookup>,
 ) -> Value {
   claim result == list_of(item_values(selections, ids, known))
   claim value_count(result) <= 1 + ids.size * object_cost(selections)
   claim (old wanted).is_prefix_of(wanted)
-  claim is_whole(result) or wanted.size > (old wanted).size
+  claim scope.is_met_by(result) or wanted.size > (old wanted).size
   claim if result is :pending and is_prompt(selections) { has_quick(wanted) }
   claim result is :pending or has_quick_fields(result, selections)
   claim if knows_none(known, old wanted) { knows_none(known, wanted) }
@@ -167,7 +188,7 @@ fn resolve_list(
     invariant adds_only(wanted, old wanted, items_reached(selections, ids[..at], known))
     invariant items.sum(each => value_count(each)) <= at * object_cost(selections)
 
-    items.push(resolve_object(selections, id, known, edit wanted))
+    items.push(resolve_object(selections, id, known, scope, edit wanted))
   }
 
   if items.any(item => item is :pending) { :pending } else { :group(:list, items) }

@@ -9,7 +9,7 @@ fn resolve_with(text: Str, sources: [Source]) -> (Text, List<Text>) {
   var known = Known()
   loop {
     var wanted = List<Lookup>()
-    answer = resolve_object(selections, lookups.store_id, known, edit wanted)
+    answer = resolve_object(selections, lookups.store_id, known, :all, edit wanted)
     ready = wanted.filter(lookup => sources.has(lookup.source))
     if ready.is_empty() {
       var out = json.Encoder.new()
