@@ -8,6 +8,7 @@ import server/scenarios { checkpoint, send_sigterm, write_bytes, write_bytes_unt
 import ./helpers { sample }
 import ./model
 import ./request { max_line_size }
+import ./schema { Source }
 import ./stats
 
 const arguments: [Str] = ["--listen", "127.0.0.1:8090", "--catalog", "catalog.json"]
@@ -872,5 +873,32 @@ test "a slow count or list doesn't delay the first reply" with scenarios {
     rest = exchange("a", "", 2s)
     expect outline(rest) == ["1 patch", "1 done"]
     expect rest.contains("\"path\":[\"{key}\"],\"data\":{value}}")
+  })
+}
+
+// Returns the calls and lookups that these `done` replies list, in the form of `source_totals`.
+fn listed_totals(replies: Str) -> List<Text> {
+  var sizes = Map<Text, List<Int>>()
+  for line in replies.lines().filter(each => each.contains(`"type":"done"`)) {
+    for source, own in json.parse(line).at("batches").decode<Map<Text, List<Int>>>() {
+      sizes.get_or_insert(source, []).extend(own)
+    }
+  }
+
+  sizes.map((source, all) => "{source} {all.size}/{all.sum()}").sorted()
+}
+
+test "`stats` counts a call that a query ends without waiting for" with scenarios {
+  var contents = helpers.sample_catalog()
+  for source in Source.all {
+    contents.sources.get_or_insert(source.name, catalog.Behavior {}).delay_ms = 0
+  }
+
+  text =
+    `{ product(id: "stove") { variants(skip: 1) { price_cents product { category { name } } } } }`
+  with_server_for(contents, () => {
+    replies = List.filled_by(20, _ => send("a", "wait 1 {text}")).join("")
+    expect replies.count(`"data":{"product":{"variants":[{"$error":"pricing"}]}}}`) == 20
+    expect source_totals().sorted() == listed_totals(replies)
   })
 }
