@@ -134,6 +134,37 @@ test "no query looks anything up twice, and `done` lists the calls that it made"
   }
 }
 
+// A query can end with a call that it has only just started, if two sources answer at the same
+// moment and the second spoils the object that the call was for.
+test "by the time of `done`, the sources and `stats` have had just the calls that it lists" (
+  seed: u64,
+) {
+  sim.set_max_delay(0ms)
+  var rng = random.new(seed)
+  var shop = model.any_catalog(edit rng)
+  for source in shop.sources.keys() { shop.sources[source].delay_ms = rng.below(4) / 3 }
+  shop.sources["pricing"].is_down = rng.below(2) == 0
+  with Sources = SimulatedSources(shop) {
+    for _ in 0..20 {
+      fields = model.query_text(model.any_picks(edit rng, "product", 4)).trim_prefix("\{")
+      command = [Command.query, :wait][rng.below(2)]
+      asked = Request { command, id: "q", query: "\{ products \{ from_cents! {fields} }" }
+      (earlier, earlier_calls) = (Stats.totals(), Sources.fetch.calls.size)
+      answer(asked, 100_000, max_budget, lines => if lines.contains(`"type":"done"`) {
+        listed = json.parse(lines).at("batches").decode<Map<Text, List<Int>>>()
+        made = Sources.fetch.calls[earlier_calls..].map(call => call.args.batch)
+        for source, totals in Stats.totals() {
+          sizes = listed.get(source) else []
+          expect totals.calls - earlier[source].calls == sizes.size
+          expect totals.lookups - earlier[source].lookups == sizes.sum()
+          own = made.filter(batch => batch.source.name == source)
+          expect own.map(batch => batch.lookups.size) == sizes
+        }
+      })
+    }
+  }
+}
+
 fn page_from(shop: Catalog, text: Str) -> json.Tree {
   with Sources = SimulatedSources(shop) { model.assemble(replies_to(:query, text).lines()) }
 }
