@@ -61,23 +61,30 @@ fn cost_of(text: Str, may_wait: Bool) -> i128 {
 
 // This task keeps the query's state, and others make its calls, so that the sources overlap. The
 // queues have room for a call to every source, which is the most that a query has at a time.
+//
+// Starting a call waits until a worker has taken it, and a worker makes it before it next waits.
+// Otherwise the query could end first, and `done` would list a call that was never made.
 fn run_query<E>(asked: Request, parsed: Query, send: fn(Text) fails E) {
   room = Source.all.size
   queue.Queue<Batch>.new(room).with_handle(batches => {
-    queue.Queue<Fetched>.new(room).with_handle(
-      results => tasks.cancel_when(
-        () => drive(
-          asked,
-          parsed.selections,
-          batch => queue.put(batches, batch),
-          () => queue.pop(results),
-          send,
-        ),
-        () => tasks.each_index(room, _ => {
-          while queue.pop(batches) is :ok(batch) and queue.put(results, fetch(batch)) {}
-        }),
+    queue.Queue<Source>.new(room).with_handle(taken => {
+      queue.Queue<Fetched>.new(room).with_handle(
+        results => tasks.cancel_when(
+          () => drive(
+            asked,
+            parsed.selections,
+            batch => queue.put(batches, batch) and queue.pop(taken) is :ok(_),
+            () => queue.pop(results),
+            send,
+          ),
+          () => tasks.each_index(room, _ => {
+            while queue.pop(batches) is :ok(batch)
+              and queue.put(taken, batch.source)
+              and queue.put(results, fetch(batch)) {}
+          }),
+        )
       )
-    )
+    })
   })
 }
 
