@@ -19,7 +19,7 @@ pub const max_budget = 500_000
 
 // The runtime begins to stop tasks once three quarters of the memory is in use, so this leaves a
 // margin for errors in the sizes above.
-fn usable(memory: Int) -> Int { memory * 3 / 5 }
+fn usable(memory: Int) -> Int { memory * 2 / 3 }
 
 // The least memory that has room for the catalog, one connection and one query at the limit.
 pub fn least_memory(catalog_size: Size, limit: Limit) -> Int {
@@ -28,7 +28,7 @@ pub fn least_memory(catalog_size: Size, limit: Limit) -> Int {
       == (catalog_size + memory_per_connection + limit * memory_per_cost <= usable(memory))
   }
 
-  ((catalog_size + memory_per_connection + limit * memory_per_cost) * 5).ceil_div(3)
+  ((catalog_size + memory_per_connection + limit * memory_per_cost) * 3).ceil_div(2)
 }
 
 pub data Capacity {
@@ -36,8 +36,8 @@ pub data Capacity {
   connections: Int,
 }
 
-// Queries get half of the room that the catalog leaves, and connections get the rest. Either gets
-// more if it needs that for one of its own.
+// Queries get two thirds of the room that the catalog leaves, and connections get the rest. Either
+// gets more if it needs that for one of its own.
 pub fn Capacity.new(memory: Size, catalog_size: Size, limit: Limit) -> Capacity {
   require memory >= least_memory(catalog_size, limit)
   claim limit <= result.budget <= max_budget and result.connections >= 1
@@ -45,6 +45,7 @@ pub fn Capacity.new(memory: Size, catalog_size: Size, limit: Limit) -> Capacity 
     <= usable(memory)
 
   room = usable(memory) - catalog_size
-  budget = (min(room / 2, room - memory_per_connection) / memory_per_cost).clamp(limit, max_budget)
+  for_queries = min(room * 2 / 3, room - memory_per_connection)
+  budget = (for_queries / memory_per_cost).clamp(limit, max_budget)
   Capacity { budget, connections: (room - budget * memory_per_cost) / memory_per_connection }
 }

@@ -6,14 +6,15 @@ fn fit(memory: Size, catalog: Size, limit: Limit) -> (Int, Int)? {
 }
 
 test fit {
-  64, 0, 10_000     => none
-  65, 0, 10_000     => (1, 10_000)
-  33, 0, 1          => (1, 281)
-  512, 0, 10_000    => (7, 78_643)
-  512, 0, 100_000   => (5, 100_000)
-  512, 105, 10_000  => (5, 51_763)
+  58, 0, 10_000     => none
+  59, 0, 10_000     => (1, 10_282)
+  29, 0, 1          => (1, 42)
+  512, 0, 10_000    => (5, 116_508)
+  512, 0, 100_000   => (5, 116_508)
+  512, 105, 10_000  => (4, 80_668)
+  512, 105, 100_000 => (2, 100_000)
   512, 525, 10_000  => none
-  2048, 525, 10_000 => (18, 180_172)
-  8192, 0, 10_000   => (204, 500_000)
-  32_768, 0, 10_000 => (970, 500_000)
+  2048, 0, 10_000   => (23, 466_033)
+  2048, 525, 10_000 => (14, 286_833)
+  8192, 0, 10_000   => (232, 500_000)
 }

@@ -57,7 +57,7 @@ fn check_late_readers() {
   descriptions = List.filled_by(10, n => "d{n}: description").join(" ")
   server = start_with_enough(512)
   tally = crowd(12, List.filled(25, "\{ products(first: 98) \{ {descriptions} } }"), 3s)
-  if tally.admitted != 7 { panic("512 MB didn't admit as many as README.md says") }
+  if tally.admitted != 5 { panic("512 MB didn't admit as many as README.md says") }
   stop(server)
 }
 
