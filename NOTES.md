@@ -14,18 +14,21 @@ There are none.
 8. Once my query has begun, it gets to `done`, whichever calls fail, unless my connection ends first.
 9. While I have fewer than 100 requests running, my id is free and the budget has room, my query begins without waiting for any other, unless a line before it is waiting for its id. Room that an earlier query is waiting for doesn't count as free.
 10. If I close my sending side and keep reading, each request that I sent is answered once, with or without a last line break.
-11. The server admits no more connections than it has memory for, even if each is full of cheap queries or of queries that wait for room.
+11. A server that says it's listening serves everyone whom it admits, even if each connection is full of cheap queries or of queries that wait for room. No query that has begun ends for lack of memory, whatever the catalog.
 12. Paging through a list gives every match exactly once, in order, and `product_count` with the same filters is their number.
 13. A failed filter or order gives an error, never a shorter or reordered list.
 14. A query makes fewer lookups than its cost.
 15. No object that I'm given has `null` or an error in a marked field.
 16. If every marked field has a value, the finished answer is the one that I'd get without the marks.
 17. A mark adds nothing to the cost, and one on a required field changes nothing.
+18. A query within the cost limit that's sent alone runs, whatever the limit is.
+19. The first reply doesn't wait for a lookup of products that only a slow list or count needs.
+20. Once a query is over, `stats` has grown by exactly the calls and lookups that its `done` lists.
 
 ## Other rules
 - A failed required field, or a marked one with no value, spoils its object, up to the nearest unmarked optional field or list item. That's so even if an optional field came from the same lookup, as `sale_cents` does beside `price_cents`.
 - Every slow field is optional, unless it's marked.
-- A slow list or count that's settled before its object is sent comes with that object, even in the first reply, and has no patch. That can happen when the list is empty or longer than `scan`, a quick lookup fails, or nothing passes the quick filters.
+- A slow list or count that's settled before its object is sent comes with that object, even in the first reply, and has no patch. That can happen when the list is empty or longer than `scan`, a quick lookup fails, or nothing passes the quick filters. For the first reply, other fields must have needed the same lookups, apart from the store's lists.
 - A query's cost is its worst case, from the query alone. So it can be refused although today's catalog would give it a small answer.
 - A source is quick or slow by the schema, whatever delay the catalog file gives it.
 - A call to a source fails after 5 s, and isn't tried again. A source's answer of the wrong type, or without a required field, is a failure too.
@@ -35,15 +38,17 @@ There are none.
 - A query has one call at a time to each source, and its slow calls wait until its quick lookups are done.
 - An unknown id gives `null`, and a `skip` past the end gives an empty list.
 - A list or count with a filter or an order is settled only once all the sources that it has asked have answered, even if one has already failed.
-- The first reply doesn't wait for a slow list's or count's lookups of products, even the quick ones. It always waits for the query's first call to the catalog.
+- In `query`, a slow list or count makes its quick lookups after the first reply, so it may take one more call to a source than in `wait`. The first reply always waits for the query's first call to the catalog.
+- A call that turns out not to be needed is still in `done` and `stats`, though the query doesn't wait for its answer.
 - An accessory that the catalog file lists twice is two entries of its list, with or without a filter or an order. Both count against `scan`.
 - `min_cents` and `max_cents` have to fit in 64 bits, as prices do. A minimum above the maximum matches nothing.
 - `from_cents` uses a variant's `sale_cents` even if that's above its `price_cents`. A variant with no `stock` isn't in stock, and a product with no variants is neither on sale nor in stock.
 - Two fields of one object can't have the same name in the answer, even if they're the same field.
 - A connection runs 100 requests at a time. The 101st, or one whose id is still in use, waits, and so do the lines after it.
-- Running queries may cost 500,000 in all, and 250,000 for one address. A query counts until all but 64 KB of its replies have been written, and one that finds no room within 5 s gets `busy`.
+- A query counts against the budget until all but 64 KB of its replies have been written.
+- The number of connections is exact, so one address on the server's own machine or network can hold them all.
 - One address's queries get room in the order that they came. So while a large one waits for room, a small one behind it waits too, even if it would fit.
-- A client that doesn't read keeps its share of the budget until it has read nothing for a minute.
+- A client that doesn't read keeps its share of the budget until it has read nothing for a minute. If the budget is under twice the cost limit, one such client can hold most or all of it.
 - When a client closes its side, whatever follows its last line break is treated exactly as if a line break had ended it. An unfinished line is never run when the connection ends in any other way: idle, reset or shutdown.
 - A blank line is `bad_request`.
 - A first line is only taken for HTTP if its line ending arrives. Without one, it's refused like any other bad line.

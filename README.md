@@ -17,9 +17,33 @@ The replies come after about 5, 45 and 125 ms. The sample's inventory is set to 
     {"id":"1","type":"patch","path":["product","variants",1,"stock"],"data":{"$error":"inventory"}}
     {"id":"1","type":"done","batches":{"catalog":[1,2,2],"recommendations":[1],"inventory":[2]}}
 
-The server allows about 20 MB for each connection, out of half of its memory, so each GB admits 26. `STET_MEMORY=2G` sets its memory, which is otherwise the container's or the machine's. The other half is for running queries, whose budget doesn't shrink with it, so give the server at least 512 MB.
-
 There's no sign-in or TLS, so anyone who can reach the port can read the catalog. The server is for page builders that you trust. Two addresses that don't read their replies can use up the budget for running queries for a minute, and one that floods it with long requests can delay others by seconds.
+
+## Memory
+`STET_MEMORY=2G` sets the server's memory, which is otherwise the container's or the machine's. The server shares out two thirds of it, and keeps the rest as a margin.
+
+| This | Takes |
+|-|-|
+| The catalog | what the server measures once it's loaded. Expect up to the file's size, plus 1.5 KB for each product and 1 KB for each variant. Long ids and many accessories take more. |
+| A connection | 20 MB |
+| A running query | 2 KB for each unit of its cost, which is 20 MB at the default limit |
+
+If those two thirds can't hold the catalog, one connection and one query at the cost limit, the server exits with 2 before it listens, and says how much to give it. Otherwise it divides the room that the catalog leaves:
+- **Running queries get two thirds.** That sets their *budget*, which is the most that they may cost in all. It's never under the cost limit or over 500,000, and it always leaves room for one connection. One address may use half of it, or run one query that costs more. A query that finds no room within 5 s gets `busy`.
+- **Connections get the rest.** A client that doesn't fit is told `full`.
+
+So **give it 1.5 × (the catalog + 60 MB for each connection)**. If you raise `--max-cost`, add 3 KB for each unit that you raise it by. The server logs the catalog's size, the connections and the budget as it starts. In this table, each product has 4 variants and a description of 500 letters.
+
+| Products | Catalog | Memory | Connections | Budget |
+|-:|-:|-:|-:|-:|
+| 4 | under 1 MB | 512 MB | 5 | 116,000 |
+| 20,000 | 105 MB | 512 MB | 4 | 80,000 |
+| 50,000 | 240 MB | 512 MB | 1 | 34,000 |
+| 110,000 | 530 MB | 512 MB | it exits | |
+| 110,000 | 530 MB | 2 GB | 14 | 285,000 |
+| 4 | under 1 MB | 8 GB | 232 | 500,000 |
+
+**Loading takes two to three times the catalog's size,** for a few seconds, whatever `STET_MEMORY` says. With 50,000 products, the process peaks at about 540 MB. A container or machine needs room for that peak too, or the system may kill the server before it can say what it needs.
 
 ## The protocol
 A request is one line of up to 16 KB, and each reply is one line of JSON. The last line needs no line break if the client then closes its sending side. The client chooses the ID, from 1 to 64 letters, digits, `-`, `_` and `.`. A connection runs up to 100 requests side by side, so replies with different IDs may be interleaved.
@@ -93,7 +117,7 @@ A mark anywhere else is `bad_query`. A patch can't take an object back, so an ob
 It's read once, at the start. sample/catalog.json shows its form. Ids and names may have 200 bytes, and descriptions 2,000. Under `sources`, each source may have `delay_ms`, `is_down`, and `failing`, a list of the ids and SKUs whose lookups fail.
 
 ## What's proved
-The proofs cover the reply lines that a query makes, byte for byte, and the calls that it asks for. Writing those lines to the connection, and passing those calls to the sources, are only tested. Nothing is proved about time or memory. src/wire.stet says what the bytes are, and src/client.stet how a client applies them.
+The proofs cover the reply lines that a query makes, byte for byte, and the calls that it asks for. Writing those lines to the connection, and passing those calls to the sources, are only tested. Nothing is proved about time, or about the memory that anything really takes. src/wire.stet says what the bytes are, and src/client.stet how a client applies them.
 
 **Patches**
 - The lines before `done` add up to the finished answer, with nothing left pending, and no line follows `done`. If the sources give the same outcomes, that's exactly the answer of a query that waited, in whatever order and batches the outcomes arrive.
@@ -110,7 +134,7 @@ The proofs cover the reply lines that a query makes, byte for byte, and the call
 
 **The first reply**
 - It's one `data` line, in which only slow fields can be pending. Every quick field outside those has its value, null or an error.
-- For `query`, no call to a slow source starts before it. That isn't a proof that it comes as soon as it could: nothing limits which quick calls it waits for, and a query may wait behind others before it begins.
+- For `query`, no call to a slow source starts before it. That isn't a proof that it comes as soon as it could: which quick calls it waits for is only tested, and a query may wait behind others before it begins.
 
 **Searches**
 - A search's matches are the products that pass all its filters, each as often as its list has it, sorted by its order, with ties in the list's own order. What one filter lets through, and how two products compare, are only tested.
@@ -126,6 +150,9 @@ The proofs cover the reply lines that a query makes, byte for byte, and the call
 - No answer holds more values than its estimate. Here a description counts as one value, and nothing is proved about an answer's bytes.
 - A selection that's accepted has only its types' fields, and no object in it repeats a key.
 
+**The rule for memory**
+- At the sizes that are given under Memory, the catalog, the connections and the budget add up to at most two thirds of the memory, with at least one connection and room for one query at the limit. The least memory that it asks for is exactly the least in which those fit. Measuring the catalog, holding the server to those numbers, and that they're as large as the rule allows, are only tested.
+
 ## What's checked at run time
 A result has to belong to a call that's under way, and have an outcome for each of its lookups. If that or any other guard fails, the request panics, and ends with `internal` in place of `done`. So does one that runs out of memory. Either can happen after the first reply, whose pending fields are then never filled in. Nothing proves that they don't happen.
 
@@ -133,7 +160,8 @@ A result has to belong to a call that's under way, and have an outcome for each 
 - That the answers have the right contents, and that a failed required or marked field spoils no more than it should, and with the right error. Random queries, marks, catalogs, delays and failures are compared with a plain model.
 - That the worker tasks make each call once, side by side, and pass its result back unchanged, even if the call is lost. Getting to `done` depends on that.
 - That the connection writes all of a query's lines, whole, in order and with no others under its ID, and that a JSON parser reads them as they were meant.
-- What the other replies say, including the `batches` in `done`.
+- What the other replies say, including that `done` and `stats` both have exactly the calls that a query made.
+- That slow fields add no time or lookups before the first reply, apart from the store's own lookup in the first call to the catalog.
 - That a selection and its marks are read as they were written, that a mark on one of the store's own fields is refused, that a valid selection within the limit is accepted, and that `--max-cost` sets that limit.
 - The fields' weights, what a search costs, and which fields and searches are quick or optional. The proofs take those from schema.stet, query.stet and search.stet.
 - That `from_cents`, `on_sale` and `in_stock` are worked out rightly, which of several failed sources a search names, and that it asks slow sources about no more products than it should.
@@ -142,8 +170,9 @@ A result has to belong to a call that's under way, and have an outcome for each 
 - That a client which closes its side gets each request answered once, with or without a last line break, and that an unfinished line isn't run otherwise.
 - Many requests and clients at once, the budget that they share, the memory of waiting requests, slow readers, disconnects and shutdown. test/run.stet runs the largest queries and searches, and a shutdown, through the built server.
 - That a client is told `full` when there's no room for it, that those who are admitted have memory for 100 cheap or waiting queries each, that searches which fill an address's budget have memory too, and that a server which can't listen exits with 1. test/admission.stet tries these.
+- That a server which listens has the memory to serve everyone whom it admits, and that one which hasn't exits with 2. test/memory.stet and test/admission_memory.stet try large catalogs and queries, and test/drawn_memory.stet draws catalogs, limits and amounts of memory.
 
 ## The code
-talk.stet and outbox.stet handle a connection, and answering.stet carries out a request. query.stet checks it against schema.stet, and cost.stet estimates it. driving.stet is a query's loop, and execution.stet keeps its calls that are under way. progress.stet keeps its answer, using resolve.stet for the answer so far and patch.stet for what's new in it. search.stet says what a search asks for, and matching.stet finds its matches. batching.stet chooses the next calls, which simulated.stet answers from catalog.stet.
+capacity.stet works out what fits in memory. talk.stet and outbox.stet handle a connection, and answering.stet carries out a request. query.stet checks it against schema.stet, and cost.stet estimates it. driving.stet is a query's loop, and execution.stet keeps its calls that are under way. progress.stet keeps its answer, using resolve.stet for the answer so far and patch.stet for what's new in it. search.stet says what a search asks for, and matching.stet finds its matches. batching.stet chooses the next calls, which simulated.stet answers from catalog.stet.
 
 wire.stet, client.stet, resolve_rules.stet, matching_rules.stet, failure_rules.stet and mark_rules.stet define the terms that the claims use, and src/proofs/ has their lemmas.
