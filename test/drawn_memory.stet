@@ -2,7 +2,10 @@
 // listening has to serve, and one that won't listen has to name an amount with which it does.
 import exec
 import random { Rng }
-import ./servers { Shop, alias, ask, cheap_query, crowd, start, start_with_enough, stop }
+import ./support/catalogs { Shop, save }
+import ./support/clients { ask, crowd }
+import ./support/queries { alias, cheap_query }
+import ./support/servers { Setup, start, stop, try_start }
 
 // Each part of a catalog that takes memory is sometimes most of it.
 fn any_shop(edit rng: Rng) -> Shop {
@@ -39,14 +42,14 @@ fn heavy_queries(limit: Int) -> List<Text> {
 }
 
 fn start_with_at_least(megabytes: Int, limit: Int) -> exec.Child {
-  match start(megabytes, limit) {
+  match try_start(Setup { megabytes, max_cost: limit }) {
     :listening(server) => server
-    :refused(advised) => start_with_enough(advised, limit)
+    :refused(advised) => start(Setup { megabytes: advised, max_cost: limit })
   }
 }
 
-fn check_each_alone(queries: [Text]) {
-  for query in queries {
+fn check_each_alone(texts: [Text]) {
+  for query in texts {
     if not ask("query 1 {query}\n").contains(`"type":"done"`) {
       panic("a query within the limit didn't finish, though it was sent alone")
     }
@@ -56,15 +59,15 @@ fn check_each_alone(queries: [Text]) {
 fn main() {
   var rng = random.new(1)
   for draw in 0..6 {
-    any_shop(edit rng).save()
+    save(any_shop(edit rng).catalog())
     limit = [10_000, 10_000, 30_000, 100_000][rng.below(4)]
     server = start_with_at_least(64 << rng.below(5), limit)
-    queries = heavy_queries(limit)
-    check_each_alone(queries)
+    texts = heavy_queries(limit)
+    check_each_alone(texts)
 
     // More clients come than any of these servers admits. Each asks for the most that an address
     // may ever run, fills its connection with cheap queries, and is slow to read.
-    heavy = List.filled(250_000 / limit, queries[draw % queries.size])
+    heavy = List.filled(250_000 / limit, texts[draw % texts.size])
     _ = crowd(30, List.filled(100 - heavy.size, cheap_query()) + heavy, 1s)
     stop(server)
   }

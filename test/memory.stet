@@ -1,9 +1,9 @@
 // Tries the built server on catalogs and queries that are large for its memory.
 import exec
-import io
-import ./servers { Shop, alias, ask, crowd, start, start_with_enough, stop }
-
-const sample: [u8] = embed "../sample/catalog.json"
+import ./support/catalogs { Shop, sample, save }
+import ./support/clients { ask, crowd }
+import ./support/queries { alias }
+import ./support/servers { Setup, start, stop, try_start }
 
 fn check_count(server: exec.Child, products: Int) {
   if not ask("query 1 \{ product_count }\n").contains("\"product_count\":{products}}") {
@@ -14,36 +14,36 @@ fn check_count(server: exec.Child, products: Int) {
 }
 
 fn check_large_catalog() {
-  Shop { products: 110_000 }.save()
-  if start(512) is :listening(server) { check_count(server, 110_000) }
-  check_count(start_with_enough(2048), 110_000)
+  save(Shop { products: 110_000 }.catalog())
+  if try_start(Setup { megabytes: 512 }) is :listening(server) { check_count(server, 110_000) }
+  check_count(start(Setup { megabytes: 2048 }), 110_000)
 
-  Shop { products: 20_000 }.save()
-  check_count(start_with_enough(512), 20_000)
+  save(Shop { products: 20_000 }.catalog())
+  check_count(start(Setup { megabytes: 512 }), 20_000)
 }
 
 fn check_large_pages() {
-  Shop { products: 20_000, categories: 8, description: "d".repeat(2000) }.save()
+  save(Shop { products: 20_000, categories: 8, description: "d".repeat(2000) }.catalog())
   page: Text = `{ categories(first: 7) { products(first: 100) { id name description } } }`
-  small = start_with_enough(512)
+  small = start(Setup { megabytes: 512 })
   if ask("query 1 {page}\n").count(`"description"`) != 700 { panic("wrong page") }
   _ = crowd(2, List.filled(27, page))
   stop(small)
 
-  large = start_with_enough(2048)
+  large = start(Setup { megabytes: 2048 })
   if crowd(2, List.filled(27, page)).done != 54 { panic("a page was refused at 2 GB") }
   stop(large)
 }
 
 fn check_long_paths() {
-  io.save("catalog.json", sample)
+  save(sample())
   var query = List.filled_by(38, n => "{alias(n)}: stars").join(" ")
   for owner in ["category", "category", "category", "category", `category(id: "shelter")`] {
     query = "{alias(0)}: {owner} \{ {alias(0)}: products(first: 3) \{ {query} } }"
   }
 
   for megabytes in [512, 2048] {
-    server = start_with_enough(megabytes)
+    server = start(Setup { megabytes })
     if crowd(1, ["\{ {query} }"]).patches != 9234 { panic("wrong number of patches") }
     tally = crowd(2, List.filled(25, "\{ {query} }"))
     if tally.patches != tally.done * 9234 { panic("a query left something pending") }
@@ -53,9 +53,9 @@ fn check_long_paths() {
 }
 
 fn check_late_readers() {
-  Shop { products: 100, description: "\"".repeat(2000) }.save()
+  save(Shop { products: 100, description: "\"".repeat(2000) }.catalog())
   descriptions = List.filled_by(10, n => "d{n}: description").join(" ")
-  server = start_with_enough(512)
+  server = start(Setup { megabytes: 512 })
   tally = crowd(12, List.filled(25, "\{ products(first: 98) \{ {descriptions} } }"), 3s)
   if tally.admitted != 5 { panic("512 MB didn't admit as many as README.md says") }
   stop(server)
