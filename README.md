@@ -168,9 +168,9 @@ A result has to belong to a call that's under way, and have an outcome for each 
 - That lookups are grouped into few calls.
 - That a query begins at once beside up to 99 others on its connection, if no earlier one is waiting for its ID or for room.
 - That a client which closes its side gets each request answered once, with or without a last line break, and that an unfinished line isn't run otherwise.
-- Many requests and clients at once, the budget that they share, the memory of waiting requests, slow readers, disconnects and shutdown. test/run.stet runs the largest queries and searches, and a shutdown, through the built server.
-- That a client is told `full` when there's no room for it, that those who are admitted have memory for 100 cheap or waiting queries each, that searches which fill an address's budget have memory too, and that a server which can't listen exits with 1. test/admission.stet tries these.
-- That a server which listens has the memory to serve everyone whom it admits, and that one which hasn't exits with 2. test/memory.stet and test/admission_memory.stet try large catalogs and queries, and test/drawn_memory.stet draws catalogs, limits and amounts of memory.
+- Many requests and clients at once, the budget that they share, the memory of waiting requests, slow readers, disconnects and shutdown. test/largest_queries.stet and test/connections.stet run the largest queries and searches, and a shutdown, through the built server.
+- That a client is told `full` when there's no room for it, that those who are admitted have memory for 100 cheap or waiting queries each, that searches which fill an address's budget have memory too, and that a server which can't listen exits with 1. The scripts in test/ try these.
+- That a server which listens has the memory to serve everyone whom it admits, and that one which hasn't exits with 2. The test/memory_for_ scripts try large catalogs and queries, and test/memory_drawn.stet draws catalogs, limits and amounts of memory.
 
 ## The code
 capacity.stet works out what fits in memory. talk.stet and outbox.stet handle a connection, and answering.stet carries out a request. query.stet checks it against schema.stet, and cost.stet estimates it. driving.stet is a query's loop, and execution.stet keeps its calls that are under way. progress.stet keeps its answer, using resolve.stet for the answer so far and patch.stet for what's new in it. search.stet says what a search asks for, and matching.stet finds its matches. batching.stet chooses the next calls, which simulated.stet answers from catalog.stet.

@@ -1,5 +1,5 @@
 // Works out what fits in the server's memory beside its catalog. The sizes here were measured, and
-// test/drawn_memory.stet holds the server to them.
+// test/memory_drawn.stet holds the server to them.
 import ./cost { Limit }
 import ./outbox
 

@@ -1,10 +1,7 @@
-// Tries the built server, for what a simulation can't show: real sockets, and the largest sizes.
-import exec
-import tasks
-import unix
+// Sends the built server the largest queries and searches that its limits allow.
 import /src/catalog { Catalog }
 import ./support/catalogs { Shop, full_pages, save }
-import ./support/clients { ask, connect, read_rest }
+import ./support/clients { ask }
 import ./support/servers { Setup, start, stop }
 
 fn check_largest_queries() {
@@ -46,16 +43,6 @@ fn check_largest_marked_queries() {
   }
 }
 
-fn check_many_clients() {
-  tasks.each_index(100, client => {
-    request = "\{ product(id: \"p{client}\") \{ name variants \{ stock } } }"
-    replies = ask(List.filled_by(120, n => "query {n} {request}\n").join(""))
-    if replies.count("\"Product {client}\"") != 120 or replies.count(`"type":"patch"`) != 1200 {
-      panic("a client got the wrong replies")
-    }
-  })
-}
-
 // Each name and price is different, and both are in the opposite order from the file's.
 fn longest_list(size: Size) -> Catalog {
   var contents = Shop { products: size, variants: 1, description: none, stars: none }.catalog()
@@ -92,16 +79,5 @@ fn main() {
   server = start()
   check_largest_queries()
   check_largest_marked_queries()
-  check_many_clients()
-
-  // These take turns, so they need 16 s, and the shutdown has to cut one of them off.
-  client = connect()
-  client.add((`query 1 { product(id: "p0") { stars } }` + "\n").repeat(4).bytes)
-  if client.next() is none { panic("there was no first reply") }
-  stopped = exec.stop(server, :term, 20s)
-  if Process.system() is :windows { return }  // There, :term is a kill.
-  if stopped is not :exited(0) { panic("the server didn't stop cleanly") }
-  if not read_rest(client).ends_with(`{"type":"goodbye","code":"shutting_down"}` + "\n") {
-    panic("the shutdown didn't say goodbye")
-  }
+  stop(server)
 }

@@ -1,26 +1,8 @@
-// Tries the built server on catalogs and queries that are large for its memory.
-import exec
-import ./support/catalogs { Shop, sample, save }
+// Checks that the built server has memory for the large queries that its budget lets it run.
+import ./support/catalogs { Shop, sample, save, with_delay }
 import ./support/clients { ask, crowd }
 import ./support/queries { alias }
-import ./support/servers { Setup, start, stop, try_start }
-
-fn check_count(server: exec.Child, products: Int) {
-  if not ask("query 1 \{ product_count }\n").contains("\"product_count\":{products}}") {
-    panic("a server that's listening didn't answer")
-  }
-
-  stop(server)
-}
-
-fn check_large_catalog() {
-  save(Shop { products: 110_000 }.catalog())
-  if try_start(Setup { megabytes: 512 }) is :listening(server) { check_count(server, 110_000) }
-  check_count(start(Setup { megabytes: 2048 }), 110_000)
-
-  save(Shop { products: 20_000 }.catalog())
-  check_count(start(Setup { megabytes: 512 }), 20_000)
-}
+import ./support/servers { Setup, start, stop }
 
 fn check_large_pages() {
   save(Shop { products: 20_000, categories: 8, description: "d".repeat(2000) }.catalog())
@@ -61,9 +43,30 @@ fn check_late_readers() {
   stop(server)
 }
 
+// A search makes a lookup for each unit of its cost, which is more than any other field does. These
+// fill an address's share of the largest budget, and a small server runs only some of them.
+fn check_searches() {
+  shop = Shop { products: 2490, variants: 0, id_size: 200, description: none, stars: none }
+  save(with_delay(shop.catalog(), "reviews", 2000))
+  if count_searches(4096) != 100 { panic("searches in the budget were refused") }
+  if count_searches(256) == 0 { panic("a small server ran no search") }
+}
+
+// Sends 100 searches at once, and returns how many finished. The others have to get `busy`.
+fn count_searches(megabytes: Int) -> Int {
+  server = start(Setup { megabytes })
+  replies = ask(
+    List.filled_by(100, n => "wait {n} \{ product_count(min_stars: 1, scan: 2490) }\n").join("")
+  )
+  stop(server)
+  done = replies.count(`"reviews":[2490]`)
+  if done + replies.count(`"code":"busy"`) != 100 { panic("searches ran out of memory") }
+  done
+}
+
 fn main() {
-  check_large_catalog()
   check_large_pages()
   check_long_paths()
   check_late_readers()
+  check_searches()
 }
