@@ -4,12 +4,16 @@ import json
 import net
 import random
 import tasks
-import server/scenarios { checkpoint, send_sigterm, write_bytes, write_bytes_until }
-import ./helpers { sample }
+import server/scenarios { checkpoint, send_sigterm, write_bytes }
+import ./catalog { Behavior, Catalog }
+import ./helpers { sample, sample_catalog }
 import ./model
 import ./request { max_line_size }
+import ./scenes/clients {
+  connect_and_send, exchange, only_data, outline, quick_query, read_rest, send, send_and_close,
+  slow_queries, slow_query, source_totals,
+}
 import ./schema { Source }
-import ./stats
 
 const arguments: [Str] = ["--listen", "127.0.0.1:8090", "--catalog", "catalog.json"]
 
@@ -19,64 +23,21 @@ fn with_server(scenario: fn()) {
 
 // A scene reads in steps of 100 ms, so a test of timing needs sources that are further apart.
 fn with_slow_server(scenario: fn()) {
-  var contents = helpers.sample_catalog()
+  var contents = sample_catalog()
   for (source, delay_ms) in [("recommendations", 1000), ("inventory", 1000), ("reviews", 3000)] {
-    contents.sources[source] = catalog.Behavior { delay_ms }
+    contents.sources[source] = Behavior { delay_ms }
   }
 
   with_server_for(contents, scenario)
 }
 
-fn with_server_for(contents: catalog.Catalog, scenario: fn()) {
+fn with_server_for(contents: Catalog, options: [Str] = [], scenario: fn()) {
   scenarios.run(
     main,
-    settings: arguments,
+    settings: arguments + options,
     files: [("catalog.json", json.encode(contents).bytes)],
     scenario,
   )
-}
-
-// Sends a line on the named connection, and returns what arrives within a second.
-fn send(connection: Str, line: Str) -> Text { exchange(connection, "{line}\n", 1s) }
-
-fn exchange(connection: Str, text: Str, time: Duration) -> Text {
-  write_bytes_until(connection, text, time, _ => false).bytes().utf8_lossy()
-}
-
-// A scene's named connections can't close just their sending side, or be reset. This one can.
-fn connect_and_send(text: Str) -> net.Conn {
-  client = net.connect("127.0.0.1", scenarios.port)
-  client.add(text.bytes)
-  client
-}
-
-fn read_rest(client: net.Conn) -> Text {
-  var replies = List<u8>()
-  while client.next() is some(bytes) { replies.extend(bytes) }
-  replies.utf8_lossy()
-}
-
-// Sends the text and closes the sending side. Returns all that arrives before the server closes.
-fn send_and_close(text: Str) -> Text {
-  client = connect_and_send(text)
-  Net.shutdown(client)
-  read_rest(client)
-}
-
-// Returns the id and the type of each reply, as in "1 data".
-fn outline(replies: Str) -> List<Text> {
-  replies.lines().map(line => {
-    reply = json.parse(line)
-    "{reply.at("id").opt_text() else "-"} {reply.at("type").text()}"
-  })
-}
-
-const quick_query = `{ product(id: "tent") { name } }`
-const slow_query = `{ product(id: "tent") { name stars } }`
-
-// Their ids count from 1.
-fn slow_queries(count: Size) -> Text {
-  List.filled_by(count, n => "query {n + 1} {slow_query}\n").join("")
 }
 
 test "the schema gives each field's type and source" with scenarios {
@@ -272,9 +233,9 @@ test "a shutdown runs the requests that were waiting side by side" with scenario
 }
 
 test "a shutdown changes no reply to requests that have time to finish" (seed: u64) with scenarios {
-  var rng = random.new(seed), contents = helpers.sample_catalog()
+  var rng = random.new(seed), contents = sample_catalog()
   count = 1 + rng.below(500)
-  contents.sources["reviews"] = catalog.Behavior {
+  contents.sources["reviews"] = Behavior {
     delay_ms: rng.below(min(4000, 8000 / count.ceil_div(100))),
   }
 
@@ -285,8 +246,7 @@ test "a shutdown changes no reply to requests that have time to finish" (seed: u
     .join("")
 
   head_start = Duration.from_ms(100 + rng.below(2000))
-  files = [("catalog.json", json.encode(contents).bytes)]
-  scenarios.run(main, settings: arguments, files: files, () => {
+  with_server_for(contents, () => {
     usual = exchange("a", requests, 9s) + `{"type":"goodbye","code":"shutting_down"}`
     start = exchange("b", requests, head_start)
     send_sigterm()
@@ -294,16 +254,23 @@ test "a shutdown changes no reply to requests that have time to finish" (seed: u
   })
 }
 
-test "a shutdown gives up on a query after about ten seconds" with scenarios {
-  var contents = helpers.sample_catalog()
-  contents.sources["recommendations"] = catalog.Behavior { delay_ms: 4500 }
+// The tent leads to the stove, the tarp and the pegs, and each step takes a call of this length.
+fn chain_of_accessories(delay_ms: Int) -> Catalog {
+  var contents = sample_catalog()
+  contents.sources["recommendations"] = Behavior { delay_ms }
   contents.products[0].accessories = ["stove"]
   contents.products[3].accessories = ["tarp"]
-  files = [("catalog.json", json.encode(contents).bytes)]
-  scenarios.run(main, settings: arguments, files: files, () => {
+  contents
+}
+
+// It follows that chain, and so makes four slow calls in turn.
+const chain_query =
+  `{ product(id: "tent") ` + `{ accessories(first: 1) `.repeat(4) + `{ id` + "}".repeat(6)
+
+test "a shutdown gives up on a query after about ten seconds" with scenarios {
+  with_server_for(chain_of_accessories(4500), () => {
     // Its four slow calls would take 18 s.
-    text = `{ product(id: "tent") ` + `{ accessories(first: 1) `.repeat(4) + `{ id` + "}".repeat(6)
-    expect outline(send("a", "query 1 {text}")) == ["1 data"]
+    expect outline(send("a", "query 1 {chain_query}")) == ["1 data"]
     since = checkpoint()
     send_sigterm()
     expect outline(exchange("a", "", 20s)) == ["1 patch", "1 patch", "- goodbye"]
@@ -315,10 +282,9 @@ test "a shutdown gives up on a query after about ten seconds" with scenarios {
 // The listener cancels the connection within a few milliseconds of the third query's last replies.
 test "a shutdown says goodbye even if it runs out of time just as a reply is due" with scenarios {
   set_time_limit(120s)
-  var contents = helpers.sample_catalog()
-  contents.sources["reviews"] = catalog.Behavior { delay_ms: each(3210..3230) }
-  files = [("catalog.json", json.encode(contents).bytes)]
-  scenarios.run(main, settings: arguments, files: files, () => {
+  var contents = sample_catalog()
+  contents.sources["reviews"] = Behavior { delay_ms: each(3210..3230) }
+  with_server_for(contents, () => {
     _ = exchange("a", "query 1 {slow_query}\n".repeat(5), 300ms)
     simulate(only: [], send_sigterm)
     expect outline(exchange("a", "", 1s)).last() == "- goodbye"
@@ -328,16 +294,13 @@ test "a shutdown says goodbye even if it runs out of time just as a reply is due
 // Whether the query outlasts the shutdown, and what its connection is waiting for then, are drawn.
 test "a client that reads is told goodbye, however a shutdown finds it" (seed: u64) with scenarios {
   set_time_limit(120s)
-  var rng = random.new(seed), contents = helpers.sample_catalog()
-  contents.sources["recommendations"] = catalog.Behavior { delay_ms: 500 + rng.below(4000) }
-  contents.products[0].accessories = ["stove"]
-  contents.products[3].accessories = ["tarp"]
-  text = `{ product(id: "tent") ` + `{ accessories(first: 1) `.repeat(4) + `{ id` + "}".repeat(6)
-  requests = List.filled_by(1 + rng.below(10), _ => "query {rng.below(12)} {text}\n").join("")
+  var rng = random.new(seed)
+  contents = chain_of_accessories(500 + rng.below(4000))
+  requests =
+    List.filled_by(1 + rng.below(10), _ => "query {rng.below(12)} {chain_query}\n").join("")
   ending = ["", "query 1 \{", "eat pears\n", "x".repeat(20_000)][rng.below(4)]
-  others = List.filled_by([0, 95][rng.below(2)], n => "query other{n} {text}\n").join("")
-  files = [("catalog.json", json.encode(contents).bytes)]
-  scenarios.run(main, settings: arguments, files: files, () => {
+  others = List.filled_by([0, 95][rng.below(2)], n => "query other{n} {chain_query}\n").join("")
+  with_server_for(contents, () => {
     start = exchange("a", others + requests + ending, 300ms)
     simulate(only: [], send_sigterm)
     expect outline(start + exchange("a", "", 1s)).last() == "- goodbye"
@@ -373,8 +336,7 @@ test "drawn queries from several clients at once each get the model's answer" (s
   picks = List.filled_by(20, _ => model.any_picks(edit rng, "store", 4))
   requests = List.filled_by(20, n => "query {n} {model.query_text(picks[n])}\n")
   others = List.filled_by(92, n => "query other{n} \{ products(first: 1) \{ stars } }\n").join("")
-  files = [("catalog.json", json.encode(shop).bytes)]
-  scenarios.run(main, settings: arguments, files: files, () => {
+  with_server_for(shop, () => {
     replies =
       tasks.map_index(2, c => exchange("c{c}", others + requests[c * 10..][..10].join(""), 10s))
     for n in 0..20 {
@@ -384,14 +346,6 @@ test "drawn queries from several clients at once each get the model's answer" (s
       expect shown.json() == model.first_reply(expected, picks[n], shown).json()
       expect model.assemble(own).json() == expected.json()
     }
-  })
-}
-
-// Returns the calls and lookups so far, as in "catalog 1/3", for each source that has had any.
-fn source_totals() -> List<Text> {
-  sources = json.parse(send("stats", "stats s")).at("sources").decode<Map<Text, stats.Totals>>()
-  sources.filter_map((name, totals) => {
-    if totals.calls > 0 { "{name} {totals.calls}/{totals.lookups}" } else { none }
   })
 }
 
@@ -449,8 +403,7 @@ test "one connection's queries share the budget, and a quick one takes its turn"
 }
 
 test "the operator can set the cost limit" with scenarios {
-  limited = arguments + ["--max-cost", "3"]
-  scenarios.run(main, settings: limited, files: [("catalog.json", sample)], () => {
+  with_server_for(sample_catalog(), ["--max-cost", "3"], () => {
     expect outline(send("a", "query 1 {quick_query}")) == ["1 data", "1 done"]
     expect send("a", "query 2 {slow_query}").contains(`"code":"too_costly","cost":4,"limit":3`)
   })
@@ -473,10 +426,9 @@ test "a client that's slow to read loses nothing, and doesn't hold up another" w
 }
 
 test "an answer counts against the budget while its client hasn't read it" with scenarios {
-  var contents = helpers.sample_catalog()
+  var contents = sample_catalog()
   contents.products[0].description = "x".repeat(2000)
-  files = [("catalog.json", json.encode(contents).bytes)]
-  scenarios.run(main, settings: arguments + ["--max-cost", "100000"], files: files, () => {
+  with_server_for(contents, ["--max-cost", "100000"], () => {
     // It costs 99,102, so two fit at a time, and its answer has about 200 KB.
     aliases = List.filled_by(99, n => "a{n}: description").join(" ")
     request = "query 1 \{ products(first: 100) \{ {aliases} } }\n"
@@ -491,7 +443,7 @@ test "an answer counts against the budget while its client hasn't read it" with 
 test "clients that don't read hold no more answers than their address's budget" (seed: u64)
     with scenarios {
   set_time_limit(120s)
-  var rng = random.new(seed), contents = helpers.sample_catalog()
+  var rng = random.new(seed), contents = sample_catalog()
   for edit product in contents.products { product.description = "\"".repeat(2000) }
 
   // The bulk of the answer, at least 300 KB, is in the first reply or in the last patch.
@@ -500,19 +452,18 @@ test "clients that don't read hold no more answers than their address's budget" 
   bulk = if rng.below(2) == 0 { "category \{ products{page} }" } else { "accessories{page}" }
   text = "\{ product(id: \"tent\") \{ variants(first: 1) \{ price_cents } {bulk} } }"
 
-  files = [("catalog.json", json.encode(contents).bytes)]
   most_requests = 1 + rng.below(3)
   requests = List.filled_by(7, _ => List.filled_by(1 + rng.below(most_requests), id => {
     "{if rng.below(2) == 0 { "query" } else { "wait" }} {id} {text}\n"
   }))
 
-  scenarios.run(main, settings: arguments + ["--max-cost", "100000"], files: files, () => {
-    room = 250_000 / json.parse(send("a", "cost 1 {text}")).at("cost").int()
+  with_server_for(contents, ["--max-cost", "100000"], () => {
+    most_running = 250_000 / json.parse(send("a", "cost 1 {text}")).at("cost").int()
     for client, lines in requests { _ = exchange("c{client}", lines.join(""), 0s) }
     scenarios.wait(20s)
 
     // Each query that has begun has asked for one price.
-    expect source_totals().has("pricing {room}/{room}")
+    expect source_totals().has("pricing {most_running}/{most_running}")
   })
 }
 
@@ -724,13 +675,6 @@ test "each list's scan counts against the limit, and their lookups share calls" 
   })
 }
 
-// Returns the data of a request that's answered in one reply, with no patch.
-fn only_data(line: Str) -> Text {
-  replies = send("a", line)
-  expect replies.lines().size == 2
-  model.assemble(replies.lines()).json()
-}
-
 test "an item whose marked field is null is missing, and the mark costs nothing" with scenarios {
   with_server(() => {
     text = `{ products { id description! } }`
@@ -777,7 +721,7 @@ test "a marked search's error spreads to the nearest optional field" with scenar
 }
 
 fn with_unpriced_tarp(scenario: fn()) {
-  var contents = helpers.sample_catalog()
+  var contents = sample_catalog()
   contents.sources["pricing"].failing.add("tarp")
   with_server_for(contents, scenario)
 }
@@ -851,7 +795,7 @@ test "a mark that would hold up the first reply is refused, unless the client wa
 }
 
 test "a slow count or list doesn't delay the first reply" with scenarios {
-  var contents = helpers.sample_catalog()
+  var contents = sample_catalog()
   contents.sources["pricing"].delay_ms = 1000
   (key, search, value) = each(
     ("product_count", `(min_cents: 1, in_stock: true)`, "3"),
@@ -889,9 +833,9 @@ fn listed_totals(replies: Str) -> List<Text> {
 }
 
 test "`stats` counts a call that a query ends without waiting for" with scenarios {
-  var contents = helpers.sample_catalog()
+  var contents = sample_catalog()
   for source in Source.all {
-    contents.sources.get_or_insert(source.name, catalog.Behavior {}).delay_ms = 0
+    contents.sources.get_or_insert(source.name, Behavior {}).delay_ms = 0
   }
 
   text =
