@@ -1,28 +1,27 @@
-// These tests run the real main on a simulated network and clock, so a wait takes no time and a
-// race can be repeated.
+// A scene runs the real main on a simulated network and clock, so a wait takes no time and a race
+// can be repeated. This file starts their servers and tests the start itself. The others are in
+// scenes/, by subject.
 import json
-import net
 import random
 import tasks
-import server/scenarios { checkpoint, send_sigterm, write_bytes }
+import server/scenarios { checkpoint }
 import ./catalog { Behavior, Catalog }
 import ./helpers { sample, sample_catalog }
 import ./model
-import ./request { max_line_size }
-import ./scenes/clients {
-  connect_and_send, exchange, only_data, outline, quick_query, read_rest, send, send_and_close,
-  slow_queries, slow_query, source_totals,
-}
 import ./schema { Source }
+import ./scenes/clients {
+  connect_and_send, exchange, only_data, outline, quick_query, send, send_and_close, slow_queries,
+  slow_query, source_totals,
+}
 
 const arguments: [Str] = ["--listen", "127.0.0.1:8090", "--catalog", "catalog.json"]
 
-fn with_server(scenario: fn()) {
+pub fn with_server(scenario: fn()) {
   scenarios.run(main, settings: arguments, files: [("catalog.json", sample)], scenario)
 }
 
 // A scene reads in steps of 100 ms, so a test of timing needs sources that are further apart.
-fn with_slow_server(scenario: fn()) {
+pub fn with_slow_server(scenario: fn()) {
   var contents = sample_catalog()
   for (source, delay_ms) in [("recommendations", 1000), ("inventory", 1000), ("reviews", 3000)] {
     contents.sources[source] = Behavior { delay_ms }
@@ -31,7 +30,7 @@ fn with_slow_server(scenario: fn()) {
   with_server_for(contents, scenario)
 }
 
-fn with_server_for(contents: Catalog, options: [Str] = [], scenario: fn()) {
+pub fn with_server_for(contents: Catalog, options: [Str] = [], scenario: fn()) {
   scenarios.run(
     main,
     settings: arguments + options,
@@ -124,25 +123,6 @@ test "the server won't start on a catalog that contradicts itself" with scenario
   })
 }
 
-test "a line that isn't a request closes the connection" with scenarios {
-  with_server(() => {
-    reply = write_bytes("a", "eat pears\nschema s\n", 1s)
-    expect reply.bytes() == `{"type":"goodbye","code":"bad_request"}` + "\n"
-    expect reply.is_closed()
-    expect send("b", "x".repeat(20_000)) == `{"type":"goodbye","code":"line_too_long"}` + "\n"
-  })
-}
-
-test "a shutdown doesn't wait for an idle client" with scenarios {
-  with_server(() => {
-    _ = send("a", "schema s")
-    since = checkpoint()
-    send_sigterm()
-    expect since.exit_codes() == [0]
-    expect checkpoint().at - since.at < 1000
-  })
-}
-
 test "a slow query doesn't hold up the next one on its connection" with scenarios {
   with_slow_server(() => {
     expect outline(send("a", "query slow {slow_query}")) == ["slow data"]
@@ -205,108 +185,6 @@ test "first replies stay quick at 40 pages a second" with scenarios {
   })
 }
 
-test "running queries finish before a bad line closes the connection" with scenarios {
-  with_slow_server(() => {
-    bad_line = each("eat pears", "x".repeat(20_000))
-    replies = exchange("a", "query 1 {slow_query}\n{bad_line}\n", 4s)
-    expect outline(replies) == ["1 data", "1 patch", "1 done", "- goodbye"]
-  })
-}
-
-test "a shutdown lets a running query finish" with scenarios {
-  with_slow_server(() => {
-    expect outline(send("a", "query 1 {slow_query}")) == ["1 data"]
-    since = checkpoint()
-    send_sigterm()
-    expect outline(exchange("a", "", 4s)) == ["1 patch", "1 done", "- goodbye"]
-    expect since.exit_codes() == [0]
-  })
-}
-
-test "a shutdown runs the requests that were waiting side by side" with scenarios {
-  with_slow_server(() => {
-    // Two rounds take 6 s.
-    _ = exchange("a", slow_queries(150), 300ms)
-    send_sigterm()
-    expect outline(exchange("a", "", 1s)).count(reply => reply.ends_with("done")) == 150
-  })
-}
-
-test "a shutdown changes no reply to requests that have time to finish" (seed: u64) with scenarios {
-  var rng = random.new(seed), contents = sample_catalog()
-  count = 1 + rng.below(500)
-  contents.sources["reviews"] = Behavior {
-    delay_ms: rng.below(min(4000, 8000 / count.ceil_div(100))),
-  }
-
-  requests = List
-    .filled_by(count, n => {
-      "{["query", "wait", "cost"][rng.below(3)]} {n} {[slow_query, quick_query][rng.below(2)]}\n"
-    })
-    .join("")
-
-  head_start = Duration.from_ms(100 + rng.below(2000))
-  with_server_for(contents, () => {
-    usual = exchange("a", requests, 9s) + `{"type":"goodbye","code":"shutting_down"}`
-    start = exchange("b", requests, head_start)
-    send_sigterm()
-    expect (start + exchange("b", "", 1s)).lines().sorted() == usual.lines().sorted()
-  })
-}
-
-// The tent leads to the stove, the tarp and the pegs, and each step takes a call of this length.
-fn chain_of_accessories(delay_ms: Int) -> Catalog {
-  var contents = sample_catalog()
-  contents.sources["recommendations"] = Behavior { delay_ms }
-  contents.products[0].accessories = ["stove"]
-  contents.products[3].accessories = ["tarp"]
-  contents
-}
-
-// It follows that chain, and so makes four slow calls in turn.
-const chain_query =
-  `{ product(id: "tent") ` + `{ accessories(first: 1) `.repeat(4) + `{ id` + "}".repeat(6)
-
-test "a shutdown gives up on a query after about ten seconds" with scenarios {
-  with_server_for(chain_of_accessories(4500), () => {
-    // Its four slow calls would take 18 s.
-    expect outline(send("a", "query 1 {chain_query}")) == ["1 data"]
-    since = checkpoint()
-    send_sigterm()
-    expect outline(exchange("a", "", 20s)) == ["1 patch", "1 patch", "- goodbye"]
-    expect since.exit_codes() == [0]
-    expect checkpoint().at - since.at < 12_000
-  })
-}
-
-// The listener cancels the connection within a few milliseconds of the third query's last replies.
-test "a shutdown says goodbye even if it runs out of time just as a reply is due" with scenarios {
-  set_time_limit(120s)
-  var contents = sample_catalog()
-  contents.sources["reviews"] = Behavior { delay_ms: each(3210..3230) }
-  with_server_for(contents, () => {
-    _ = exchange("a", "query 1 {slow_query}\n".repeat(5), 300ms)
-    simulate(only: [], send_sigterm)
-    expect outline(exchange("a", "", 1s)).last() == "- goodbye"
-  })
-}
-
-// Whether the query outlasts the shutdown, and what its connection is waiting for then, are drawn.
-test "a client that reads is told goodbye, however a shutdown finds it" (seed: u64) with scenarios {
-  set_time_limit(120s)
-  var rng = random.new(seed)
-  contents = chain_of_accessories(500 + rng.below(4000))
-  requests =
-    List.filled_by(1 + rng.below(10), _ => "query {rng.below(12)} {chain_query}\n").join("")
-  ending = ["", "query 1 \{", "eat pears\n", "x".repeat(20_000)][rng.below(4)]
-  others = List.filled_by([0, 95][rng.below(2)], n => "query other{n} {chain_query}\n").join("")
-  with_server_for(contents, () => {
-    start = exchange("a", others + requests + ending, 300ms)
-    simulate(only: [], send_sigterm)
-    expect outline(start + exchange("a", "", 1s)).last() == "- goodbye"
-  })
-}
-
 // With `only: []` there are no faults, and just the order of the server's tasks changes.
 test "clients with several queries at once each get their own answers" with scenarios {
   with_server(() => {
@@ -360,18 +238,6 @@ test "the sources' totals cover all clients, and a refused query adds nothing" w
     }))
 
     expect source_totals() == ["catalog 3/3", "reviews 3/12"]
-  })
-}
-
-test "a query stops making lookups once its client is gone" with scenarios {
-  with_slow_server(() => {
-    text = `{ product(id: "tent") { accessories { accessories { variants { stock } } } } }`
-    expect outline(exchange("a", "query 1 {text}\n", 100ms)) == ["1 data"]
-    scenarios.close("a")
-    scenarios.wait(10s)
-
-    // A close looks like a half-close until a write fails, which here is the second patch's.
-    expect source_totals() == ["catalog 2/2", "recommendations 2/3"]
   })
 }
 
@@ -464,125 +330,6 @@ test "clients that don't read hold no more answers than their address's budget" 
 
     // Each query that has begun has asked for one price.
     expect source_totals().has("pricing {most_running}/{most_running}")
-  })
-}
-
-test "a silent client is told goodbye after a minute" with scenarios {
-  with_server(() => {
-    _ = send("a", "query 1 {slow_query}")
-    scenarios.wait(61s)
-    expect exchange("a", "", 1s) == `{"type":"goodbye","code":"idle"}` + "\n"
-  })
-}
-
-test "a last line needs no line break" with scenarios {
-  with_server(() => {
-    replies = send_and_close("query 1 {slow_query}\n" + `query 2 { product(id: "pegs") { name } }`)
-    expect outline(replies).sorted() == ["1 data", "1 done", "1 patch", "2 data", "2 done"]
-    expect replies.contains(`{"id":"2","type":"data","data":{"product":{"name":"Alloy pegs"}}}`)
-    expect outline(replies).last() == "1 done"
-  })
-}
-
-test "a last line that's cut short is refused like any other" with scenarios {
-  with_server(() => {
-    reply = json.parse(send_and_close(`query 1 { product(id: "te`))
-    expect reply.at("code").text() == "bad_query" and reply.at("column").int() == 11
-    expect send_and_close("hel") == `{"type":"goodbye","code":"bad_request"}` + "\n"
-  })
-}
-
-test "a close adds no reply if nothing follows the last line break" with scenarios {
-  with_server(() => {
-    expect send_and_close("") == ""
-    expect outline(send_and_close("query 1 {slow_query}\n")) == ["1 data", "1 patch", "1 done"]
-  })
-}
-
-test "a last line gets the same replies with or without a line break" with scenarios {
-  with_server(() => {
-    request = "query 1 {quick_query}"
-    earlier = each("", "query 1 {slow_query}\n")
-    for line in [
-      " ",
-      "hel",
-      request,
-      request.pad_end(max_line_size),
-      request.pad_end(max_line_size + 1),
-    ] {
-      for text in [earlier + line, earlier + line + "\r"] {
-        expect send_and_close(text) == send_and_close(text + "\n")
-      }
-    }
-  })
-}
-
-// With few ids, some clients' requests take turns for longer than the minute that they may be idle.
-test "each request of a client that closes its side is answered once" (seed: u64) with scenarios {
-  var rng = random.new(seed)
-  id_count = 1 + rng.below(4)
-  ids = List.filled_by(1 + rng.below(30), _ => rng.below(id_count))
-  requests = ids.map(id => "query {id} {slow_query}").join("\n") + ["", "\n"][rng.below(2)]
-  with_slow_server(() => {
-    replies = outline(send_and_close(requests))
-    expect replies.size == 3 * ids.size
-    for id in 0..id_count {
-      expect replies.filter(reply => reply.starts_with("{id} "))
-        == ids.filter(each => each == id).flat_map(_ => ["{id} data", "{id} patch", "{id} done"])
-    }
-  })
-}
-
-test "an unfinished line isn't run when its connection is idle" with scenarios {
-  with_server(() => {
-    expect exchange("a", "query 1 {slow_query}", 59s) == ""
-    expect exchange("a", "", 2s) == `{"type":"goodbye","code":"idle"}` + "\n"
-    expect source_totals() == []
-  })
-}
-
-test "an unfinished line isn't run when its connection is reset" with scenarios {
-  with_slow_server(() => {
-    // The second of these waits for its id, so then the reset finds the server not reading.
-    earlier = "query 1 {slow_query}\n".repeat(each(0..3))
-    client = connect_and_send(earlier + `query 2 { product(id: "tent") { variants { stock } } }`)
-    scenarios.wait(1s)
-    before = source_totals()
-    Net.reset_on_close(client)
-    Net.close(client)
-    scenarios.wait(10s)
-    expect source_totals() == before
-  })
-}
-
-test "an unfinished line isn't run in a shutdown" with scenarios {
-  with_slow_server(() => {
-    count = each(0..3)
-    client = connect_and_send("query 1 {slow_query}\n".repeat(count) + "query 2 {quick_query}")
-    scenarios.wait(1s)
-    send_sigterm()
-    expect outline(read_rest(client)).join(", ")
-      == "1 data, 1 patch, 1 done, ".repeat(count) + "- goodbye"
-  })
-}
-
-test "a shutdown treats a last line the same with or without a line break" with scenarios {
-  with_slow_server(() => {
-    // Three that take turns need 9 s, so the last query only has time if it runs beside them.
-    requests = "query 1 {slow_query}\n".repeat(each(0..4)) + "query 2 {slow_query}"
-    clients = [connect_and_send(requests), connect_and_send(requests + "\n")]
-    for client in clients { Net.shutdown(client) }
-    scenarios.wait(1s)
-    send_sigterm()
-    without = outline(read_rest(clients[0])).sorted()
-    expect without.has("2 done") and without == outline(read_rest(clients[1])).sorted()
-  })
-}
-
-test "nothing is run for a client that speaks HTTP" with scenarios {
-  with_server(() => {
-    expect send_and_close("POST / HTTP/1.1\r\nhost: a\r\n\r\nquery 1 {quick_query}") == ""
-    expect source_totals() == []
   })
 }
 
