@@ -5,7 +5,7 @@ import sim
 import tasks
 import ./capacity { max_budget }
 import ./catalog { Behavior, Catalog }
-import ./helpers { sample_catalog }
+import ./helpers { CallSizes, listed_sizes, sample_catalog }
 import ./lookups { Outcome, Record, Sources }
 import ./model
 import ./request { Command }
@@ -39,46 +39,45 @@ test "patches and waiting both give the model's answer, within the estimate" (se
   }
 }
 
-test "the first reply has every quick field, and waits only for quick calls" (seed: u64) {
-  sim.set_max_delay(0ms)
-  var rng = random.new(seed)
-  shop = model.any_catalog(edit rng)
-  with Sources = SimulatedSources(shop) {
-    for picks in model.any_queries(edit rng, 5) {
-      asked = Request { command: :query, id: "q", query: model.query_text(picks) }
-      (start, earlier_calls) = (Clock.monotonic(), Sources.fetch.calls.size)
-      var first: (Text, Duration, Int)? = none
-      answer(asked, 100_000, max_budget, lines => if first is none {
-        first = (copy lines, Clock.monotonic() - start, Sources.fetch.calls.size)
-      })
-
-      (line, time, calls) = first else panic("there was no reply")
-      shown = json.parse(line).at("data").tree()
-      expected = model.first_reply(model.answer(shop, "store", "", picks), picks, shown)
-      expect line == `{"id":"q","type":"data","data":` + expected.json() + "}\n"
-
-      sources = Sources.fetch.calls[earlier_calls..calls].map(call => call.args.batch.source)
-      expect not sources.any(source => model.is_slow(source.name))
-      expect time.ms() <= sources.sum(source => shop.sources[source.name].delay_ms else 0)
-    }
-  }
+// The calls that the sources have had, apart from this many earlier ones.
+fn batches_after(earlier_calls: Size) -> List<Batch> {
+  Sources.fetch.calls[earlier_calls..].map(call => call.args.batch)
 }
 
-// Returns how long a query's first reply took, and the calls that were made before it.
-fn before_first_reply(shop: Catalog, text: Str) -> (Duration, List<Text>) {
+// A query's first reply, how long it took, and the calls that were made before it.
+data Opening { line: Text, time: Duration, batches: List<Batch> }
+
+fn opening_of(shop: Catalog, text: Str) -> Opening {
   sim.set_max_delay(0ms)
   with Sources = SimulatedSources(shop) {
     (start, earlier_calls) = (Clock.monotonic(), Sources.fetch.calls.size)
-    var first: (Duration, Int)? = none
-    answer(Request { command: :query, id: "q", query: text }, 100_000, max_budget, _ => {
+    var first: Opening? = none
+    answer(Request { command: :query, id: "q", query: text }, 100_000, max_budget, line => {
       if first is none {
-        first = (Clock.monotonic() - start, Sources.fetch.calls.size)
+        first = Opening {
+          line,
+          time: Clock.monotonic() - start,
+          batches: batches_after(earlier_calls),
+        }
       }
     })
 
-    (time, calls) = first else panic("there was no reply")
-    batches = Sources.fetch.calls[earlier_calls..calls].map(call => call.args.batch)
-    (time, batches.map(batch => "{batch.lookups.value}"))
+    first else panic("there was no reply")
+  }
+}
+
+test "the first reply has every quick field, and waits only for quick calls" (seed: u64) {
+  var rng = random.new(seed)
+  shop = model.any_catalog(edit rng)
+  for picks in model.any_queries(edit rng, 5) {
+    first = opening_of(shop, model.query_text(picks))
+    shown = json.parse(first.line).at("data").tree()
+    expected = model.first_reply(model.answer(shop, "store", "", picks), picks, shown)
+    expect first.line == `{"id":"q","type":"data","data":` + expected.json() + "}\n"
+
+    sources = first.batches.map(batch => batch.source)
+    expect not sources.any(source => model.is_slow(source.name))
+    expect first.time.ms() <= sources.sum(source => shop.sources[source.name].delay_ms else 0)
   }
 }
 
@@ -91,8 +90,9 @@ test "slow fields add no time and no lookups before the first reply" (seed: u64)
   count = model.Pick { key: "count", label: "product_count", id: "", first: 1, skip: 0, inner: [] }
   for drawn in model.any_queries(edit rng, 5) {
     picks = [count] + model.with_ids(drawn)
-    expect before_first_reply(shop, model.query_text(picks))
-      == before_first_reply(shop, model.query_text(model.without_slow_fields(picks)))
+    full = opening_of(shop, model.query_text(picks))
+    quick = opening_of(shop, model.query_text(model.without_slow_fields(picks)))
+    expect full.time == quick.time and full.batches == quick.batches
   }
 }
 
@@ -101,7 +101,7 @@ test "the first reply doesn't wait for a list that only a slow count needs" {
   shop.sources["catalog"] = Behavior { delay_ms: 1000 }
   text = `{ product(id: "stove") { category { product_count(in_stock: true) } } `
     + `products(order: "price", first: 1) { name } }`
-  expect before_first_reply(shop, text).0 == 2005ms
+  expect opening_of(shop, text).time == 2005ms
 }
 
 test "`wait` has no first reply to hurry, so a slow count shares the page's calls"
@@ -111,6 +111,16 @@ test "`wait` has no first reply to hurry, so a slow count shares the page's call
   expect replies_to(:query, text).contains(`"pricing":[1,3]`)
 }
 
+// Returns the number of lookups in each call to each source, as `done` should list them.
+fn sizes_of(batches: [Batch]) -> CallSizes {
+  var sizes = CallSizes()
+  for batch in batches {
+    sizes.get_or_insert(batch.source.name, []).push(batch.lookups.size)
+  }
+
+  sizes
+}
+
 test "no query looks anything up twice, and `done` lists the calls that it made" (seed: u64) {
   var rng = random.new(seed)
   with Sources = SimulatedSources(model.any_catalog(edit rng)) {
@@ -118,18 +128,14 @@ test "no query looks anything up twice, and `done` lists the calls that it made"
       earlier_calls = Sources.fetch.calls.size
       text = model.query_text(model.any_picks(edit rng, "store", 5))
       lines = replies_to(command, text).lines()
-      batches = Sources.fetch.calls[earlier_calls..].map(call => call.args.batch)
+      batches = batches_after(earlier_calls)
       all = batches.flat_map(batch => batch.lookups)
       expect Set.of(all).size == all.size
       expect all.size < json.parse(replies_to(:cost, text)).at("cost").int()
-
-      var sizes = Map<Text, List<Int>>()
+      expect listed_sizes(lines[lines.size - 1]) == sizes_of(batches)
       for batch in batches {
         expect batch.lookups.size > 0 and batch.lookups.all(each => each.source == batch.source)
-        sizes.get_or_insert(batch.source.name, []).push(batch.lookups.size)
       }
-
-      expect json.parse(lines[lines.size - 1]).at("batches").decode<Map<Text, List<Int>>>() == sizes
     }
   }
 }
@@ -151,14 +157,12 @@ test "by the time of `done`, the sources and `stats` have had just the calls tha
       asked = Request { command, id: "q", query: "\{ products \{ from_cents! {fields} }" }
       (earlier, earlier_calls) = (Stats.totals(), Sources.fetch.calls.size)
       answer(asked, 100_000, max_budget, lines => if lines.contains(`"type":"done"`) {
-        listed = json.parse(lines).at("batches").decode<Map<Text, List<Int>>>()
-        made = Sources.fetch.calls[earlier_calls..].map(call => call.args.batch)
+        listed = listed_sizes(lines)
+        expect listed == sizes_of(batches_after(earlier_calls))
         for source, totals in Stats.totals() {
           sizes = listed.get(source) else []
           expect totals.calls - earlier[source].calls == sizes.size
           expect totals.lookups - earlier[source].lookups == sizes.sum()
-          own = made.filter(batch => batch.source.name == source)
-          expect own.map(batch => batch.lookups.size) == sizes
         }
       })
     }

@@ -3,18 +3,16 @@ import json
 import tasks
 import server/scenarios
 import ../catalog { Behavior }
-import ../helpers { sample_catalog }
+import ../helpers { CallSizes, listed_sizes, sample_catalog }
 import ../main { with_server, with_server_for, with_slow_server }
 import ../schema { Source }
 import ./clients { exchange, outline, send, source_totals }
 
 // Returns the calls and lookups that these `done` replies list, in the form of `source_totals`.
 fn listed_totals(replies: Str) -> List<Text> {
-  var sizes = Map<Text, List<Int>>()
+  var sizes = CallSizes()
   for line in replies.lines().filter(each => each.contains(`"type":"done"`)) {
-    for source, own in json.parse(line).at("batches").decode<Map<Text, List<Int>>>() {
-      sizes.get_or_insert(source, []).extend(own)
-    }
+    for source, own in listed_sizes(line) { sizes.get_or_insert(source, []).extend(own) }
   }
 
   sizes.map((source, all) => "{source} {all.size}/{all.sum()}").sorted()
