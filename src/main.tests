@@ -48,3 +48,13 @@ test "the operator can set the cost limit" with scenarios {
     expect send("a", "query 2 {slow_query}").contains(`"code":"too_costly","cost":4,"limit":3`)
   })
 }
+
+test "the server won't start with a cost limit that's out of range" with scenarios {
+  scenarios.run(main, autostart: false, files: [("catalog.json", sample)], () => {
+    since = checkpoint()
+    scenarios.start((arguments + ["--max-cost", each("0", "100001")]).map(word => copy word))
+    expect since.exit_codes() == [2]
+    expect since.was_logged("--max-cost must be 1 to 100000")
+    expect not since.was_logged("listening")
+  })
+}

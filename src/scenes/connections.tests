@@ -5,7 +5,8 @@ import server/scenarios { write_bytes }
 import ../main { with_server, with_slow_server }
 import ../request { max_line_size }
 import ./clients {
-  connect_and_send, exchange, outline, quick_query, send, send_and_close, slow_query, source_totals,
+  connect_and_send, exchange, outline, quick_query, read_rest, send, send_and_close, slow_query,
+  source_totals,
 }
 
 test "a line that isn't a request closes the connection" with scenarios {
@@ -22,6 +23,18 @@ test "running queries finish before a bad line closes the connection" with scena
     bad_line = each("eat pears", "x".repeat(20_000))
     replies = exchange("a", "query 1 {slow_query}\n{bad_line}\n", 4s)
     expect outline(replies) == ["1 data", "1 patch", "1 done", "- goodbye"]
+  })
+}
+
+test "a blank line is a bad request, and nothing after it is run" with scenarios {
+  with_server(() => {
+    requests = [`query 1 { product(id: "tent") { stars } }`, "", `query 2 { product_count }`]
+    expect read_rest(connect_and_send(requests.join("\n") + "\n")).lines() == [
+      `{"id":"1","type":"data","data":{"product":{"stars":{"$pending":true}}}}`,
+      `{"id":"1","type":"patch","path":["product","stars"],"data":5}`,
+      `{"id":"1","type":"done","batches":{"catalog":[1],"reviews":[1]}}`,
+      `{"type":"goodbye","code":"bad_request"}`,
+    ]
   })
 }
 
@@ -129,5 +142,12 @@ test "nothing is run for a client that speaks HTTP" with scenarios {
   with_server(() => {
     expect send_and_close("POST / HTTP/1.1\r\nhost: a\r\n\r\nquery 1 {quick_query}") == ""
     expect source_totals() == []
+  })
+}
+
+test "a first line is only taken for HTTP if its line ending arrives" with scenarios {
+  with_server(() => {
+    expect send_and_close("GET / HTTP/1.1") == `{"type":"goodbye","code":"bad_request"}` + "\n"
+    expect send_and_close("GET / HTTP/1.1\r\n") == ""
   })
 }

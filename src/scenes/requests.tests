@@ -6,7 +6,7 @@ import ../catalog { Behavior }
 import ../helpers { CallSizes, listed_sizes, sample_catalog }
 import ../main { with_server, with_server_for, with_slow_server }
 import ../schema { Source }
-import ./clients { exchange, outline, send, source_totals }
+import ./clients { exchange, only_data, outline, send, source_totals }
 
 // Returns the calls and lookups that these `done` replies list, in the form of `source_totals`.
 fn listed_totals(replies: Str) -> List<Text> {
@@ -103,6 +103,31 @@ test "a product's price and stock take one lookup each, which no failing SKU aff
         + `{"id":"stove","from_cents":4500,"on_sale":false,"in_stock":true}]}}`,
       `{"id":"1","type":"done","batches":{"catalog":[1,4],"pricing":[4],"inventory":[4]}}`,
     ]
+  })
+}
+
+test "a sale price counts even if it's higher, and a product with no variants has no price"
+    with scenarios {
+  var contents = sample_catalog()
+  contents.products[1].variants[0].sale_cents = 1500
+  contents.products[2].variants.clear()
+  with_server_for(contents, () => {
+    expect only_data(`wait 1 { products(skip: 1, first: 2) { id from_cents on_sale in_stock } }`)
+      == `{"products":[{"id":"pegs","from_cents":1500,"on_sale":true,"in_stock":true},`
+        + `{"id":"tarp","from_cents":null,"on_sale":false,"in_stock":false}]}`
+  })
+}
+
+test "a failing empty id fails the store's lists, and nothing else" with scenarios {
+  var contents = sample_catalog()
+  contents.sources["catalog"] = Behavior { failing: Set.of([""]) }
+  text = `{ product_count products { id } categories { id } product(id: "tent") { name } `
+    + `category(id: "kitchen") { product_count } }`
+  with_server_for(contents, () => {
+    expect only_data("wait 1 {text}")
+      == `{"product_count":{"$error":"catalog"},"products":{"$error":"catalog"},`
+        + `"categories":{"$error":"catalog"},"product":{"name":"Ridge tent"},`
+        + `"category":{"product_count":1}}`
   })
 }
 

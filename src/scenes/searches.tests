@@ -2,7 +2,7 @@
 import server/scenarios
 import ../helpers { sample_catalog }
 import ../main { with_server, with_server_for, with_slow_server }
-import ./clients { exchange, outline, send, source_totals }
+import ./clients { exchange, only_data, outline, send, source_totals }
 
 test "a list with a slow filter is pending, and then comes in one patch" with scenarios {
   with_server(() => {
@@ -102,5 +102,59 @@ test "a slow count or list doesn't delay the first reply" with scenarios {
     rest = exchange("a", "", 2s)
     expect outline(rest) == ["1 patch", "1 done"]
     expect rest.contains("\"path\":[\"{key}\"],\"data\":{value}}")
+  })
+}
+
+test "a slow count that's longer than its scan is settled in the first reply" with scenarios {
+  with_server(() => {
+    expect send("a", `query 1 { product_count(in_stock: true, scan: 3) }`).lines() == [
+      `{"id":"1","type":"data","data":{"product_count":{"$error":"scan"}}}`,
+      `{"id":"1","type":"done","batches":{"catalog":[1]}}`,
+    ]
+  })
+}
+
+test "a slow count comes in the first reply only if other fields' lookups have settled it"
+    with scenarios {
+  with_server(() => {
+    count = `product_count(min_cents: 30000, in_stock: true)`
+    expect send("a", "query 2 \{ {count} }").lines() == [
+      `{"id":"2","type":"data","data":{"product_count":{"$pending":true}}}`,
+      `{"id":"2","type":"patch","path":["product_count"],"data":0}`,
+      `{"id":"2","type":"done","batches":{"catalog":[1],"pricing":[4]}}`,
+    ]
+    expect send("a", "query 3 \{ products \{ from_cents } {count} }").lines() == [
+      `{"id":"3","type":"data","data":{"products":[{"from_cents":24900},{"from_cents":1200},`
+        + `{"from_cents":3500},{"from_cents":4500}],"product_count":0}}`,
+      `{"id":"3","type":"done","batches":{"catalog":[1],"pricing":[4]}}`,
+    ]
+  })
+}
+
+test "an accessory that's listed twice is two entries, and one lookup" with scenarios {
+  var contents = sample_catalog()
+  contents.products[0].accessories = ["pegs", "tarp", "pegs"]
+  text = `{ product(id: "tent") { accessories(order: "price", scan: 3) { id } } }`
+  with_server_for(contents, () => {
+    expect send("a", "wait 1 {text}").lines() == [
+      `{"id":"1","type":"data","data":{"product":{"accessories":`
+        + `[{"id":"pegs"},{"id":"pegs"},{"id":"tarp"}]}}}`,
+      `{"id":"1","type":"done","batches":{"catalog":[1,2],"recommendations":[1],"pricing":[2]}}`,
+    ]
+    expect send("a", "wait 1 {text.replace("3", "2")}").lines() == [
+      `{"id":"1","type":"data","data":{"product":{"accessories":{"$error":"scan"}}}}`,
+      `{"id":"1","type":"done","batches":{"catalog":[1],"recommendations":[1]}}`,
+    ]
+  })
+}
+
+test "a bound on the price has to fit in 64 bits" with scenarios {
+  with_server(() => {
+    expect only_data(`wait 1 { product_count(max_cents: 9223372036854775807) }`)
+      == `{"product_count":4}`
+    expect send("a", `wait 1 { product_count(max_cents: 9223372036854775808) }`).lines() == [
+      `{"id":"1","type":"error","code":"bad_query","message":"max_cents must be a whole number",`
+        + `"column":28}`,
+    ]
   })
 }
