@@ -7,7 +7,7 @@ import ./driving { Fetched, drive }
 import ./lookups { Batch }
 import ./query { Query }
 import ./replies
-import ./request { Request }
+import ./request { FirstReply, Request }
 import ./schema { Source }
 import ./stats { Stats }
 
@@ -23,17 +23,20 @@ pub fn answer<E>(asked: Request, limit: Limit, budget: Size, send: fn(Text) fail
 
   // Only `wait` runs a query whose marks would hold its first reply back.
   claim before run_query(running, admitted, _) {
-    running.command is :wait or query.is_prompt(admitted.selections)
+    running.command is :wait or query.awaits_only_quick(admitted.selections)
   }
 
   if asked.command is :schema { return send(replies.schema(asked.id)) }
   if asked.command is :stats { return send(replies.stats(asked.id, Stats.totals())) }
 
-  may_wait = asked.command is not :query
+  first_reply = asked.command.first_reply
 
   // A parsed query can be 30 times the size of its text. So it isn't kept during a wait that the
   // budget doesn't cover, and is parsed again once there's room.
-  estimate = cost_of(asked.query, may_wait) catch e { return send(replies.bad_query(asked.id, e)) }
+  estimate = cost_of(asked.query, first_reply) catch e {
+    return send(replies.bad_query(asked.id, e))
+  }
+
   if asked.command is :cost { return send(replies.cost(asked.id, estimate, limit)) }
   if estimate > limit { return send(replies.too_costly(asked.id, estimate, limit)) }
 
@@ -44,19 +47,19 @@ pub fn answer<E>(asked: Request, limit: Limit, budget: Size, send: fn(Text) fail
     5s,
     max_per_tenant: budget / 2,
     () => {
-      parsed = query.parse(asked.query, may_wait) catch _ { panic("it was parsed for its cost") }
+      parsed = query.parse(asked.query, first_reply) catch _ { panic("it was parsed for its cost") }
       run_query(asked, parsed, send)
     },
   )
   if ran is none { send(replies.error(asked.id, "busy")) }
 }
 
-fn cost_of(text: Str, may_wait: Bool) -> i128 {
-  claim if succeeds and query.parse(text, may_wait) returns parsed {
+fn cost_of(text: Str, first_reply: FirstReply) -> i128 {
+  claim if succeeds and query.parse(text, first_reply) returns parsed {
     result == cost.object_cost(parsed.selections)
   }
 
-  cost.estimate(query.parse(text, may_wait).selections)
+  cost.estimate(query.parse(text, first_reply).selections)
 }
 
 // This task keeps the query's state, and others make its calls, so that the sources overlap. The

@@ -417,8 +417,12 @@ test "`wait` takes a mark on any slow field, and `query` only inside another" (s
   shop = model.any_catalog(edit rng)
   with Sources = SimulatedSources(shop) {
     for _ in 0..5 {
-      picks =
-        model.with_marks(edit rng, "store", model.any_picks(edit rng, "store", 5), may_wait: true)
+      picks = model.with_marks(
+        edit rng,
+        "store",
+        model.any_picks(edit rng, "store", 5),
+        allows_slow_marks: true,
+      )
       text = model.query_text(picks)
       page = model.assemble(replies_to(:wait, text).lines())
       expect page.json() == model.answer(shop, "store", "", picks).json()

@@ -5,7 +5,7 @@ import ./client { builds }
 import ./cost
 import ./execution { Execution }
 import ./lookups { Batch, Lookup, Outcome }
-import ./query { Selection, fits_schema, is_prompt }
+import ./query { Selection, fits_schema, awaits_only_quick }
 import ./replies
 import ./request { Request }
 import ./schema { Source }
@@ -81,7 +81,7 @@ pub fn drive<E>(
   // The first reply goes out before any slow call starts. `answer` refuses the marks that would
   // hold it back.
   claim before start(_, batch, _) {
-    if asked.command is not :wait and is_prompt(selections) and not batch.source.is_quick {
+    if asked.command is :query and awaits_only_quick(selections) and not batch.source.is_quick {
       deliver called
     }
   }
@@ -106,19 +106,20 @@ pub fn drive<E>(
       }
   }
 
-  var execution = Execution(selections, may_wait: asked.command is :wait)
+  first_reply = asked.command.first_reply
+  var execution = Execution(selections, first_reply)
   var sizes = Map<Text, List<Int>>(), sent = Sent {}, made = Made {}
   proof client.nothing_builds_pending(asked.id)
   while not execution.progress.is_done() {
     invariant start.calls.size == await_result.calls.size + execution.calls.size
     invariant not replies.done called
-    invariant if asked.command is :wait or execution.progress.answer is :pending {
+    invariant if first_reply is :whole_answer or execution.progress.answer is :pending {
       not deliver called and sent.text.size == 0
     } else {
       last deliver(latest, _, _) returned _ and latest.text == sent.text
     }
 
-    invariant asked.command is :wait
+    invariant first_reply is :whole_answer
       or builds(sent.text, asked.id, shown(execution.progress.answer, selections))
     invariant execution.progress.answer is :pending
       or (last Execution.finish_call(latest, _, _) returned _ and identical(latest, execution))
@@ -154,7 +155,7 @@ pub fn drive<E>(
     proof execution.knows_less_than_its_cost()
     :ok(fetched) = await_result(next_result) else return
     patches = execution.finish_call(fetched.source, fetched.outcomes)
-    if asked.command is not :wait and not patches.is_empty() {
+    if first_reply is :quick_fields and not patches.is_empty() {
       prove if previous.progress.answer is :pending {
         wire.lines(asked.id, wire.replies_for(patches, execution.progress.answer, selections))
           == wire.line(asked.id, Reply {
@@ -176,7 +177,7 @@ pub fn drive<E>(
     }
   }
 
-  if asked.command is :wait {
+  if first_reply is :whole_answer {
     proof client.data_builds(asked.id, shown(execution.progress.answer, selections))
     deliver(edit sent, replies.data(asked.id, execution.progress.answer, selections), send)
   }

@@ -4,7 +4,8 @@ import ./cost
 import ./lookups { Batch, Lookup, Outcome, store_id }
 import ./patch { Patch, applied }
 import ./progress { Progress }
-import ./query { Selection, is_prompt }
+import ./query { Selection, awaits_only_quick }
+import ./request { FirstReply }
 import ./resolve { reached }
 import ./schema { Source }
 
@@ -40,12 +41,12 @@ pub proof fn Execution.asks_less_than_its_cost(self, lookups: [Lookup]) {
   pigeonhole(lookups, lookup => lookup, reached(progress.selections, store_id, progress.known))
 }
 
-pub fn Execution.new(take selections: List<Selection>, may_wait: Bool) -> Execution {
+pub fn Execution.new(take selections: List<Selection>, first_reply: FirstReply) -> Execution {
   require selections.size > 0 and selections[0].field.owner is :store
   claim result.progress.answer is :pending and result.calls.is_empty()
   claim result.progress.selections == selections
 
-  Execution { progress: Progress(selections, may_wait) }
+  Execution { progress: Progress(selections, first_reply) }
 }
 
 // Whether this lookup has been answered, or is in a call that's under way.
@@ -58,7 +59,7 @@ pub fn Execution.start_calls(edit self) -> List<Batch> {
   claim identical(@progress, old @progress)
   claim @calls.size == (old @calls).size + result.size
   claim @progress.is_done() or @calls.size > 0
-  claim if @progress.answer is :pending and is_prompt(@progress.selections) {
+  claim if @progress.answer is :pending and awaits_only_quick(@progress.selections) {
     every batch in result { batch.source.is_quick }
   }
 

@@ -83,13 +83,20 @@ pub fn with_search(edit rng: Rng, take pick: Pick) -> Pick {
   pick
 }
 
-// Marks about half of the fields that may have a mark, in `wait` if `may_wait`, and else in
-// `query`.
-pub fn with_marks(edit rng: Rng, kind: Str, picks: [Pick], may_wait: Bool = false) -> List<Pick> {
+// Marks about half of the fields that `query` lets have a mark, or that `wait` does if
+// `allows_slow_marks`.
+pub fn with_marks(
+  edit rng: Rng,
+  kind: Str,
+  picks: [Pick],
+  allows_slow_marks: Bool = false,
+) -> List<Pick> {
   var marked = List<Pick>()
   for pick in picks {
-    is_marked = kind != "store" and (may_wait or not is_slow_pick(pick)) and rng.below(2) == 0
-    inner = with_marks(edit rng, kind_in(pick.label), pick.inner, may_wait or is_slow_pick(pick))
+    is_marked =
+      kind != "store" and (allows_slow_marks or not is_slow_pick(pick)) and rng.below(2) == 0
+    inner =
+      with_marks(edit rng, kind_in(pick.label), pick.inner, allows_slow_marks or is_slow_pick(pick))
     marked.push(Pick { ..pick, is_marked, inner })
   }
 

@@ -2,7 +2,8 @@
 import ./cost
 import ./lookups { Lookup, Outcome, store_id }
 import ./patch { Patch, applied }
-import ./query { Selection, is_prompt }
+import ./query { Selection, awaits_only_quick }
+import ./request { FirstReply }
 import ./resolve { Known, agrees_with, object_value, resolve_object }
 import ./value { Value, is_whole }
 
@@ -21,7 +22,7 @@ pub type Progress {
   claim value.value_count(@answer) <= cost.object_cost(@selections)
   claim if @wanted.is_empty() { is_whole(@answer) }
   // The first reply is only ever held back by a quick lookup, or by a mark that `query` refuses.
-  claim if @answer is :pending and is_prompt(@selections) { resolve.has_quick(@wanted) }
+  claim if @answer is :pending and awaits_only_quick(@selections) { resolve.has_quick(@wanted) }
   // From then on, every quick field is filled in.
   claim @answer is :pending or value.has_quick_fields(@answer, @selections)
   claim value.has_marked_values(@answer, @selections)
@@ -91,14 +92,14 @@ proof fn finished_answer_is_final(finished: Progress, sources: Known) {
   value.whole_is_final(finished.answer, object_value(finished.selections, store_id, sources))
 }
 
-pub fn Progress.new(take selections: List<Selection>, may_wait: Bool) -> Progress {
+pub fn Progress.new(take selections: List<Selection>, first_reply: FirstReply) -> Progress {
   require selections.size > 0 and selections[0].field.owner is :store
 
   known = Known()
   var wanted = List<Lookup>()
   _ = resolve_object(selections, store_id, known, :all, edit wanted)
 
-  puts_off_searches = not may_wait and query.has_slow_search(selections)
+  puts_off_searches = first_reply is :quick_fields and query.has_slow_search(selections)
 
   // Every field of the store begins with a lookup in the catalog. Nothing is shown before that,
   // even if all those fields are slow, so that the first reply comes from `learn` like the rest.

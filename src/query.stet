@@ -2,6 +2,7 @@
 // checks it against the schema.
 import json
 import scan { Scanner }
+import ./request { FirstReply }
 import ./schema { Field, Kind }
 import ./search { Condition, Filter, FilterName, Order, Scan, Search, SortKey, max_scan }
 
@@ -23,12 +24,25 @@ pub data Selection {
   children: List<Selection> = [],
 }
 
-// Whether the first reply waits for it.
+// Whether its own lookup and its search use only quick sources. Fields inside it may be slow.
 pub fn Selection.is_quick(self) -> Bool { @field.source.is_quick and @search.is_quick() }
 
-// Whether its object is held back until it's known. Once an object has been sent, it's too late for
-// a marked field to spoil it.
+// Whether its object is held back until it's known. Any other field can be sent as pending. A slow
+// field is awaited only if it's marked, since it can't spoil an object that has been sent.
 pub fn Selection.is_awaited(self) -> Bool { @is_quick() or @is_marked }
+
+// Whether each awaited field is quick, and so on inside those. If so, an object with these fields
+// can be shown without waiting for a slow source. Only a marked slow field that isn't inside
+// another slow field can make it false.
+pub spec fn awaits_only_quick(selections: [Selection]) -> Bool {
+  every selection in selections {
+    if selection.is_quick() {
+      awaits_only_quick(selection.children)
+    } else {
+      not selection.is_marked
+    }
+  }
+}
 
 // Whether its error spoils nothing around it. That's so of an unmarked search, even on a list
 // that's otherwise required.
@@ -56,14 +70,6 @@ pub spec fn is_field_of(selection: Selection, owner: Kind) -> Bool {
     }
 }
 
-// Whether an object with these fields can be shown without waiting for a slow source. It can unless
-// a slow field that isn't inside another is marked.
-pub spec fn is_prompt(selections: [Selection]) -> Bool {
-  every selection in selections {
-    if selection.is_quick() { is_prompt(selection.children) } else { not selection.is_marked }
-  }
-}
-
 // Whether any field, at any depth, has a filter or an order that uses a slow source.
 pub fn has_slow_search(selections: [Selection]) -> Bool {
   selections.any(each => not each.search.is_quick() or has_slow_search(each.children))
@@ -72,13 +78,16 @@ pub fn has_slow_search(selections: [Selection]) -> Bool {
 const name_letters = ascii_set_where(c => c is 'a'..='z' | 'A'..='Z' | '0'..='9' | '_')
 const number_letters = ascii_set("-0123456789")
 
-// Fails with the query's first mistake. A marked slow field holds its object back, so outside
-// another slow field it's a mistake unless the first reply `may_wait` for a slow source.
-pub fn parse(text: Str, may_wait: Bool = false) -> Query fails scan.ParseError {
-  claim if succeeds { may_wait or is_prompt(result.selections) }
+// Fails with the query's first mistake. A mark is one if it would make the first reply wait for
+// more than it should.
+pub fn parse(text: Str, first_reply: FirstReply = :quick_fields) -> Query fails scan.ParseError {
+  claim if succeeds {
+    first_reply is :whole_answer or awaits_only_quick(result.selections)
+  }
 
   var input = scan.new(text)
-  selections = parse_block(edit input, :store, may_wait) catch TooDeep(_) {
+  allows_slow_marks = first_reply is :whole_answer
+  selections = parse_block(edit input, :store, allows_slow_marks) catch TooDeep(_) {
     fail input.error("a query may nest at most {max_nesting} levels")
   }
 
@@ -86,16 +95,16 @@ pub fn parse(text: Str, may_wait: Bool = false) -> Query fails scan.ParseError {
   Query { selections }
 }
 
-fn parse_block(edit input: Scanner, owner: Kind, may_wait: Bool) -> List<Selection> {
+fn parse_block(edit input: Scanner, owner: Kind, allows_slow_marks: Bool) -> List<Selection> {
   max_depth max_nesting
   claim if succeeds { fits_schema(result, owner) }
-  claim if succeeds { may_wait or is_prompt(result) }
+  claim if succeeds { allows_slow_marks or awaits_only_quick(result) }
 
   input.expect_token("\{")
   var selections = List<Selection>()
   loop {
     start = next_token(edit input)
-    selection = parse_selection(edit input, owner, may_wait)
+    selection = parse_selection(edit input, owner, allows_slow_marks)
     if selections.any(earlier => earlier.key == selection.key) {
       fail input.error_at(start, "{selection.key} is selected twice, so give one an alias")
     }
@@ -106,10 +115,10 @@ fn parse_block(edit input: Scanner, owner: Kind, may_wait: Bool) -> List<Selecti
   }
 }
 
-fn parse_selection(edit input: Scanner, owner: Kind, may_wait: Bool) -> Selection {
+fn parse_selection(edit input: Scanner, owner: Kind, allows_slow_marks: Bool) -> Selection {
   claim if succeeds { is_field_of(result, owner) }
-  claim if succeeds and not may_wait {
-    if result.is_quick() { is_prompt(result.children) } else { not result.is_marked }
+  claim if succeeds and not allows_slow_marks {
+    if result.is_quick() { awaits_only_quick(result.children) } else { not result.is_marked }
   }
 
   start = next_token(edit input)
@@ -129,7 +138,7 @@ fn parse_selection(edit input: Scanner, owner: Kind, may_wait: Bool) -> Selectio
     fail input.error_at(start, "{label} is the store's own field, so it can't be marked")
   }
 
-  if selection.is_marked and not selection.is_quick() and not may_wait {
+  if selection.is_marked and not selection.is_quick() and not allows_slow_marks {
     fail input.error_at(start, "{label} is slow, so mark it only with wait or inside a slow field")
   }
 
@@ -139,7 +148,9 @@ fn parse_selection(edit input: Scanner, owner: Kind, may_wait: Bool) -> Selectio
       fail input.error_at(start, "{label} needs a selection of its fields")
     }
 
-    selection.children = parse_block(edit input, kind, may_wait or not selection.is_quick())
+    // A slow field comes in a patch, so the marks inside it can't hold the first reply back.
+    selection.children =
+      parse_block(edit input, kind, allows_slow_marks or not selection.is_quick())
   } else if has_block {
     fail input.error_at(start, "{label} has no fields to select")
   }

@@ -5,12 +5,17 @@ pub const max_line_size = 16 << 10
 
 const max_id_size = 64
 
-pub table Command | takes_query: Bool {
-  schema          | false
-  stats           | false
-  cost            | true
-  query           | true
-  wait            | true
+// What the first reply to a request waits for.
+pub type FirstReply =
+  | quick_fields  // Patches bring the rest.
+  | whole_answer
+
+pub table Command | takes_query: Bool | first_reply: FirstReply {
+  schema          | false             | :whole_answer
+  stats           | false             | :whole_answer
+  cost            | true              | :whole_answer
+  query           | true              | :quick_fields
+  wait            | true              | :whole_answer
 }
 
 pub data Request { command: Command, id: Text, query: Text }

@@ -12,7 +12,7 @@ part proofs/ending
 
 import ./cost { field_cost, object_cost }
 import ./lookups { Datum, Lookup, Outcome }
-import ./query { Selection, is_prompt }
+import ./query { Selection, awaits_only_quick }
 import ./schema { Field, Source }
 import ./search { Order, Search, SortKey }
 import ./value {
@@ -43,7 +43,7 @@ pub fn resolve_object(
   claim value_count(result) <= object_cost(selections)
   claim (old wanted).is_prefix_of(wanted)
   claim scope.is_met_by(result) or wanted.size > (old wanted).size
-  claim if result is :pending and is_prompt(selections) { has_quick(wanted) }
+  claim if result is :pending and awaits_only_quick(selections) { has_quick(wanted) }
   claim result is :pending or has_quick_fields(result, selections)
   claim if knows_none(known, old wanted) { knows_none(known, wanted) }
   claim adds_only(wanted, old wanted, reached(selections, id, known))
@@ -110,7 +110,7 @@ fn resolve_field(
   claim value_count(result) <= field_cost(selection)
   claim (old wanted).is_prefix_of(wanted)
   claim scope.is_met_by(result) or wanted.size > (old wanted).size
-  claim if result is :pending and selection.is_quick() and is_prompt(selection.children) {
+  claim if result is :pending and selection.is_quick() and awaits_only_quick(selection.children) {
     has_quick(wanted)
   }
 
@@ -151,7 +151,7 @@ fn resolve_matches(
   claim value_count(result) <= field_cost(selection)
   claim (old wanted).is_prefix_of(wanted)
   claim scope.is_met_by(result) or wanted.size > (old wanted).size
-  claim if result is :pending and is_prompt(selection.children) { has_quick(wanted) }
+  claim if result is :pending and awaits_only_quick(selection.children) { has_quick(wanted) }
   claim result is :pending or has_quick_fields(result, selection.children)
   claim if knows_none(known, old wanted) { knows_none(known, wanted) }
   claim adds_only(
@@ -177,7 +177,7 @@ fn resolve_list(
   claim value_count(result) <= 1 + ids.size * object_cost(selections)
   claim (old wanted).is_prefix_of(wanted)
   claim scope.is_met_by(result) or wanted.size > (old wanted).size
-  claim if result is :pending and is_prompt(selections) { has_quick(wanted) }
+  claim if result is :pending and awaits_only_quick(selections) { has_quick(wanted) }
   claim result is :pending or has_quick_fields(result, selections)
   claim if knows_none(known, old wanted) { knows_none(known, wanted) }
   claim adds_only(wanted, old wanted, items_reached(selections, ids, known))

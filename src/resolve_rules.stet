@@ -74,7 +74,7 @@ pub proof fn optional_failures_stay_in_place(selections: [Selection], id: Str, k
 // However the slow sources fail, at any depth, they never cost the client an object, unless it
 // has marked a slow field that the object waits for.
 pub proof fn slow_sources_spoil_no_object(selections: [Selection], id: Str, known: Known) {
-  require selections.size <= Size.max_items(), is_prompt(selections)
+  require selections.size <= Size.max_items(), awaits_only_quick(selections)
   claim if object_value(selections, id, known) is :failed(source) { source.is_quick }
 
   prove every selection in selections {

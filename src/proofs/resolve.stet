@@ -52,7 +52,12 @@ proof fn items_only_grow(selections: [Selection], ids: [Text], known: Known, lat
 }
 
 proof fn required_fields_fail_quickly(selection: Selection, owner_id: Str, known: Known) {
-  require if selection.is_quick() { is_prompt(selection.children) } else { not selection.is_marked }
+  require if selection.is_quick() {
+    awaits_only_quick(selection.children)
+  } else {
+    not selection.is_marked
+  }
+
   claim if not selection.is_optional()
       and field_value(selection, owner_id, known) is :failed(source) {
     source.is_quick
