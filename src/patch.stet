@@ -45,13 +45,12 @@ pub fn between(before: Value, after: Value) -> List<Patch> {
           and parts == later[..at] + earlier[at..]
       }
 
-      inner = between(part, later[at])
+      var inner = between(part, later[at])
       spec start = patches
-      for patch in inner {
-        patches.push(Patch { path: [at] + patch.path, value: patch.value })
-      }
-
-      proof applies_inside(before, start, patches, at, inner)
+      spec relative = inner
+      for edit patch in inner { patch.path.insert(0, at) }
+      patches.append(inner)
+      proof applies_inside(before, start, patches, at, relative)
     }
   }
 

@@ -12,7 +12,7 @@ pub type Progress {
   pub readonly known: Known,
   pub readonly answer: Value,
   pub readonly wanted: List<Lookup>,  // It has a lookup once for each field that needs it.
-  puts_off_searches: Bool,  // The slow ones ask for nothing until the first reply is ready.
+  first_reply: FirstReply,
   sent: ProofOnly<List<Patch>> = proof_only([]),  // all that `learn` has returned
 }
   claim @answer == object_value(@selections, store_id, @known)
@@ -96,14 +96,12 @@ pub fn Progress.new(take selections: List<Selection>, first_reply: FirstReply) -
   require selections.size > 0 and selections[0].field.owner is :store
 
   known = Known()
-  var wanted = List<Lookup>()
-  _ = resolve_object(selections, store_id, known, :all, edit wanted)
-
-  puts_off_searches = first_reply is :quick_fields and query.has_slow_search(selections)
+  var awaited = List<Lookup>(), deferred = List<Lookup>()
+  _ = resolve_object(selections, store_id, known, edit awaited, edit deferred)
 
   // Every field of the store begins with a lookup in the catalog. Nothing is shown before that,
   // even if all those fields are slow, so that the first reply comes from `learn` like the rest.
-  Progress { selections, known, answer: :pending, wanted, puts_off_searches }
+  Progress { selections, known, answer: :pending, wanted: awaited + deferred, first_reply }
 }
 
 pub fn Progress.is_done(self) -> Bool { @wanted.is_empty() }
@@ -143,14 +141,12 @@ pub fn Progress.learn(edit self, lookups: [Lookup], outcomes: [Outcome]) -> List
   }
 
   @wanted.clear()
-  answer = resolve_object(@selections, store_id, @known, :all, edit @wanted)
+  var deferred = List<Lookup>()
+  answer = resolve_object(@selections, store_id, @known, edit @wanted, edit deferred)
 
-  // A slow search begins with quick lookups, and the first reply's own would have to wait for
-  // those.
-  if answer is :pending and @puts_off_searches {
-    @wanted.clear()
-    _ = resolve_object(@selections, store_id, @known, :awaited, edit @wanted)
-  }
+  // A quick first reply has the sources to itself until it's ready. A slow search begins with quick
+  // lookups, and the reply's own would otherwise wait behind those.
+  if answer is not :pending or @first_reply is :whole_answer { @wanted.append(deferred) }
 
   patches = patch.between(@answer, answer)
   proof resolve.object_only_grows(@selections, store_id, old @known, @known)

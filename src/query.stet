@@ -70,11 +70,6 @@ pub spec fn is_field_of(selection: Selection, owner: Kind) -> Bool {
     }
 }
 
-// Whether any field, at any depth, has a filter or an order that uses a slow source.
-pub fn has_slow_search(selections: [Selection]) -> Bool {
-  selections.any(each => not each.search.is_quick() or has_slow_search(each.children))
-}
-
 const name_letters = ascii_set_where(c => c is 'a'..='z' | 'A'..='Z' | '0'..='9' | '_')
 const number_letters = ascii_set("-0123456789")
 

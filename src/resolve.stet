@@ -21,49 +21,43 @@ import ./value {
 
 pub type Known = Map<Lookup, Outcome>
 
-// Whose lookups are wanted: every field's, or only those of the fields that their objects wait for.
-pub type Scope = all | awaited
-
-// Whether a value lacks nothing in this scope.
-spec fn Scope.is_met_by(self, value: Value) -> Bool {
-  if self is :all { is_whole(value) } else { value is not :pending }
-}
-
-// Returns the selected fields of an object, and adds the lookups that they lack to `wanted`. The
-// object is pending until all its quick or marked fields are known, and fails if a required or
-// marked one does.
+// Returns the selected fields of an object. It's pending until all its awaited fields are known,
+// and fails if a required or marked one does.
+//
+// Each lookup that it lacks is added to `awaited` if it's for one of those fields, at any depth, or
+// to `deferred` if it's for a field that can be sent as pending, or for anything inside that.
 pub fn resolve_object(
   selections: [Selection],
   id: Str,
   known: Known,
-  scope: Scope,
-  edit wanted: List<Lookup>,
+  edit awaited: List<Lookup>,
+  edit deferred: List<Lookup>,
 ) -> Value {
   claim result == object_value(selections, id, known)
   claim value_count(result) <= object_cost(selections)
-  claim (old wanted).is_prefix_of(wanted)
-  claim scope.is_met_by(result) or wanted.size > (old wanted).size
-  claim if result is :pending and awaits_only_quick(selections) { has_quick(wanted) }
+  claim (old awaited).is_prefix_of(awaited) and (old deferred).is_prefix_of(deferred)
+  claim if result is :pending { awaited.size > (old awaited).size }
+  claim is_whole(result) or awaited.size > (old awaited).size or deferred.size > (old deferred).size
+  claim if result is :pending and awaits_only_quick(selections) { has_quick(awaited) }
   claim result is :pending or has_quick_fields(result, selections)
-  claim if knows_none(known, old wanted) { knows_none(known, wanted) }
-  claim adds_only(wanted, old wanted, reached(selections, id, known))
-  claim if scope is :all
-      and known.is_empty()
-      and selections.first() is some(first)
-      and first.field.source.is_quick {
-    has_quick(wanted)
+  claim if knows_none(known, old awaited) and knows_none(known, old deferred) {
+    knows_none(known, awaited) and knows_none(known, deferred)
   }
 
-  start = wanted.size
+  claim adds_only(awaited, old awaited, reached(selections, id, known))
+  claim adds_only(deferred, old deferred, reached(selections, id, known))
+  claim if known.is_empty() and selections.first() is some(first) and first.field.source.is_quick {
+    has_quick(awaited) or has_quick(deferred)
+  }
+
+  (awaited_start, deferred_start) = (awaited.size, deferred.size)
   var members = List<Value>(), obstacle: Value? = none
   for at, selection in selections {
     invariant members == selections[..at].map(each => field_value(each, id, known))
-    invariant adds_only(wanted, old wanted, reached(selections[..at], id, known))
-    invariant if scope is :all
-        and known.is_empty()
-        and at > 0
-        and selections[0].field.source.is_quick {
-      has_quick(wanted) and obstacle is some(:pending) | none
+    invariant adds_only(awaited, old awaited, reached(selections[..at], id, known))
+    invariant adds_only(deferred, old deferred, reached(selections[..at], id, known))
+    invariant if known.is_empty() and at > 0 and selections[0].field.source.is_quick {
+      (has_quick(awaited) or has_quick(deferred)) and obstacle is some(:pending) | none
     }
 
     invariant members.sum(each => value_count(each))
@@ -78,15 +72,26 @@ pub fn resolve_object(
       every n in 0..at { not is_obstacle(selections[n], members[n]) }
     }
 
-    earlier = wanted.size
-    member = resolve_field(selection, id, known, scope, edit wanted)
-    if scope is :awaited and not selection.is_awaited() { wanted.truncate(earlier) }
+    member = if selection.is_awaited() {
+      resolve_field(selection, id, known, edit awaited, edit deferred)
+    } else {
+      // The object waits for nothing in this field, so all that it lacks is deferred.
+      var inner = List<Lookup>()
+      value = resolve_field(selection, id, known, edit deferred, edit inner)
+      deferred.append(inner)
+      value
+    }
+
     if obstacle is none and holds_back(selection, member) { obstacle = member }
     members.push(member)
   }
 
   // Nobody will see the other fields of an object that has failed.
-  if obstacle is some(value) and value.is_error() { wanted.truncate(start) }
+  if obstacle is some(value) and value.is_error() {
+    awaited.truncate(awaited_start)
+    deferred.truncate(deferred_start)
+  }
+
   obstacle else :group(:object, members)
 }
 
@@ -103,36 +108,41 @@ fn resolve_field(
   selection: Selection,
   owner_id: Str,
   known: Known,
-  scope: Scope,
-  edit wanted: List<Lookup>,
+  edit awaited: List<Lookup>,
+  edit deferred: List<Lookup>,
 ) -> Value {
   claim result == field_value(selection, owner_id, known)
   claim value_count(result) <= field_cost(selection)
-  claim (old wanted).is_prefix_of(wanted)
-  claim scope.is_met_by(result) or wanted.size > (old wanted).size
+  claim (old awaited).is_prefix_of(awaited) and (old deferred).is_prefix_of(deferred)
+  claim if result is :pending { awaited.size > (old awaited).size }
+  claim is_whole(result) or awaited.size > (old awaited).size or deferred.size > (old deferred).size
   claim if result is :pending and selection.is_quick() and awaits_only_quick(selection.children) {
-    has_quick(wanted)
+    has_quick(awaited)
   }
 
-  claim if known.is_empty() and selection.field.source.is_quick { has_quick(wanted) }
+  claim if known.is_empty() and selection.field.source.is_quick { has_quick(awaited) }
   claim result is :pending or has_quick_fields(result, selection.children)
-  claim if knows_none(known, old wanted) { knows_none(known, wanted) }
-  claim adds_only(wanted, old wanted, field_reached(selection, owner_id, known))
+  claim if knows_none(known, old awaited) and knows_none(known, old deferred) {
+    knows_none(known, awaited) and knows_none(known, deferred)
+  }
+
+  claim adds_only(awaited, old awaited, field_reached(selection, owner_id, known))
+  claim adds_only(deferred, old deferred, field_reached(selection, owner_id, known))
 
   lookup = lookup_for(selection, owner_id)
   outcome = known.get(lookup) else {
-    wanted.push(lookup)
+    awaited.push(lookup)
     return :pending
   }
 
   match read_field(selection.field, selection.id, outcome) {
     :leaf(:null) if selection.is_marked => :missing
     :leaf(value) => value
-    :one(id) => resolve_object(selection.children, id, known, scope, edit wanted)
+    :one(id) => resolve_object(selection.children, id, known, edit awaited, edit deferred)
     :many(ids) if selection.search.is_empty() =>
-      resolve_matches(selection, ids, known, scope, edit wanted)
-    :many(ids) => match find_matches(selection.search, ids, known, edit wanted) {
-      :all(matches) => resolve_matches(selection, matches, known, scope, edit wanted)
+      resolve_matches(selection, ids, known, edit awaited, edit deferred)
+    :many(ids) => match find_matches(selection.search, ids, known, edit awaited) {
+      :all(matches) => resolve_matches(selection, matches, known, edit awaited, edit deferred)
       :instead(value) => value
     }
   }
@@ -143,26 +153,35 @@ fn resolve_matches(
   selection: Selection,
   matches: [Text],
   known: Known,
-  scope: Scope,
-  edit wanted: List<Lookup>,
+  edit awaited: List<Lookup>,
+  edit deferred: List<Lookup>,
 ) -> Value {
   require selection.field.shape is :many(_) | :count
   claim result == matches_value(selection, matches, known)
   claim value_count(result) <= field_cost(selection)
-  claim (old wanted).is_prefix_of(wanted)
-  claim scope.is_met_by(result) or wanted.size > (old wanted).size
-  claim if result is :pending and awaits_only_quick(selection.children) { has_quick(wanted) }
+  claim (old awaited).is_prefix_of(awaited) and (old deferred).is_prefix_of(deferred)
+  claim if result is :pending { awaited.size > (old awaited).size }
+  claim is_whole(result) or awaited.size > (old awaited).size or deferred.size > (old deferred).size
+  claim if result is :pending and awaits_only_quick(selection.children) { has_quick(awaited) }
   claim result is :pending or has_quick_fields(result, selection.children)
-  claim if knows_none(known, old wanted) { knows_none(known, wanted) }
+  claim if knows_none(known, old awaited) and knows_none(known, old deferred) {
+    knows_none(known, awaited) and knows_none(known, deferred)
+  }
+
   claim adds_only(
-    wanted,
-    old wanted,
+    awaited,
+    old awaited,
+    items_reached(selection.children, page_of(selection, matches), known),
+  )
+  claim adds_only(
+    deferred,
+    old deferred,
     items_reached(selection.children, page_of(selection, matches), known),
   )
 
   if selection.field.shape is :count { return :number(matches.size) }
   page = matches[min(selection.skip, matches.size)..].first_items(selection.first)
-  resolve_list(selection.children, page, known, scope, edit wanted)
+  resolve_list(selection.children, page, known, edit awaited, edit deferred)
 }
 
 // A list is pending while any item is. An item that fails stays in its place.
@@ -170,25 +189,31 @@ fn resolve_list(
   selections: [Selection],
   ids: [Text],
   known: Known,
-  scope: Scope,
-  edit wanted: List<Lookup>,
+  edit awaited: List<Lookup>,
+  edit deferred: List<Lookup>,
 ) -> Value {
   claim result == list_of(item_values(selections, ids, known))
   claim value_count(result) <= 1 + ids.size * object_cost(selections)
-  claim (old wanted).is_prefix_of(wanted)
-  claim scope.is_met_by(result) or wanted.size > (old wanted).size
-  claim if result is :pending and awaits_only_quick(selections) { has_quick(wanted) }
+  claim (old awaited).is_prefix_of(awaited) and (old deferred).is_prefix_of(deferred)
+  claim if result is :pending { awaited.size > (old awaited).size }
+  claim is_whole(result) or awaited.size > (old awaited).size or deferred.size > (old deferred).size
+  claim if result is :pending and awaits_only_quick(selections) { has_quick(awaited) }
   claim result is :pending or has_quick_fields(result, selections)
-  claim if knows_none(known, old wanted) { knows_none(known, wanted) }
-  claim adds_only(wanted, old wanted, items_reached(selections, ids, known))
+  claim if knows_none(known, old awaited) and knows_none(known, old deferred) {
+    knows_none(known, awaited) and knows_none(known, deferred)
+  }
+
+  claim adds_only(awaited, old awaited, items_reached(selections, ids, known))
+  claim adds_only(deferred, old deferred, items_reached(selections, ids, known))
 
   var items = List<Value>()
   for at, id in ids {
     invariant items == item_values(selections, ids[..at], known)
-    invariant adds_only(wanted, old wanted, items_reached(selections, ids[..at], known))
+    invariant adds_only(awaited, old awaited, items_reached(selections, ids[..at], known))
+    invariant adds_only(deferred, old deferred, items_reached(selections, ids[..at], known))
     invariant items.sum(each => value_count(each)) <= at * object_cost(selections)
 
-    items.push(resolve_object(selections, id, known, scope, edit wanted))
+    items.push(resolve_object(selections, id, known, edit awaited, edit deferred))
   }
 
   if items.any(item => item is :pending) { :pending } else { :group(:list, items) }

@@ -8,8 +8,9 @@ fn resolve_with(text: Str, sources: [Source]) -> (Text, List<Text>) {
   shop = SimulatedSources(sample_catalog())
   var known = Known()
   loop {
-    var wanted = List<Lookup>()
-    answer = resolve_object(selections, lookups.store_id, known, :all, edit wanted)
+    var awaited = List<Lookup>(), deferred = List<Lookup>()
+    answer = resolve_object(selections, lookups.store_id, known, edit awaited, edit deferred)
+    wanted = awaited + deferred
     ready = wanted.filter(lookup => sources.has(lookup.source))
     if ready.is_empty() {
       var out = json.Encoder.new()

@@ -64,7 +64,7 @@ pub fn Search.uses(self, source: Source) -> Bool {
 }
 
 pub fn Search.is_quick(self) -> Bool {
-  Source.all.all(source => source.is_quick or not @uses(source))
+  @is_empty() or Source.all.all(source => source.is_quick or not @uses(source))
 }
 
 // The most lookups that it can make, which it adds to its field's cost.
