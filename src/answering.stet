@@ -1,14 +1,12 @@
 // Carries out one request.
-import queue
-import tasks
 import server/slots
+import ./calls
 import ./cost { Limit }
-import ./driving { Fetched, drive }
-import ./lookups { Batch }
+import ./driving { drive }
+import ./lookups
 import ./query { Query }
 import ./replies
 import ./request { FirstReply, Request }
-import ./schema { Source }
 import ./stats { Stats }
 
 // Passes the request's replies to `send`, in order.
@@ -62,35 +60,8 @@ fn cost_of(text: Str, first_reply: FirstReply) -> i128 {
   cost.estimate(query.parse(text, first_reply).selections)
 }
 
-// This task keeps the query's state, and others make its calls, so that the sources overlap. The
-// queues have room for a call to every source, which is the most that a query has at a time.
-//
-// Starting a call waits until a worker has taken it, and a worker makes it before it next waits.
-// Otherwise the query could end first, and `done` would list a call that was never made.
 fn run_query<E>(asked: Request, parsed: Query, send: fn(Text) fails E) {
-  room = Source.all.size
-  queue.Queue<Batch>.new(room).with_handle(batches => {
-    queue.Queue<Source>.new(room).with_handle(taken => {
-      queue.Queue<Fetched>.new(room).with_handle(
-        results => tasks.cancel_when(
-          () => drive(
-            asked,
-            parsed.selections,
-            batch => queue.put(batches, batch) and queue.pop(taken) is :ok(_),
-            () => queue.pop(results),
-            send,
-          ),
-          () => tasks.each_index(room, _ => {
-            while queue.pop(batches) is :ok(batch)
-              and queue.put(taken, batch.source)
-              and queue.put(results, fetch(batch)) {}
-          }),
-        )
-      )
-    })
+  calls.with_workers((start_call, next_result) => {
+    drive(asked, parsed.selections, start_call, next_result, send)
   })
-}
-
-fn fetch(batch: Batch) -> Fetched {
-  Fetched { source: batch.source, outcomes: lookups.fetch(batch) }
 }

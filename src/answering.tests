@@ -6,7 +6,7 @@ import tasks
 import ./capacity { max_budget }
 import ./catalog { Behavior, Catalog }
 import ./helpers { CallSizes, listed_sizes, sample_catalog }
-import ./lookups { Outcome, Record, Sources }
+import ./lookups { Batch, Outcome, Record, Sources }
 import ./model
 import ./request { Command }
 import ./simulated { SimulatedSources }

@@ -4,15 +4,12 @@ import tasks
 import ./client { builds }
 import ./cost
 import ./execution { Execution }
-import ./lookups { Batch, Lookup, Outcome }
+import ./lookups { Batch, Fetched, Lookup }
 import ./query { Selection, fits_schema, awaits_only_quick }
 import ./replies
 import ./request { Request }
-import ./schema { Source }
 import ./value { Value, has_marked_values, has_quick_fields }
 import ./wire { Json, Reply, shown }
-
-pub data Fetched { source: Source, outcomes: List<Outcome> }
 
 // All that has been sent for a query. Only `deliver` adds to it.
 type Sent { text: ProofOnly<List<u8>> = proof_only([]) }

@@ -26,6 +26,9 @@ pub spec fn Batch.is_sound(self) -> Bool {
     and every lookup in @lookups { lookup.source == @source }
 }
 
+// The result of a call, with an outcome for each of its lookups.
+pub data Fetched { source: Source, outcomes: List<Outcome> }
+
 pub port Sources {
   // Returns an outcome for each lookup, in order.
   fetch(batch: Batch) within 5s -> answered(List<Outcome>) | down
