@@ -3,6 +3,7 @@ import random
 import runtime
 import sim
 import tasks
+import server/slots
 import ./capacity { max_budget }
 import ./catalog { Behavior, Catalog }
 import ./helpers { CallSizes, listed_sizes, sample_catalog }
@@ -11,14 +12,11 @@ import ./model
 import ./request { Command }
 import ./simulated { SimulatedSources }
 
-fn replies_to(
-  command: Command,
-  text: Str,
-  limit: Limit = 100_000,
-  budget: Size = max_budget,
-) -> Text {
+const most_allowed = Allowance { limit: 100_000, budget: max_budget }
+
+fn replies_to(command: Command, text: Str, allowed: Allowance = most_allowed) -> Text {
   var lines = ""
-  answer(Request { command, id: "q", query: text }, limit, budget, line => lines.add(line))
+  answer(Request { command, id: "q", query: text }, allowed, line => lines.add(line))
   lines
 }
 
@@ -52,7 +50,7 @@ fn opening_of(shop: Catalog, text: Str) -> Opening {
   with Sources = SimulatedSources(shop) {
     (start, earlier_calls) = (Clock.monotonic(), Sources.fetch.calls.size)
     var first: Opening? = none
-    answer(Request { command: :query, id: "q", query: text }, 100_000, max_budget, line => {
+    answer(Request { command: :query, id: "q", query: text }, most_allowed, line => {
       if first is none {
         first = Opening {
           line,
@@ -156,7 +154,7 @@ test "by the time of `done`, the sources and `stats` have had just the calls tha
       command = [Command.query, :wait][rng.below(2)]
       asked = Request { command, id: "q", query: "\{ products \{ from_cents! {fields} }" }
       (earlier, earlier_calls) = (Stats.totals(), Sources.fetch.calls.size)
-      answer(asked, 100_000, max_budget, lines => if lines.contains(`"type":"done"`) {
+      answer(asked, most_allowed, lines => if lines.contains(`"type":"done"`) {
         listed = listed_sizes(lines)
         expect listed == sizes_of(batches_after(earlier_calls))
         for source, totals in Stats.totals() {
@@ -197,7 +195,7 @@ const everything =
 test "nothing is looked up twice, and the first reply comes before any slow call"
     with Sources = SimulatedSources(sample_catalog()) {
   var calls_before_reply: Int? = none
-  answer(Request { command: :query, id: "q", query: everything }, 100_000, max_budget, _ => {
+  answer(Request { command: :query, id: "q", query: everything }, most_allowed, _ => {
     if calls_before_reply is none { calls_before_reply = Sources.fetch.calls.size }
   })
 
@@ -209,7 +207,9 @@ test "nothing is looked up twice, and the first reply comes before any slow call
 }
 
 test "a query that's refused makes no lookups" with Sources = SimulatedSources(sample_catalog()) {
-  expect replies_to(each(Command.query, :wait), `{ products { name } }`, 21).contains("too_costly")
+  allowed = Allowance { ..most_allowed, limit: 21 }
+  expect replies_to(each(Command.query, :wait), `{ products { name } }`, allowed)
+    .contains("too_costly")
   expect replies_to(:query, `{ products { name weight } }`).contains("bad_query")
   expect replies_to(:cost, `{ products { name } }`).contains(`"cost":22`)
   expect Sources.fetch never called
@@ -269,7 +269,7 @@ test "a budget with room for just one query at the limit runs them one at a time
   with Sources = SimulatedSources(shop) {
     ends = tasks.map_index(4, n => {
       runtime.set_tenant(1 + n % address_count)
-      replies_to(:wait, `{ products { stars } }`, limit: 22, budget: 22)
+      replies_to(:wait, `{ products { stars } }`, Allowance { limit: 22, budget: 22 })
     })
 
     expect ends.count(lines => lines.contains(`"type":"done"`)) == 3
@@ -296,7 +296,7 @@ fn memory_while_waiting(command: Command, text: Str, limit: Limit) -> Int {
           _ = tasks.sleep(1s)
           start - memory_left()
         },
-        () => answer(asked, limit, max_budget, _ => { _ = tasks.sleep(1m) }),
+        () => answer(asked, Allowance { ..most_allowed, limit }, _ => { _ = tasks.sleep(1m) }),
       )
     })
   }) else panic("nothing else is running")

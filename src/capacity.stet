@@ -1,5 +1,6 @@
 // Works out what fits in the server's memory beside its catalog. The sizes here were measured, and
 // test/memory_drawn.stet holds the server to them.
+import ./allowance { Allowance }
 import ./cost { Limit }
 import ./outbox
 
@@ -31,21 +32,22 @@ pub fn least_memory(catalog_size: Size, limit: Limit) -> Int {
   ((catalog_size + memory_per_connection + limit * memory_per_cost) * 3).ceil_div(2)
 }
 
-pub data Capacity {
-  budget: Size,  // the total cost of the queries that may run at once
-  connections: Int,
-}
+pub data Capacity { allowed: Allowance, connections: Int }
 
 // Queries get two thirds of the room that the catalog leaves, and connections get the rest. Either
 // gets more if it needs that for one of its own.
 pub fn Capacity.new(memory: Size, catalog_size: Size, limit: Limit) -> Capacity {
   require memory >= least_memory(catalog_size, limit)
-  claim limit <= result.budget <= max_budget and result.connections >= 1
-  claim catalog_size + result.connections * memory_per_connection + result.budget * memory_per_cost
+  claim result.allowed.limit == limit
+  claim limit <= result.allowed.budget <= max_budget and result.connections >= 1
+  claim catalog_size
+      + result.connections * memory_per_connection
+      + result.allowed.budget * memory_per_cost
     <= usable(memory)
 
   room = usable(memory) - catalog_size
   for_queries = min(room * 2 / 3, room - memory_per_connection)
   budget = (for_queries / memory_per_cost).clamp(limit, max_budget)
-  Capacity { budget, connections: (room - budget * memory_per_cost) / memory_per_connection }
+  connections = (room - budget * memory_per_cost) / memory_per_connection
+  Capacity { allowed: Allowance { limit, budget }, connections }
 }

@@ -2,7 +2,7 @@
 fn fit(memory: Size, catalog: Size, limit: Limit) -> (Int, Int)? {
   if (memory << 20) < least_memory(catalog << 20, limit) { return none }
   room = Capacity(memory << 20, catalog << 20, limit)
-  (room.connections, room.budget)
+  (room.connections, room.allowed.budget)
 }
 
 test fit {

@@ -35,7 +35,7 @@ fn main() {
       options.listen.port,
       talk.options(room.connections),
       port => Console.line("listening on {options.listen.line_with_port(port)}"),
-      connection => talk.handle_connection(edit connection, options.max_cost, room.budget),
+      connection => talk.handle_connection(edit connection, room.allowed),
       talk.send_goodbye,
     )
     if not has_listened { tasks.quit(1) }
@@ -64,7 +64,7 @@ fn measure_capacity(limit: cost.Limit) -> Capacity {
 
   room = Capacity(memory, catalog_size, limit)
   Log.line(
-    "catalog: {catalog_size >> 20} MB, connections: {room.connections}, budget: {room.budget}"
+    "catalog: {catalog_size >> 20} MB, connections: {room.connections}, budget: {room.allowed.budget}"
   )
   room
 }

@@ -4,8 +4,8 @@ import queue
 import runtime
 import tasks
 import server/listener { Connection, EndReason }
+import ./allowance { Allowance }
 import ./answering
-import ./cost { Limit }
 import ./outbox { Outbox }
 import ./replies
 import ./request { Request, max_line_size }
@@ -18,12 +18,12 @@ pub fn options(max_connections: Int) -> listener.Options {
 // interrupts a write. So no reply is begun once a shutdown has gone on for this long.
 const time_for_replies = 9s
 
-pub fn handle_connection(edit connection: Connection, limit: Limit, budget: Size) {
+pub fn handle_connection(edit connection: Connection, allowed: Allowance) {
   with Outbox = outbox.new() {
     queue.Queue<Request>.new(1).feed_workers(
       max_tasks: tasks.unlimited,  // The outbox counts them.
       start => read_requests(edit connection, start),
-      asked => serve(asked, limit, budget),
+      asked => serve(asked, allowed),
     ) catch queue.Unfinished(_) {
       fail EndReason.aborted
     }
@@ -121,10 +121,8 @@ fn cut_off(edit connection: Connection) -> never {
 }
 
 // If a request panics or runs out of memory, its client is told, and the others carry on.
-fn serve(asked: Request, limit: Limit, budget: Size) {
-  tasks.isolated(
-    () => answering.answer(asked, limit, budget, lines => outbox.post(lines))
-  ) catch _ {
+fn serve(asked: Request, allowed: Allowance) {
+  tasks.isolated(() => answering.answer(asked, allowed, lines => outbox.post(lines))) catch _ {
     outbox.post(replies.error(asked.id, "internal"))
   }
 

@@ -11,7 +11,8 @@ test "a request that panics is answered, and gives up its id"
     with Sources = BuggySources {}, Outbox = outbox.new() {
   sim.allow_panics(1)
   Outbox.begin("1")
-  serve(Request { command: :query, id: "1", query: `{ products { id } }` }, 100, 100)
+  asked = Request { command: :query, id: "1", query: `{ products { id } }` }
+  serve(asked, Allowance { limit: 100, budget: 100 })
   expect Outbox.take_text() == `{"id":"1","type":"error","code":"internal"}` + "\n"
   expect Outbox.is_idle()
 }
