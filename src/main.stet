@@ -27,15 +27,18 @@ data Options is cli.Cli {
 fn main() {
   options = cli.read<Options>("catalog")
   sources = load(options.catalog)
-  room = measure_capacity(options.max_cost)
+  memory = measure_memory()
+  check_is_enough(memory, options.max_cost)
+  shares = Capacity(memory.total, memory.catalog_size, options.max_cost)
+  log_capacity(memory, shares)
 
   with Sources = take sources {
     has_listened = listener.serve(
       options.listen.host,
       options.listen.port,
-      talk.options(room.connections),
+      talk.options(shares.connections),
       port => Console.line("listening on {options.listen.line_with_port(port)}"),
-      connection => talk.handle_connection(edit connection, room.allowed),
+      connection => talk.handle_connection(edit connection, shares.allowed),
       talk.send_goodbye,
     )
     if not has_listened { tasks.quit(1) }
@@ -48,23 +51,35 @@ fn load(file: cli.File) -> SimulatedSources {
   SimulatedSources(contents) catch e { fail settings.invalid("--catalog", "{e}") }
 }
 
-// All that's in use by now counts as the catalog. A simulation has no memory to measure.
-fn measure_capacity(limit: cost.Limit) -> Capacity {
-  memory = Size(runtime.read(:memory_limit) else Size.max_items())
-  catalog_size = Size(runtime.read(:memory) else 0)
-  needed = capacity.least_memory(catalog_size, limit)
-  if memory < needed {
-    // The advice has a tenth to spare, since the catalog's size differs a little between starts.
-    advised = (needed + needed / 10).ceil_div(1 << 20)
-    var reason: LogLine = "the server needs more memory than {memory >> 20} MB for its catalog of "
-    reason.add("{catalog_size >> 20} MB, one connection and one query at the cost limit. ")
-    reason.add("Start it with STET_MEMORY={advised}M or more")
-    fail settings.invalid("STET_MEMORY", reason)
-  }
+// In bytes: what the server may use, and what its catalog takes.
+data Memory { total: Size, catalog_size: Size }
 
-  room = Capacity(memory, catalog_size, limit)
-  Log.line(
-    "catalog: {catalog_size >> 20} MB, connections: {room.connections}, budget: {room.allowed.budget}"
-  )
-  room
+// All that's in use by now counts as the catalog. A simulation has no memory to measure.
+fn measure_memory() -> Memory {
+  Memory {
+    total: Size(runtime.read(:memory_limit) else Size.max_items()),
+    catalog_size: Size(runtime.read(:memory) else 0),
+  }
+}
+
+fn check_is_enough(memory: Memory, limit: cost.Limit) {
+  needed = capacity.least_memory(memory.catalog_size, limit)
+  if memory.total < needed {
+    fail settings.invalid("STET_MEMORY", shortage(memory, needed))
+  }
+}
+
+fn shortage(memory: Memory, needed: Int) -> LogLine {
+  var reason: LogLine = "the server needs more memory than {memory.total >> 20} MB for its catalog "
+  reason.add("of {memory.catalog_size >> 20} MB, one connection and one query at the cost limit. ")
+  reason.add("Start it with STET_MEMORY={advised_megabytes(needed)}M or more")
+  reason
+}
+
+// The advice has a tenth to spare, since the catalog's size differs a little between starts.
+fn advised_megabytes(needed: Int) -> Int { (needed + needed / 10).ceil_div(1 << 20) }
+
+fn log_capacity(memory: Memory, shares: Capacity) {
+  (megabytes, budget) = (memory.catalog_size >> 20, shares.allowed.budget)
+  Log.line("catalog: {megabytes} MB, connections: {shares.connections}, budget: {budget}")
 }
