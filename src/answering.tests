@@ -239,7 +239,7 @@ test "a drawn query ends whichever calls are lost, and only their sources fail" 
 test "a source's answer fails if it has the wrong size, or lacks a required field"
     with Sources = SimulatedSources(sample_catalog()) {
   empty = Outcome.found(Frozen.of(Record()))
-  Sources.fetch.answer_next(:answered(each([], [empty], [Outcome.missing, :missing])))
+  Sources.fetch.answer_next(:answered(each([], [empty], [Outcome.not_found, :not_found])))
   expect model.assemble(replies_to(:query, `{ product(id: "tent") { name } }`).lines()).json()
     == `{"product":{"$error":"catalog"}}`
 }

@@ -45,9 +45,9 @@ pub fn Capacity.new(memory: Size, catalog_size: Size, limit: Limit) -> Capacity 
       + result.allowed.budget * memory_per_cost
     <= usable(memory)
 
-  room = usable(memory) - catalog_size
-  for_queries = min(room * 2 / 3, room - memory_per_connection)
+  spare_bytes = usable(memory) - catalog_size
+  for_queries = min(spare_bytes * 2 / 3, spare_bytes - memory_per_connection)
   budget = (for_queries / memory_per_cost).clamp(limit, max_budget)
-  connections = (room - budget * memory_per_cost) / memory_per_connection
+  connections = (spare_bytes - budget * memory_per_cost) / memory_per_connection
   Capacity { allowed: Allowance { limit, budget }, connections }
 }

@@ -1,8 +1,8 @@
 // The sizes are in megabytes. Returns the connections and the budget, or none if it doesn't fit.
 fn fit(memory: Size, catalog: Size, limit: Limit) -> (Int, Int)? {
   if (memory << 20) < least_memory(catalog << 20, limit) { return none }
-  room = Capacity(memory << 20, catalog << 20, limit)
-  (room.connections, room.allowed.budget)
+  shares = Capacity(memory << 20, catalog << 20, limit)
+  (shares.connections, shares.allowed.budget)
 }
 
 test fit {

@@ -13,7 +13,7 @@ pub type Datum = text(Text) | number(Int) | bool(Bool) | link(Text) | links(List
 // A field that isn't in the record is null.
 pub type Record = Map<Field, Datum>
 
-pub type Outcome = found(Frozen<Record>) | missing | failed
+pub type Outcome = found(Frozen<Record>) | not_found | failed
 
 // The lookups that go to one source in one call. They're shared by the query and the task that
 // makes the call, since a copy of a search's ids for each would outgrow the budget.

@@ -26,7 +26,7 @@ fn find_matches(search: Search, ids: [Text], known: Known, edit wanted: List<Loo
   claim if knows_none(known, old wanted) { knows_none(known, wanted) }
   claim adds_only(wanted, old wanted, examined(search, ids, known))
 
-  if ids.size > search.scan { return :instead(:too_long) }
+  if ids.size > search.scan { return :instead(:over_scan) }
 
   // The slow sources are only asked about the products that pass the quick filters.
   if examine(search, :quick, ids, known, edit wanted) is some(value) { return :instead(value) }

@@ -53,7 +53,7 @@ fn passing(search: Search, stage: Stage, ids: [Text], known: Known) -> List<Text
 // The value that a field has in place of its matches, if it has one.
 spec fn search_obstacle(search: Search, ids: [Text], known: Known) -> Value? {
   if search.is_empty() { return none }
-  if ids.size > search.scan { return :too_long }
+  if ids.size > search.scan { return :over_scan }
   stage_obstacle(search, :quick, ids, known)
     else stage_obstacle(search, :slow, passing(search, :quick, ids, known), known)
 }
@@ -177,7 +177,7 @@ pub proof fn no_failure_is_overlooked(
   require search_obstacle(search, ids, known) is none, ids.has(id)
   require (any filter in search.filters { filter.field.source == source })
     or (search.order is some(order) and order.key.field.source == source)
-  claim known.get(Lookup { source, kind: :product, id }) is some(:found(_) | :missing)
+  claim known.get(Lookup { source, kind: :product, id }) is some(:found(_) | :not_found)
     or (not source.is_quick and any filter in search.filters {
       filter.field.source.is_quick
         and not filter.condition.is_met_by(product_value(filter.field, id, known))

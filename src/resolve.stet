@@ -99,7 +99,7 @@ pub fn resolve_object(
 fn holds_back(selection: Selection, member: Value) -> Bool {
   match member {
     :pending => selection.is_awaited()
-    :failed(_) | :too_long | :missing => not selection.is_optional()
+    :failed(_) | :over_scan | :missing => not selection.is_optional()
     :null | :text(_) | :number(_) | :bool(_) | :group(_, _) => false
   }
 }
@@ -237,7 +237,7 @@ fn read_field(field: Field, named: Text?, outcome: Outcome) -> Reading {
   absent = if field.is_optional { Value.null } else { Value.failed(field.source) }
   record = match outcome {
     :found(found) => found
-    :missing => return :leaf(absent)
+    :not_found => return :leaf(absent)
     :failed => return :leaf(:failed(field.source))
   }
 

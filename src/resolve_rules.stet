@@ -61,7 +61,7 @@ pub proof fn optional_failures_stay_in_place(selections: [Selection], id: Str, k
   require every selection in selections {
     match field_value(selection, id, known) {
       :pending => not selection.is_awaited()
-      :failed(_) | :too_long | :missing => selection.is_optional()
+      :failed(_) | :over_scan | :missing => selection.is_optional()
       else => true
     }
   }

@@ -14,7 +14,7 @@ pub fn SimulatedSources.new(contents: Catalog) -> SimulatedSources {
 
 pub fn SimulatedSources.outcome(self, lookup: Lookup) -> Outcome {
   if @behaviors[lookup.source].failing.has(lookup.id) { return :failed }
-  :found(@records.get(lookup) else return :missing)
+  :found(@records.get(lookup) else return :not_found)
 }
 
 pub SimulatedSources is Sources {

@@ -18,14 +18,14 @@ fn ask_inventory(behavior: Behavior) -> (List<Text>, Duration) {
 fn describe(outcome: Outcome) -> Text {
   match outcome {
     :found(record) => "{record.value[:variant_stock]}"
-    :missing => "missing"
+    :not_found => "not found"
     :failed => "failed"
   }
 }
 
 test "a batch takes one delay, and only the failing lookups fail" {
   (outcomes, time) = ask_inventory(Behavior { failing: Set.of(["tent-3"]) })
-  expect outcomes == ["number(14)", "failed", "missing"]
+  expect outcomes == ["number(14)", "failed", "not found"]
   expect time == 120ms
 }
 

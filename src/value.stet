@@ -9,15 +9,15 @@ pub type Layout = object | list
 pub type Value =
   | pending
   | failed(Source)
-  | too_long  // The list has more products than its search may examine.
-  | missing   // A marked field is null.
+  | over_scan  // The list has more products than its search may examine.
+  | missing    // A marked field is null.
   | null
   | text(Text)
   | number(Int)
   | bool(Bool)
   | group(Layout, List<Value>)  // An object has a value for each of its selections, in order.
 
-pub fn Value.is_error(self) -> Bool { self is :failed(_) | :too_long | :missing }
+pub fn Value.is_error(self) -> Bool { self is :failed(_) | :over_scan | :missing }
 
 pub spec fn value_count(value: Value) -> Int {
   claim result >= 1
@@ -99,7 +99,7 @@ pub fn Value.write(self, selections: [Selection], edit out: json.Encoder) {
       out.close_object()
     }
     :failed(source) => write_error(source.name, edit out)
-    :too_long => write_error("scan", edit out)
+    :over_scan => write_error("scan", edit out)
     :missing => write_error("missing", edit out)
     :null => out.add_null()
     :text(text) => out.add_text(text)

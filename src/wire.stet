@@ -47,7 +47,7 @@ pub spec fn shown(value: Value, selections: [Selection]) -> Json {
   match value {
     :pending => pending_mark()
     :failed(source) => :object(["$error"], [:text(source.name)])
-    :too_long => :object(["$error"], [:text("scan")])
+    :over_scan => :object(["$error"], [:text("scan")])
     :missing => :object(["$error"], [:text("missing")])
     :null => :null
     :text(text) => :text(text)
