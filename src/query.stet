@@ -3,8 +3,8 @@
 import json
 import scan { Scanner }
 import ./request { FirstReply }
-import ./schema { Field, Kind }
-import ./search { Condition, Filter, FilterName, Order, Scan, Search, SortKey, max_scan }
+import ./schema { Argument, Field, Kind }
+import ./search { Condition, Order, Scan, Search, SortKey, max_scan }
 
 pub const max_nesting = 12
 pub const max_page_size = 100
@@ -154,32 +154,19 @@ fn parse_selection(edit input: Scanner, owner: Kind, allows_slow_marks: Bool) ->
 }
 
 fn parse_arguments(edit input: Scanner, edit selection: Selection) {
+  claim selection.field == old selection.field and selection.children == old selection.children
+  claim selection.field.shape is :by_id(_) or selection.id == old selection.id
+
   var seen = List<Text>()
   loop {
     start = next_token(edit input)
     name = parse_name(edit input, "an argument")
     if seen.has(name) { fail input.error_at(start, "{name} is given twice") }
     input.expect_token(":")
-    match (selection.field.shape, name[..]) {
-      (:by_id(_), "id") => selection.id =
-        parse_text(edit input) else fail input.error_at(start, "id must be a text in quotes")
-      (:many(_), "first") => selection.first = PageSize.of(parse_int(edit input, name))
-        else fail input.error_at(start, "first must be from 1 to {max_page_size}")
-      (:many(_), "skip") => selection.skip = Size.of(parse_int(edit input, name))
-        else fail input.error_at(start, "skip must be from 0 to 2^56")
-      (:many(:product), "order") => selection.search.order = parse_order(edit input)
-        else fail input.error_at(
-          start,
-          "order must be name, price or stars, in quotes, with - to descend",
-        )
-      (:many(:product) | :count, "scan") => selection.search.scan = Scan.of(
-        parse_int(edit input, name)
-      ) else fail input.error_at(start, "scan must be from 1 to {max_scan}")
-      (:many(:product) | :count, _) if FilterName.from_name(name) is some(filter) => {
-        condition = parse_condition(edit input, filter, start)
-        selection.search.filters.push(Filter { field: filter.field, condition })
-      }
-      else => fail input.error_at(start, "{selection.field.label} has no argument {name}")
+    if Argument.from_name(name) is some(argument) and selection.field.takes(argument) {
+      parse_value(edit input, argument, start, edit selection)
+    } else {
+      fail input.error_at(start, "{selection.field.label} has no argument {name}")
     }
 
     seen.push(name)
@@ -188,23 +175,36 @@ fn parse_arguments(edit input: Scanner, edit selection: Selection) {
   }
 }
 
-// Reads the value of a filter, whose name is at `start`.
-fn parse_condition(edit input: Scanner, filter: FilterName, start: Size) -> Condition {
-  match filter {
+// Reads the value of an argument, whose name is at `start`, into the selection.
+fn parse_value(edit input: Scanner, argument: Argument, start: Size, edit selection: Selection) {
+  name = argument.name
+  match argument {
+    :id => selection.id =
+      parse_text(edit input) else fail input.error_at(start, "id must be a text in quotes")
+    :first => selection.first = PageSize.of(parse_int(edit input, name))
+      else fail input.error_at(start, "first must be from 1 to {max_page_size}")
+    :skip => selection.skip = Size.of(parse_int(edit input, name))
+      else fail input.error_at(start, "skip must be from 0 to 2^56")
     :min_cents | :max_cents => {
-      cents = parse_int(edit input, filter.name)
-      if cents < 0 {
-        fail input.error_at(start, "{filter.name} must be 0 or more")
-      }
-
-      if filter is :min_cents { :at_least(cents) } else { :at_most(cents) }
+      cents = parse_int(edit input, name)
+      if cents < 0 { fail input.error_at(start, "{name} must be 0 or more") }
+      bound: Condition = if argument is :min_cents { :at_least(cents) } else { :at_most(cents) }
+      selection.search.add_filter(:product_from_cents, bound)
     }
     :min_stars => {
-      stars = parse_int(edit input, filter.name)
+      stars = parse_int(edit input, name)
       if not 1 <= stars <= 5 { fail input.error_at(start, "min_stars must be from 1 to 5") }
-      :at_least(stars)
+      selection.search.add_filter(:product_stars, :at_least(stars))
     }
-    :on_sale | :in_stock => :equals(parse_bool(edit input, filter.name))
+    :on_sale => selection.search.add_filter(:product_on_sale, :equals(parse_bool(edit input, name)))
+    :in_stock =>
+      selection.search.add_filter(:product_in_stock, :equals(parse_bool(edit input, name)))
+    :order => selection.search.order = parse_order(edit input) else fail input.error_at(
+      start,
+      "order must be name, price or stars, in quotes, with - to descend",
+    )
+    :scan => selection.search.scan = Scan.of(parse_int(edit input, name))
+      else fail input.error_at(start, "scan must be from 1 to {max_scan}")
   }
 }
 

@@ -3,8 +3,7 @@ import json
 import scan
 import ./patch { Patch }
 import ./query { Selection }
-import ./schema { Field, Kind }
-import ./search { FilterName }
+import ./schema { Argument, Field, Shape }
 import ./stats { Totals }
 import ./value { Value }
 import ./wire { Reply }
@@ -96,22 +95,20 @@ data FieldSummary is json.Json {
   weight: Int,
 }
 
-fn summary(field: Field) -> FieldSummary {
-  filters = FilterName.all.map(filter => copy filter.name)
-  (type_name, arguments): (Text, List<Text>) = match field.shape {
-    :text => ("Text", [])
-    :number => ("Int", [])
-    :count => ("Int", filters + ["scan"])
-    :bool => ("Bool", [])
-    :one(kind) => (kind.title, [])
-    :by_id(kind) => (kind.title, ["id"])
-    :many(:product) => ("[{Kind.product.title}]", ["first", "skip"] + filters + ["order", "scan"])
-    :many(kind) => ("[{kind.title}]", ["first", "skip"])
+fn type_name(shape: Shape) -> Text {
+  match shape {
+    :text => "Text"
+    :number | :count => "Int"
+    :bool => "Bool"
+    :one(kind) | :by_id(kind) => kind.title
+    :many(kind) => "[{kind.title}]"
   }
+}
 
+fn summary(field: Field) -> FieldSummary {
   FieldSummary {
-    type: type_name,
-    arguments,
+    type: type_name(field.shape),
+    arguments: Argument.all.filter(each => field.takes(each)).map(each => copy each.name),
     optional: field.is_optional,
     source: field.source.name,
     quick: field.source.is_quick,

@@ -58,6 +58,29 @@ pub table Field       | owner: Kind | label: Str      | shape: Shape      | sour
 // A slow field arrives after its object was sent, when it's too late for a failure to spoil that.
 claim every field: Field { field.source.is_quick or field.is_optional }
 
+// In the order that `schema` lists them.
+pub type Argument =
+  | id
+  | first
+  | skip
+  | min_cents
+  | max_cents
+  | min_stars
+  | on_sale
+  | in_stock
+  | order
+  | scan
+
+pub fn Field.takes(self, argument: Argument) -> Bool {
+  match argument {
+    :id => @shape is :by_id(_)
+    :first | :skip => @shape is :many(_)
+    :order => @shape is :many(:product)
+    :min_cents | :max_cents | :min_stars | :on_sale | :in_stock | :scan =>
+      @shape is :many(:product) | :count
+  }
+}
+
 pub const description_weight = 10
 
 // What one value of this field adds to a query's cost.

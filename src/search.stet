@@ -7,15 +7,6 @@ const default_scan = 500
 
 pub type Scan = Int where 1 <= it <= max_scan
 
-// The arguments that filter a list, and the field that each one tests.
-pub table FilterName | field: Field {
-  min_cents          | :product_from_cents
-  max_cents          | :product_from_cents
-  min_stars          | :product_stars
-  on_sale            | :product_on_sale
-  in_stock           | :product_in_stock
-}
-
 pub type Condition = at_least(Int) | at_most(Int) | equals(Bool)
 
 // A condition on one of a product's fields.
@@ -48,6 +39,10 @@ pub fn Condition.is_met_by(self, value: Value) -> Bool {
     :at_most(most) => value is :number(number) and number <= most
     :equals(wanted) => value is :bool(truth) and truth == wanted
   }
+}
+
+pub fn Search.add_filter(edit self, field: Field, condition: Condition) {
+  @filters.push(Filter { field, condition })
 }
 
 // Whether it leaves its list as it is, and so examines nothing.
