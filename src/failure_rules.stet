@@ -1,6 +1,4 @@
-// What a failed lookup may change in an answer. To say which lookup a field needs, and which
-// objects it leads to, these rules don't call lookup_for or read_field, so that a slip in those
-// can't hide here. Which products a search examines and finds is from matching_rules.stet.
+// What a failed lookup may change in an answer.
 part of resolve
 
 // Whether the `lost` lookups have failed in `faulty`, and all others are as they are in `healthy`.
@@ -14,39 +12,10 @@ pub spec fn loses_only(lost: [Lookup], healthy: Known, faulty: Known) -> Bool {
   }
 }
 
-// A field is read from its source's record of the object that it's on, or that it names by an id.
-spec fn needed_by(selection: Selection, owner_id: Str) -> Lookup {
-  match (selection.field.shape, selection.id) {
-    (:by_id(kind), some(id)) => Lookup { source: selection.field.source, kind, id }
-    else => Lookup { source: selection.field.source, kind: selection.field.owner, id: owner_id }
-  }
-}
-
-// The ids of the whole list that a field pages through or counts.
-spec fn candidates(selection: Selection, owner_id: Str, known: Known) -> [Text] {
-  some(:found(record)) = known.get(needed_by(selection, owner_id)) else return []
-  match (selection.field.shape, record.value.get(selection.field.stored_as())) {
-    (:many(_) | :count, some(:links(ids))) => ids
-    else => []
-  }
-}
-
 // Whether a field's filters or order need a lost lookup.
 spec fn loses_search(lost: [Lookup], selection: Selection, owner_id: Str, healthy: Known) -> Bool {
   ids = candidates(selection, owner_id, healthy)
   any lookup in examined(selection.search, ids, healthy) { lost.has(lookup) }
-}
-
-// The ids of the objects that are in a field, in order.
-spec fn ids_in(selection: Selection, owner_id: Str, known: Known) -> [Text] {
-  some(:found(record)) = known.get(needed_by(selection, owner_id)) else return []
-  match (selection.field.shape, selection.id, record.value.get(selection.field)) {
-    (:by_id(_), some(id), _) => [id]
-    (:one(_), _, some(:link(id))) => [id]
-    (:many(_), _, some(:links(ids))) if search_obstacle(selection.search, ids, known) is none =>
-      page_of(selection, matches_of(selection.search, ids, known))
-    else => []
-  }
 }
 
 // Whether no slow field is marked, at any depth.
@@ -116,5 +85,37 @@ spec fn field_differs_only_where_lost(
         differs_only_where_lost(earlier[at], later[at], lost, selection.children, ids[at], healthy)
       }
     else => after == before
+  }
+}
+
+// Once its quick and marked fields are in, an object is shown unless a required or marked field has
+// failed. Each field then has its own value, whatever has become of the optional ones beside it.
+pub proof fn optional_failures_stay_in_place(selections: [Selection], id: Str, known: Known) {
+  require selections.size <= Size.max_items()
+  require every selection in selections {
+    match field_value(selection, id, known) {
+      :pending => not selection.is_awaited()
+      :failed(_) | :over_scan | :missing => selection.is_optional()
+      else => true
+    }
+  }
+
+  claim object_value(selections, id, known) is :group(:object, members)
+    and members.size == selections.size
+    and every at in 0..members.size { members[at] == field_value(selections[at], id, known) }
+}
+
+// However the slow sources fail, at any depth, they never cost the client an object, unless it
+// has marked a slow field that the object waits for.
+pub proof fn slow_sources_spoil_no_object(selections: [Selection], id: Str, known: Known) {
+  require selections.size <= Size.max_items(), awaits_only_quick(selections)
+  claim if object_value(selections, id, known) is :failed(source) { source.is_quick }
+
+  prove every selection in selections {
+    if not selection.is_optional() and field_value(selection, id, known) is :failed(source) {
+      source.is_quick
+    }
+  } by {
+    required_fields_fail_quickly(selection, id, known)
   }
 }

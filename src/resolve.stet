@@ -2,6 +2,7 @@
 part matching
 part matching_rules
 part resolve_rules
+part lookup_rules
 part failure_rules
 part mark_rules
 part proofs/matching

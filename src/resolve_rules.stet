@@ -1,4 +1,4 @@
-// What an answer is, in terms that claims can use, and what a failure may spoil.
+// What an answer is, in terms that claims can use.
 part of resolve
 
 // Whether `later` has all the lookups that `known` has, with the same outcomes.
@@ -52,44 +52,4 @@ pub spec fn list_of(items: [Value]) -> Value {
   require items.size <= Size.max_items()
 
   if any item in items { item is :pending } { :pending } else { :group(:list, items) }
-}
-
-// Once its quick and marked fields are in, an object is shown unless a required or marked field has
-// failed. Each field then has its own value, whatever has become of the optional ones beside it.
-pub proof fn optional_failures_stay_in_place(selections: [Selection], id: Str, known: Known) {
-  require selections.size <= Size.max_items()
-  require every selection in selections {
-    match field_value(selection, id, known) {
-      :pending => not selection.is_awaited()
-      :failed(_) | :over_scan | :missing => selection.is_optional()
-      else => true
-    }
-  }
-
-  claim object_value(selections, id, known) is :group(:object, members)
-    and members.size == selections.size
-    and every at in 0..members.size { members[at] == field_value(selections[at], id, known) }
-}
-
-// However the slow sources fail, at any depth, they never cost the client an object, unless it
-// has marked a slow field that the object waits for.
-pub proof fn slow_sources_spoil_no_object(selections: [Selection], id: Str, known: Known) {
-  require selections.size <= Size.max_items(), awaits_only_quick(selections)
-  claim if object_value(selections, id, known) is :failed(source) { source.is_quick }
-
-  prove every selection in selections {
-    if not selection.is_optional() and field_value(selection, id, known) is :failed(source) {
-      source.is_quick
-    }
-  } by {
-    required_fields_fail_quickly(selection, id, known)
-  }
-}
-
-pub spec fn has_quick(wanted: [Lookup]) -> Bool {
-  any lookup in wanted { lookup.source.is_quick }
-}
-
-pub spec fn knows_none(known: Known, wanted: [Lookup]) -> Bool {
-  every lookup in wanted { not known.has(lookup) }
 }

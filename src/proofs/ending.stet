@@ -1,28 +1,6 @@
 // Why a query ends: it only asks for lookups that it has reached, and its cost limits those.
 part of resolve
 
-// The lookups that an object's fields need, as far in as the known ones lead.
-pub spec fn reached(selections: [Selection], id: Str, known: Known) -> [Lookup] {
-  last = selections.last() else return []
-  reached(selections[..selections.size - 1], id, known) + field_reached(last, id, known)
-}
-
-pub spec fn field_reached(selection: Selection, owner_id: Str, known: Known) -> [Lookup] {
-  [lookup_for(selection, owner_id)]
-    + examined(selection.search, candidates(selection, owner_id, known), known)
-    + items_reached(selection.children, ids_in(selection, owner_id, known), known)
-}
-
-pub spec fn items_reached(selections: [Selection], ids: [Text], known: Known) -> [Lookup] {
-  last = ids.last() else return []
-  items_reached(selections, ids[..ids.size - 1], known) + reached(selections, last, known)
-}
-
-// Whether each lookup in `wanted` is one of `earlier` or of `added`.
-pub spec fn adds_only(wanted: [Lookup], earlier: [Lookup], added: [Lookup]) -> Bool {
-  every lookup in wanted { earlier.has(lookup) or added.has(lookup) }
-}
-
 pub proof fn reaches_less_than_its_cost(selections: [Selection], id: Str, known: Known) {
   claim reached(selections, id, known).size < object_cost(selections)
 

@@ -142,13 +142,6 @@ proof fn field_keeps_the_rest(
   }
 }
 
-proof fn item_is_object(selections: [Selection], ids: [Text], known: Known, at: Int) {
-  require selections.size <= Size.max_items(), 0 <= at < ids.size
-  claim item_values(selections, ids, known)[at] == object_value(selections, ids[at], known)
-
-  if at < ids.size - 1 { item_is_object(selections, ids[..ids.size - 1], known, at) }
-}
-
 // Every unmarked slow field is optional, so the rule covers any failures of the slow sources.
 pub proof fn slow_losses_are_optional(
   lost: [Lookup],
@@ -165,5 +158,18 @@ pub proof fn slow_losses_are_optional(
     }
   } by {
     slow_losses_are_optional(lost, selection.children, inner, healthy)
+  }
+}
+
+proof fn required_fields_fail_quickly(selection: Selection, owner_id: Str, known: Known) {
+  require if selection.is_quick() {
+    awaits_only_quick(selection.children)
+  } else {
+    not selection.is_marked
+  }
+
+  claim if not selection.is_optional()
+      and field_value(selection, owner_id, known) is :failed(source) {
+    source.is_quick
   }
 }

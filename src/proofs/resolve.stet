@@ -51,15 +51,9 @@ proof fn items_only_grow(selections: [Selection], ids: [Text], known: Known, lat
   object_only_grows(selections, last, known, later)
 }
 
-proof fn required_fields_fail_quickly(selection: Selection, owner_id: Str, known: Known) {
-  require if selection.is_quick() {
-    awaits_only_quick(selection.children)
-  } else {
-    not selection.is_marked
-  }
+proof fn item_is_object(selections: [Selection], ids: [Text], known: Known, at: Int) {
+  require selections.size <= Size.max_items(), 0 <= at < ids.size
+  claim item_values(selections, ids, known)[at] == object_value(selections, ids[at], known)
 
-  claim if not selection.is_optional()
-      and field_value(selection, owner_id, known) is :failed(source) {
-    source.is_quick
-  }
+  if at < ids.size - 1 { item_is_object(selections, ids[..ids.size - 1], known, at) }
 }
