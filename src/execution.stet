@@ -1,4 +1,6 @@
 // A query's progress, along with its calls to the sources. Nothing here waits.
+part proofs/execution
+
 import ./batching
 import ./cost
 import ./lookups { Batch, Lookup, Outcome, store_id }
@@ -25,21 +27,6 @@ pub type Execution {
       reached(@progress.selections, store_id, @progress.known).has(lookup)
     }
   }
-
-pub proof fn Execution.knows_less_than_its_cost(self) {
-  claim @progress.known.size < cost.object_cost(@progress.selections)
-
-  @asks_less_than_its_cost(@progress.known.keys())
-}
-
-pub proof fn Execution.asks_less_than_its_cost(self, lookups: [Lookup]) {
-  require lookups.all_distinct(lookup => lookup), every lookup in lookups { @has_asked(lookup) }
-  claim lookups.size < cost.object_cost(@progress.selections)
-
-  progress = @progress
-  resolve.reaches_less_than_its_cost(progress.selections, store_id, progress.known)
-  pigeonhole(lookups, lookup => lookup, reached(progress.selections, store_id, progress.known))
-}
 
 pub fn Execution.new(take selections: List<Selection>, first_reply: FirstReply) -> Execution {
   require selections.size > 0 and selections[0].field.owner is :store
