@@ -56,6 +56,8 @@ pub fn resolve_object(
   for at, selection in selections {
     invariant members == selections[..at].map(each => field_value(each, id, known))
     invariant adds_only(awaited, old awaited, reached(selections[..at], id, known))
+
+    // The same holds for the lookups that are deferred.
     invariant adds_only(deferred, old deferred, reached(selections[..at], id, known))
     invariant if known.is_empty() and at > 0 and selections[0].field.source.is_quick {
       (has_quick(awaited) or has_quick(deferred)) and obstacle is some(:pending) | none
@@ -211,6 +213,8 @@ fn resolve_list(
   for at, id in ids {
     invariant items == item_values(selections, ids[..at], known)
     invariant adds_only(awaited, old awaited, items_reached(selections, ids[..at], known))
+
+    // The same holds for the lookups that are deferred.
     invariant adds_only(deferred, old deferred, items_reached(selections, ids[..at], known))
     invariant items.sum(each => value_count(each)) <= at * object_cost(selections)
 
