@@ -42,7 +42,7 @@ To apply a patch, replace the `{"$pending":true}` at its `path` with its `data`,
 A request can end with an `error` instead, whose `code` is `bad_query` (with a `message`, and a `column` in the selection), `too_costly`, `busy` or `internal`. Before the server closes a connection, it sends a `goodbye` whose `code` is `bad_request`, `line_too_long`, `idle`, `full` or `shutting_down`. It sends none to a client that has stopped reading or speaks HTTP or TLS, or once it has answered all the requests of one that has closed its own side.
 
 ### Selections
-A selection is a list of fields in braces, up to 12 levels deep, and begins at Store. `alias: field` gives a field another name, of up to 32 letters. A list takes `first` (1 to 100, and 10 by default) and `skip`, as in `products(first: 20, skip: 40) { name }`. Below, a field is required unless `?` follows it.
+A selection is a list of fields in braces, up to 12 levels deep, and begins at Store. `alias: field` gives a field another name, of up to 32 letters. A list takes `first` (1 to 100, 10 by default) and `skip`, as in `products(first: 20, skip: 40) { name }`. Below, a field is required unless `?` follows it.
 
 | Source | Delay | Fields |
 |-|-|-|
@@ -98,12 +98,12 @@ Any field but the store's own may be marked, though a mark on a required field c
 The server reads the file once, at the start. sample/catalog.json shows its form. Ids and names may have 200 bytes, and descriptions 2,000. Under `sources`, each source may have `delay_ms`, `is_down`, and `failing`, a list of the ids and SKUs whose lookups fail.
 
 ### Memory
-**Give the server 1.5 × (the catalog + 60 MB for each connection).** If you raise `--max-cost`, add 3 KB for each unit that you raise it by. `STET_MEMORY=2G` sets its memory, which is otherwise the container's or the machine's.
+**Give the server 1.5 × (the catalog + 60 MB for each connection).** Add 3 KB for each unit that you raise `--max-cost` by. `STET_MEMORY=2G` sets its memory, which is otherwise the container's or the machine's.
 
 The server keeps a third of that as a margin, and shares out the rest by these sizes:
-- The catalog takes what the server measures once it's loaded. Expect up to the file's size, plus 1.5 KB for each product and 1 KB for each variant. Long ids and many accessories take more.
+- The catalog is measured once it's loaded. Expect up to the file's size, plus 1.5 KB for each product and 1 KB for each variant. Long ids and many accessories take more.
 - A connection takes 20 MB.
-- A running query takes 2 KB for each unit of its cost, which is 20 MB at the default limit.
+- A running query takes 2 KB for each unit of its cost, or 20 MB at the default limit.
 
 If the catalog, one connection and one query at the cost limit don't fit, the server exits with 2 before it listens, and says how much to give it. Otherwise it divides what the catalog leaves:
 - **Running queries get two thirds.** That sets their *budget*, which is the most that they may cost in all. It's never under the cost limit or over 500,000, and it always leaves room for one connection. One address may use half of it, or run one query that costs more. A query that finds no room within 5 s gets `busy`.
@@ -172,4 +172,4 @@ A result has to belong to a call that's under way, and have an outcome for each 
 - **Connections.** Tests check that a query's lines are all written, whole, in order and with no others under its ID, and that a JSON parser reads them as meant. They cover a client that closes its side, unfinished lines, many clients at once, their shared budget, slow readers, disconnects and shutdown.
 - **Memory and real sizes.** Tests measure what waiting requests hold. Scripts run the built server with the largest queries, full connections, full budgets, and large or random catalogs and limits. They check that it serves everyone whom it admits and tells the rest `full`, and that it exits if it lacks memory or can't listen.
 
-Run `stet prove` to check the proofs, and `stet test --scripts` for the tests. NOTES.md has the finer rules, and AGENTS.md describes the code.
+NOTES.md has the finer rules, and AGENTS.md describes the code.
